@@ -1,0 +1,23 @@
+// A system that an engineer wants to put under load.
+import url
+
+pub type Name = Text where 1 <= it.size <= 80
+
+// An approval covers one origin, so nothing that could hide the host from an administrator, or
+// seem to narrow the approval, is allowed in it.
+pub type Origin = Text
+  where it.size <= 300 and is_origin(it), "must be like https://host or http://host:8080"
+
+fn is_origin(text: Str) -> Bool {
+  parts = url.parse(text) else return false
+  parts.raw_scheme is some("http" | "https")
+    and parts.normalized_host() is not none
+    and parts.userinfo is none
+    and parts.path.is_empty()
+    and parts.query is none
+    and parts.fragment is none
+}
+
+pub type Approval = pending | approved | revoked
+
+pub data Target { owner: Text, name: Name, origin: Origin, approval: Approval = :pending }
