@@ -2,15 +2,20 @@
 import server/access_test { Customer }
 import server/request_search
 import server/scenarios
-import ./scenes { log_in, register_target, sign_up, with_server }
+import ./scenes { log_in, approved_target, sign_up, with_server }
 
 with scenarios
 
 // If the tests below can't make a request to a route work, send that route one here.
 fn set_up_customer(name: Str) -> Customer {
   (owner, spare) = (sign_up(name), log_in(name))
-  _ = register_target(owner)
-  Customer { people: [owner], leavers: [(spare, spare.new_request("POST", "/logout", ""))] }
+  _ = approved_target(owner)
+  Customer {
+    people: [owner],
+    staff: [log_in("root")],
+    staff_only: ["/targets/:id/approve", "/targets/:id/revoke"],
+    leavers: [(spare, spare.new_request("POST", "/logout", ""))],
+  }
 }
 
 test "each route keeps engineers apart" {

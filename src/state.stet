@@ -3,6 +3,8 @@ import server/saved_state { Tx }
 import server/store
 import ./target { Target }
 
+pub const admin_role = 1
+
 pub data TargetIndexes { owner: store.Index<Text> }
 
 pub TargetIndexes is store.Indexes<Text, Target> {
@@ -22,19 +24,26 @@ pub State is saved_state.Stored {
 
   fn rules(before: State, after: State, edit tx: Tx) {
     State { targets: _ } = after  // A new table won't compile until it's listed here.
-    target_rules(before, after, edit tx)
+
+    tx.guard_rule(
+      "only an administrator approves or revokes a target",
+      tx.role >= admin_role or decides_no_approval(before, after),
+    )
+    tx.guard_rule("a target keeps its origin and its owner", keeps_targets(before, after))
+    tx.guard_rule(
+      "an engineer has at most 1,000 targets",
+      after.targets.count_by(it => it.owner, tx.user_id) <= 1_000,
+      message: "You have too many targets.",
+    )
   }
 }
 
-fn target_rules(before: State, after: State, edit tx: Tx) {
-  within_quota = after.targets.all_new_values(
-    before.targets,
-    row => row.owner,
-    owner => after.targets.count_by(it => it.owner, owner) <= 1_000,
-  )
-  tx.guard_rule(
-    "an engineer has at most 1,000 targets",
-    within_quota,
-    message: "You have too many targets.",
-  )
+fn decides_no_approval(before: State, after: State) -> Bool {
+  after.targets.all_new_values(before.targets, row => row.approval, it => it is :pending)
+}
+
+fn keeps_targets(before: State, after: State) -> Bool {
+  after.targets.all_changes(before.targets, (_, was, now) => {
+    was is none or (now?.origin == was?.origin and now?.owner == was?.owner)
+  })
 }

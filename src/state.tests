@@ -13,6 +13,23 @@ fn as_ann() -> Tx { saved_state.fake_tx("ann", Moment.epoch()) }
 
 const shop = Target { owner: "ann", name: "shop", origin: "https://staging.example" }
 
+test "only an administrator approves or revokes a target" {
+  approved = Target { ..shop, approval: :approved }
+  expect broken_rule(State {}, as_ann(), state => state.targets.put("shop", approved))
+    == "only an administrator approves or revokes a target"
+
+  as_admin = saved_state.fake_tx("root", Moment.epoch(), admin_role)
+  expect broken_rule(State {}, as_admin, state => state.targets.put("shop", approved)) is none
+}
+
+test "a target keeps its origin and its owner" {
+  var before = State {}
+  before.targets.put("shop", shop)
+  changed = each(Target { ..shop, origin: "https://live.example" }, Target { ..shop, owner: "bo" })
+  expect broken_rule(before, as_ann(), state => state.targets.put("shop", changed))
+    == "a target keeps its origin and its owner"
+}
+
 test "an engineer has at most 1,000 targets" {
   count = each(1_000, 1_001)
   broken = broken_rule(State {}, as_ann(), state => {

@@ -1,16 +1,29 @@
-// Engineers register targets.
+// Engineers register targets, and administrators approve them.
+import error
 import json { Json }
-import server/http { Created, Reply, Request, Response, SignedIn }
+import server/http { Created, Reply, Request, Response, SignedIn, Staff }
+import server/members { Members }
 import server/verbs { Verbs }
+import ./access
+import ./paging { Page, Wanted }
 import ./state { database }
 import ./target { Approval, Name, Origin, Target }
 
-pub fn add_routes(edit router: http.Router<Text>) { router.write("POST /targets", register) }
+pub fn add_routes(edit router: http.Router<Text>) {
+  router.write("POST /targets", register)
+  router.read("GET /targets", list)
+  router.read("GET /targets/:id", show)
+  router.write("POST /targets/:id/approve", approve)
+  router.write("POST /targets/:id/revoke", revoke)
+}
 
-data TargetView is Json { id: Text, name: Text, origin: Text, approval: Approval }
+data TargetView is Json { id: Text, owner: Text, name: Text, origin: Text, approval: Approval }
 
-fn view(id: Str, target: Target) -> TargetView {
-  TargetView { id, name: target.name, origin: target.origin, approval: target.approval }
+// It names the owner, since an administrator has to know who is asking.
+fn view(id: Str, target: Target, people: Members) -> TargetView {
+  owner = people.get(target.owner) else panic("accounts are never removed")
+  Target { name, origin, approval, .. } = target
+  TargetView { id, owner: owner.name, name, origin, approval }
 }
 
 data NewTarget is Json { name: Name, origin: Origin }
@@ -20,6 +33,38 @@ fn register(caller: SignedIn<Text>, request: Request, new: NewTarget) -> Respons
     id = tx.new_id()
     target = Target { owner: tx.user_id, name: new.name, origin: new.origin }
     state.targets.insert(id, target)
-    Created(view(id, target)).respond()
+    Created(view(id, target, tx.members)).respond()
+  })
+}
+
+fn list(caller: SignedIn<Text>, request: Request, wanted: Wanted) -> Page<TargetView> {
+  page = database.read(request, state => {
+    all = state.targets.all_by(it => it.owner)
+    rows = if access.is_admin(caller) { all } else { all.from(caller.id).through(caller.id) }
+    rows.page(wanted.from, wanted.limit, (id, target) => (id, target))
+  })
+
+  people = database.members()
+  Page { items: page.items.map(((id, target)) => view(id, target, people)), next: page.next }
+}
+
+fn show(caller: SignedIn<Text>, id: Str) -> TargetView {
+  target = access.visible_target(database.state(), caller, id)
+  view(id, target, database.members())
+}
+
+fn approve(admin: Staff<Text>, request: Request, id: Str) -> Response {
+  decide(admin, request, id, :approved)
+}
+
+fn revoke(admin: Staff<Text>, request: Request, id: Str) -> Response {
+  decide(admin, request, id, :revoked)
+}
+
+fn decide(admin: Staff<Text>, request: Request, id: Str, approval: Approval) -> Response {
+  database.write(request, admin, (state, tx) => {
+    target = Target { ..error.found(state.targets.get(id)), approval }
+    state.targets.put(id, target)
+    http.json_of(200, view(id, target, tx.members))
   })
 }

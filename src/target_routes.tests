@@ -1,5 +1,5 @@
 import server/scenarios { anonymous }
-import ./scenes { sign_up, with_server }
+import ./scenes { log_in, register_target, sign_up, with_server }
 
 with scenarios
 
@@ -10,5 +10,31 @@ test "an engineer registers a target, which waits for approval" {
     expect anonymous().post("/targets", body).status() == 401
     expect ann.post("/targets", body).text_at("approval") == "pending"
     expect ann.post("/targets", body.replace("https", "ftp")).text_at("field") == "origin"
+  })
+}
+
+test "only an administrator approves or revokes a target" {
+  with_server(() => {
+    (ann, root) = (sign_up("ann"), log_in("root"))
+    path = "/targets/{register_target(ann)}"
+    for (verb, outcome) in [("approve", "approved"), ("revoke", "revoked")] {
+      expect ann.post("{path}/{verb}", "").status() == 403
+      expect root.post("{path}/{verb}", "").text_at("owner") == "ann"
+      expect ann.get(path).text_at("approval") == outcome
+    }
+  })
+}
+
+test "an engineer sees their own targets, and an administrator sees everyone's" {
+  with_server(() => {
+    (ann, bo, root) = (sign_up("ann"), sign_up("bo"), log_in("root"))
+    (anns, bos) = (register_target(ann), register_target(bo))
+    listed = ann.get("/targets")
+    expect listed.int_at("items.size") == 1 and listed.text_at("items.0.id") == anns
+    expect ann.get("/targets/{bos}").status() == 404
+    expect root.get("/targets").int_at("items.size") == 2
+
+    next = root.get("/targets?limit=1").text_at("next")
+    expect root.get("/targets?from={next}").int_at("items.size") == 1
   })
 }
