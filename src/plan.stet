@@ -1,0 +1,140 @@
+// What an engineer wants sent: ramps and plateaus, each with a mix of user actions. Time is cut
+// into equal intervals, numbered from 0, and the rate is steady within each.
+import json { Json }
+import url
+import ./apportion
+
+pub const max_intervals = 3_600
+const max_actions = 20
+
+// Actions a second.
+pub type Rate = Int where 0 <= it <= 10_000_000
+
+pub type ActionName = Text where 1 <= it.size <= 80
+
+pub type Method = Text
+  where it is "GET" | "HEAD" | "POST" | "PUT" | "PATCH" | "DELETE" | "OPTIONS",
+    "must be an HTTP method, in capitals"
+
+pub type ActionPath = Text where stays_on_origin(it), "must be a path such as /cart?item=1"
+
+// A generator may append the path to the target's origin, or resolve it as a link. Neither way may
+// lead to another host.
+fn stays_on_origin(path: Str) -> Bool {
+  path.starts_with("/")
+    and not path.starts_with("//")
+    and not path.has('\\')
+    and url.parse(path) is not none
+}
+
+pub data Action is Json {
+  name: ActionName,
+  method: Method = "GET",
+  path: ActionPath,
+  body: Text? = none,
+}
+
+pub type Weight = Int where 1 <= it <= 1_000_000
+pub type Mix = Map<Text, Weight> where it.size >= 1, "must name an action"
+pub type Seconds = Int where 1 <= it <= 60 * max_intervals
+
+pub data Ramp { from: Rate, to: Rate, seconds: Seconds, mix: Mix }
+pub data Plateau { rate: Rate, seconds: Seconds, mix: Mix }
+pub type Stage = ramp(Ramp) | plateau(Plateau)
+pub Stage is Json { tag = :member("type") }
+
+fn Stage.seconds(self) -> Seconds {
+  match self {
+    :ramp(ramp) => ramp.seconds
+    :plateau(plateau) => plateau.seconds
+  }
+}
+
+fn Stage.mix(self) -> read Mix {
+  match self {
+    :ramp(ramp) => ramp.mix
+    :plateau(plateau) => plateau.mix
+  }
+}
+
+// The rate at the middle of one of the ramp's steps, to the nearest whole number.
+fn Ramp.rate_at(self, step: Int, steps: Int) -> Rate {
+  require 0 <= step < steps
+  claim min(@from, @to) <= result <= max(@from, @to)
+
+  half_steps_done = 2 * step + 1
+  half_steps_left = 2 * steps - half_steps_done
+  (@from * half_steps_left + @to * half_steps_done + steps) / (2 * steps)
+}
+
+pub type Actions = List<Action> where 1 <= it.size <= max_actions
+pub type Stages = List<Stage> where 1 <= it.size <= 100
+pub type IntervalSeconds = Int where 1 <= it <= 60
+
+// With fewer than 3, a generator that polls once an interval could be left with a gap.
+pub type LeaseIntervals = Int where 3 <= it <= 30
+pub type Tolerance = Int where 0 <= it <= 20
+
+pub data Plan is Json {
+  actions: Actions,
+  stages: Stages,
+  interval_seconds: IntervalSeconds = 5,
+  lease_intervals: LeaseIntervals = 4,  // how long one poll's instructions last
+  tolerance_percent: Tolerance = 0,
+}
+
+pub table Flaw     | message: Literal {
+  repeated_action  | "two actions have the same name"
+  unknown_action   | "a mix names an action that isn't in the plan"
+  partial_interval | "each stage has to last a whole number of intervals"
+  too_long         | "a plan has at most 3,600 intervals"
+}
+
+pub fn Plan.flaw(self) -> Flaw? {
+  names = Set.of(@actions.map(action => Text(action.name)))
+  if names.size < @actions.size { return :repeated_action }
+  for stage in @stages {
+    if stage.mix().any((name, _) => not names.has(name)) { return :unknown_action }
+    if stage.seconds() % @interval_seconds != 0 { return :partial_interval }
+  }
+
+  if @interval_count() > max_intervals { :too_long } else { none }
+}
+
+pub fn Plan.interval_count(self) -> Int {
+  @stages.sum(stage => stage.seconds() / @interval_seconds)
+}
+
+// What one interval calls for. `weights` has an entry for each of the plan's actions.
+pub data Load { stage: Int, rate: Rate, weights: List<Size> }
+
+pub fn Plan.load_at(self, interval: Size) -> Load {
+  var step = Int(interval)
+  for at, stage in @stages {
+    steps = stage.seconds() / @interval_seconds
+    if step < steps {
+      rate = match stage {
+        :ramp(ramp) => ramp.rate_at(step, steps)
+        :plateau(plateau) => plateau.rate
+      }
+
+      weights = @actions.map(action => Size(stage.mix().get(action.name) else 0))
+      return Load { stage: at, rate, weights }
+    }
+
+    step -= steps
+  }
+
+  panic("the interval is past the plan's end")
+}
+
+// How many of each action a generator is to send in an interval, at the given rate.
+pub fn Plan.action_counts(self, interval: Size, generator: Size, rate: Rate) -> List<Size> {
+  claim result.sum() == rate * @interval_seconds
+
+  apportion.split(
+    rate * @interval_seconds,
+    @load_at(interval).weights,
+    generator * max_intervals + interval,
+  )
+}
