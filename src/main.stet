@@ -10,12 +10,14 @@ import server/http
 import server/members
 import server/saved_state
 import ./accounts
+import ./load_test_routes
 import ./state { admin_role, database }
 import ./target_routes
 
 fn add_routes(edit router: http.Router<Text>) {
   accounts.add_routes(edit router)
   target_routes.add_routes(edit router)
+  load_test_routes.add_routes(edit router)
   router.health("/healthz", () => true)
 }
 

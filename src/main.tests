@@ -2,14 +2,14 @@
 import server/access_test { Customer }
 import server/request_search
 import server/scenarios
-import ./scenes { log_in, approved_target, sign_up, with_server }
+import ./scenes { log_in, approved_target, define_test, plateau, sign_up, with_server }
 
 with scenarios
 
 // If the tests below can't make a request to a route work, send that route one here.
 fn set_up_customer(name: Str) -> Customer {
   (owner, spare) = (sign_up(name), log_in(name))
-  _ = approved_target(owner)
+  _ = define_test(owner, approved_target(owner), plateau(10, 60))
   Customer {
     people: [owner],
     staff: [log_in("root")],

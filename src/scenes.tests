@@ -1,7 +1,7 @@
 // Steps that the scenario tests share. They run the real server on a simulated network, disk and
 // clock.
 import json
-import server/scenarios { TestClient, anonymous, as_user }
+import server/scenarios { Reply, TestClient, anonymous, as_user }
 import ./main
 
 pub fn with_server(scene: fn()) {
@@ -27,4 +27,19 @@ pub fn approved_target(engineer: TestClient) -> Text {
   id = register_target(engineer)
   expect log_in("root").post("/targets/{id}/approve", "").status() == 200
   id
+}
+
+// A plan with one action, "browse". Its intervals last 5 s, and a poll's instructions 20 s.
+pub fn plateau(rate: Int, seconds: Int) -> Text {
+  """
+    \{"actions": [\{"name": "browse", "path": "/"}],
+     "stages": [\{"type": "plateau", "rate": {rate}, "seconds": {seconds}, "mix": \{"browse": 1}}]}
+    """
+}
+
+pub fn define_test(engineer: TestClient, target: Str, plan: Str) -> Reply {
+  engineer.post(
+    "/tests",
+    "\{\"name\": \"{engineer.name}\", \"target\": \"{target}\", \"plan\": {plan}}",
+  )
 }

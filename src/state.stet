@@ -1,6 +1,7 @@
 // The stored data, and the rules that every change to it has to pass.
 import server/saved_state { Tx }
 import server/store
+import ./load_test { LoadTest }
 import ./target { Target }
 
 pub const admin_role = 1
@@ -11,19 +12,31 @@ pub TargetIndexes is store.Indexes<Text, Target> {
   fn add_keys(edit self, _id: Text, row: Target) { @owner.add(row.owner) }
 }
 
+pub data TestIndexes { owner: store.Index<Text>, target: store.Index<Text> }
+
+pub TestIndexes is store.Indexes<Text, LoadTest> {
+  fn add_keys(edit self, _id: Text, row: LoadTest) {
+    @owner.add(row.owner)
+    @target.add(row.target)
+  }
+}
+
 pub type State {
   pub targets: store.Table<Text, Target, store.InMemory, TargetIndexes> = store.Table(),
+  pub tests: store.Table<Text, LoadTest, store.InMemory, TestIndexes> = store.Table(),
 }
 
 pub State is store.Tables
 
 pub const database = saved_state.Database<State>.new()
 
+pub fn State.is_approved(self, target: Str) -> Bool { @targets.get(target)?.approval == :approved }
+
 pub State is saved_state.Stored {
   keeps_members = true
 
   fn rules(before: State, after: State, edit tx: Tx) {
-    State { targets: _ } = after  // A new table won't compile until it's listed here.
+    State { targets: _, tests: _ } = after  // A new table won't compile until it's listed here.
 
     tx.guard_rule(
       "only an administrator approves or revokes a target",
@@ -34,6 +47,13 @@ pub State is saved_state.Stored {
       "an engineer has at most 1,000 targets",
       after.targets.count_by(it => it.owner, tx.user_id) <= 1_000,
       message: "You have too many targets.",
+    )
+
+    tx.guard_rule("a test runs only against an approved target", runs_are_approved(before, after))
+    tx.guard_rule(
+      "an engineer has at most 200 tests",
+      after.tests.count_by(it => it.owner, tx.user_id) <= 200,
+      message: "You have too many tests.",
     )
   }
 }
@@ -46,4 +66,15 @@ fn keeps_targets(before: State, after: State) -> Bool {
   after.targets.all_changes(before.targets, (_, was, now) => {
     was is none or (now?.origin == was?.origin and now?.owner == was?.owner)
   })
+}
+
+// This can be broken by starting a test, or by revoking its target.
+fn runs_are_approved(before: State, after: State) -> Bool {
+  after.tests.all_changes(before.tests, (_, _, now) => {
+    if now is some(run) and run.is_armed() { after.is_approved(run.target) } else { true }
+  })
+    and after.targets.all_changes(before.targets, (id, _, _) => {
+      after.is_approved(id)
+        or not after.tests.all_with_key(it => it.target, id).values().any(run => run.is_armed())
+    })
 }

@@ -1,5 +1,8 @@
 // These tests break each rule on purpose. The routes never do, so nothing else would notice if a
 // rule were weakened.
+import json
+import ./plan { Plan }
+import ./scenes { plateau }
 
 // Returns the name or message of the rule that this edit breaks, if it breaks one.
 fn broken_rule(before: State, take tx: Tx, make_edit: fn(edit State)) -> Text? {
@@ -10,6 +13,7 @@ fn broken_rule(before: State, take tx: Tx, make_edit: fn(edit State)) -> Text? {
 }
 
 fn as_ann() -> Tx { saved_state.fake_tx("ann", Moment.epoch()) }
+fn as_admin() -> Tx { saved_state.fake_tx("root", Moment.epoch(), admin_role) }
 
 const shop = Target { owner: "ann", name: "shop", origin: "https://staging.example" }
 
@@ -18,8 +22,7 @@ test "only an administrator approves or revokes a target" {
   expect broken_rule(State {}, as_ann(), state => state.targets.put("shop", approved))
     == "only an administrator approves or revokes a target"
 
-  as_admin = saved_state.fake_tx("root", Moment.epoch(), admin_role)
-  expect broken_rule(State {}, as_admin, state => state.targets.put("shop", approved)) is none
+  expect broken_rule(State {}, as_admin(), state => state.targets.put("shop", approved)) is none
 }
 
 test "a target keeps its origin and its owner" {
@@ -37,4 +40,34 @@ test "an engineer has at most 1,000 targets" {
   })
 
   expect broken == if count == 1_000 { none } else { "You have too many targets." }
+}
+
+fn started_test() -> LoadTest {
+  plan = json.decode<Plan>(plateau(100, 60))
+  LoadTest { owner: "ann", name: "sale", target: "shop", plan, starts_at: Moment.epoch() }
+}
+
+fn with_started_test() -> State {
+  var state = State {}
+  state.targets.put("shop", Target { ..shop, approval: :approved })
+  state.tests.put("sale", started_test())
+  state
+}
+
+test "a test runs only against an approved target" {
+  rule = "a test runs only against an approved target"
+  expect broken_rule(State {}, as_ann(), state => state.tests.put("sale", started_test())) == rule
+
+  revoked = Target { ..shop, approval: :revoked }
+  expect broken_rule(with_started_test(), as_admin(), state => state.targets.put("shop", revoked))
+    == rule
+}
+
+test "an engineer has at most 200 tests" {
+  count = each(200, 201)
+  broken = broken_rule(with_started_test(), as_ann(), state => {
+    for i in 1..count { state.tests.put("{i}", started_test()) }
+  })
+
+  expect broken == if count == 200 { none } else { "You have too many tests." }
 }

@@ -6,7 +6,7 @@ import server/members { Members }
 import server/verbs { Verbs }
 import ./access
 import ./paging { Page, Wanted }
-import ./state { database }
+import ./state { database, State }
 import ./target { Approval, Name, Origin, Target }
 
 pub fn add_routes(edit router: http.Router<Text>) {
@@ -65,6 +65,13 @@ fn decide(admin: Staff<Text>, request: Request, id: Str, approval: Approval) -> 
   database.write(request, admin, (state, tx) => {
     target = Target { ..error.found(state.targets.get(id)), approval }
     state.targets.put(id, target)
+    if approval is :revoked { stop_tests(edit state, id, tx.now) }
     http.json_of(200, view(id, target, tx.members))
   })
+}
+
+fn stop_tests(edit state: State, target: Str, now: Moment) {
+  for id in state.tests.all_with_key(it => it.target, target).keys() {
+    _ = state.tests.update(id, run => if run.is_armed() { run.stop(now) })
+  }
 }

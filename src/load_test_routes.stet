@@ -1,0 +1,94 @@
+// Engineers define, start and stop their tests.
+import error
+import json { Json }
+import server/http { Created, Reply, Request, Response, SignedIn }
+import server/verbs { Verbs }
+import ./access
+import ./load_test { LoadTest, Phase }
+import ./paging { Page, Wanted }
+import ./plan { Plan }
+import ./state { database, State }
+import ./target { Name }
+
+pub fn add_routes(edit router: http.Router<Text>) {
+  router.write("POST /tests", define)
+  router.read("GET /tests", list)
+  router.read("GET /tests/:id", show)
+  router.write("POST /tests/:id/start", start)
+  router.write("POST /tests/:id/stop", stop)
+}
+
+data TestView is Json {
+  id: Text,
+  name: Text,
+  target: Text,
+  phase: Phase,
+  starts_at: Moment?,
+  ends_at: Moment?,
+  plan: Plan,
+}
+
+fn view(id: Str, run: LoadTest, now: Moment) -> TestView {
+  LoadTest { name, target, starts_at, plan, .. } = run
+  ends_at = run.timetable().map(times => times.ends_at())
+  TestView { id, name, target, phase: run.phase(now), starts_at, ends_at, plan }
+}
+
+fn check_approved(state: State, target: Str) {
+  if not state.is_approved(target) {
+    fail error.conflict("an administrator has to approve the target", code: "target_not_approved")
+  }
+}
+
+data NewTest is Json { name: Name, target: Text, plan: Plan }
+
+fn define(caller: SignedIn<Text>, request: Request, new: NewTest) -> Response {
+  if new.plan.flaw() is some(flaw) { fail error.bad_request("{flaw.message}", code: "bad_plan") }
+  database.write(request, caller, (state, tx) => {
+    access.check_owner(caller, access.visible_target(state, caller, new.target).owner)
+    check_approved(state, new.target)
+    id = tx.new_id()
+    run = LoadTest { owner: tx.user_id, name: new.name, target: new.target, plan: new.plan }
+    state.tests.insert(id, run)
+    Created(view(id, run, tx.now)).respond()
+  })
+}
+
+fn list(caller: SignedIn<Text>, request: Request, wanted: Wanted) -> Page<TestView> {
+  now = Clock.now()
+  database.read(request, state => {
+    all = state.tests.all_by(it => it.owner)
+    rows = if access.is_admin(caller) { all } else { all.from(caller.id).through(caller.id) }
+    page = rows.page(wanted.from, wanted.limit, (id, run) => view(id, run, now))
+    Page { items: page.items, next: page.next }
+  })
+}
+
+fn show(caller: SignedIn<Text>, id: Str) -> TestView {
+  view(id, access.visible_test(database.state(), caller, id), Clock.now())
+}
+
+fn start(caller: SignedIn<Text>, request: Request, id: Str) -> Response {
+  database.write(request, caller, (state, tx) => {
+    var run = access.visible_test(state, caller, id)
+    access.check_owner(caller, run.owner)
+    if run.phase(tx.now) is not :waiting {
+      fail error.conflict("a test runs only once", code: "not_waiting")
+    }
+
+    check_approved(state, run.target)
+    run.start(tx.now)
+    state.tests.put(id, run)
+    http.json_of(200, view(id, run, tx.now))
+  })
+}
+
+fn stop(caller: SignedIn<Text>, request: Request, id: Str) -> Response {
+  database.write(request, caller, (state, tx) => {
+    tx.allow_when_full()
+    var run = access.visible_test(state, caller, id)
+    run.stop(tx.now)
+    state.tests.put(id, run)
+    http.json_of(200, view(id, run, tx.now))
+  })
+}

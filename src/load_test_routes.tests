@@ -1,0 +1,64 @@
+import server/scenarios { wait }
+import ./scenes {
+  approved_target, define_test, log_in, plateau, register_target, sign_up, with_server,
+}
+
+with scenarios
+
+test "a test needs a sound plan, and an approved target of the engineer's own" {
+  with_server(() => {
+    (ann, bo) = (sign_up("ann"), sign_up("bo"))
+    expect define_test(ann, register_target(ann), plateau(100, 60)).text_at("error")
+      == "target_not_approved"
+
+    target = approved_target(ann)
+    expect define_test(bo, target, plateau(100, 60)).status() == 404
+    expect define_test(log_in("root"), target, plateau(100, 60)).status() == 403
+    expect define_test(ann, target, plateau(100, 61)).contains("whole number of intervals")
+    expect define_test(ann, target, plateau(-1, 60)).text_at("field") == "plan.stages[0].rate"
+    expect define_test(ann, target, plateau(100, 60)).text_at("phase") == "waiting"
+    expect ann.get("/tests").int_at("items.size") == 1
+    expect bo.get("/tests").int_at("items.size") == 0
+  })
+}
+
+test "a test runs once, and finishes by itself" {
+  with_server(() => {
+    ann = sign_up("ann")
+    path = "/tests/{define_test(ann, approved_target(ann), plateau(100, 20)).text_at("id")}"
+    expect ann.post("{path}/start", "").text_at("phase") == "running"
+    expect ann.post("{path}/start", "").text_at("error") == "not_waiting"
+    wait(29s)
+    expect ann.get(path).text_at("phase") == "running"
+    wait(2s)
+    expect ann.get(path).text_at("phase") == "finished"
+    expect ann.post("{path}/stop", "").text_at("phase") == "finished"
+  })
+}
+
+test "an administrator can stop anyone's test, but can't start it" {
+  with_server(() => {
+    (ann, root) = (sign_up("ann"), log_in("root"))
+    path = "/tests/{define_test(ann, approved_target(ann), plateau(100, 20)).text_at("id")}"
+    expect root.post("{path}/start", "").status() == 403
+    expect root.post("{path}/stop", "").text_at("phase") == "stopped"
+    expect ann.post("{path}/start", "").status() == 409
+  })
+}
+
+test "revoking a target stops its running tests for good, and holds back those that wait" {
+  with_server(() => {
+    (ann, root) = (sign_up("ann"), log_in("root"))
+    target = approved_target(ann)
+    running = "/tests/{define_test(ann, target, plateau(100, 60)).text_at("id")}"
+    waiting = "/tests/{define_test(ann, target, plateau(100, 60)).text_at("id")}"
+    expect ann.post("{running}/start", "").status() == 200
+
+    expect root.post("/targets/{target}/revoke", "").status() == 200
+    expect ann.post("{waiting}/start", "").text_at("error") == "target_not_approved"
+
+    expect root.post("/targets/{target}/approve", "").status() == 200
+    expect ann.get(running).text_at("phase") == "stopped"
+    expect ann.post("{waiting}/start", "").status() == 200
+  })
+}
