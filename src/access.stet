@@ -1,10 +1,43 @@
-// Who may see what. Handlers find rows through these functions, and don't test the caller
-// themselves. A row that isn't the caller's gets 404, as if it didn't exist.
+// Who is calling, and what they may see. Handlers find rows through these functions, and don't test
+// the caller themselves. A row that isn't the caller's gets 404, as if it didn't exist.
+import codec
 import error
+import server/auth
 import server/http { SignedIn }
+import server/members
 import ./load_test { LoadTest }
-import ./state { State, admin_role }
+import ./state { State, admin_role, database }
 import ./target { Target }
+
+// People sign in with a session. A test's enrollment key and a generator's own key each work only
+// on the routes for their kind.
+pub fn sign_in(request: http.SignInRequest) -> auth.SignIn<Text> {
+  generator = auth.by_hash(request.bearer(), hash => {
+    ((id, number), _) =
+      database.state().generators.find(it => it.key_hash, codec.hex(hash)) else return :unknown
+    :found("generator:{id}:{number}", 0)
+  })
+
+  if generator is :known(_) {
+    return auth.restrict_to_routes_of_kind("generator", generator)
+  }
+
+  enroller = auth.by_hash(request.bearer(), hash => {
+    (id, _) = database.state().tests.find(it => it.key_hash, codec.hex(hash)) else return :unknown
+    :found("enrollment:{id}", 0)
+  })
+
+  if enroller is :known(_) {
+    return auth.restrict_to_routes_of_kind("enrollment", enroller)
+  }
+
+  members.identify_caller(request, database.members())
+}
+
+pub fn test_to_enroll_in(state: State, caller: SignedIn<Text>) -> (Text, LoadTest) {
+  id = caller.id.strip_prefix("enrollment:") else panic("the route takes only enrollment keys")
+  (id, error.found(state.tests.get(id)))
+}
 
 pub fn is_admin(caller: SignedIn<Text>) -> Bool { caller.role >= admin_role }
 

@@ -7,6 +7,7 @@ pub data LoadTest {
   name: Name,
   target: Text,
   plan: Plan,
+  enrollment_key_hash: Text,
   starts_at: Moment? = none,
   stopped_at: Moment? = none,
 }

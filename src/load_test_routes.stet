@@ -1,7 +1,9 @@
 // Engineers define, start and stop their tests.
+import codec
 import error
 import json { Json }
-import server/http { Created, Reply, Request, Response, SignedIn }
+import server/auth
+import server/http { Request, Response, SignedIn }
 import server/verbs { Verbs }
 import ./access
 import ./load_test { LoadTest, Phase }
@@ -48,9 +50,17 @@ fn define(caller: SignedIn<Text>, request: Request, new: NewTest) -> Response {
     access.check_owner(caller, access.visible_target(state, caller, new.target).owner)
     check_approved(state, new.target)
     id = tx.new_id()
-    run = LoadTest { owner: tx.user_id, name: new.name, target: new.target, plan: new.plan }
+    key = auth.new_token()
+    run = LoadTest {
+      owner: tx.user_id,
+      name: new.name,
+      target: new.target,
+      plan: new.plan,
+      enrollment_key_hash: codec.hex(key.hash),
+    }
+
     state.tests.insert(id, run)
-    Created(view(id, run, tx.now)).respond()
+    http.json_of(201, view(id, run, tx.now)).with_token("enrollment_key", key)
   })
 }
 

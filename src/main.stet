@@ -4,12 +4,13 @@
 import cores
 import settings
 import system
-import server/auth
 import server/config
 import server/http
 import server/members
 import server/saved_state
+import ./access
 import ./accounts
+import ./generator_routes
 import ./load_test_routes
 import ./state { admin_role, database }
 import ./target_routes
@@ -18,11 +19,8 @@ fn add_routes(edit router: http.Router<Text>) {
   accounts.add_routes(edit router)
   target_routes.add_routes(edit router)
   load_test_routes.add_routes(edit router)
+  generator_routes.add_routes(edit router)
   router.health("/healthz", () => true)
-}
-
-fn sign_in(request: http.SignInRequest) -> auth.SignIn<Text> {
-  members.identify_caller(request, database.members())
 }
 
 fn main() {
@@ -40,7 +38,7 @@ fn main() {
         host,
         port,
         http_config,
-        sign_in,
+        access.sign_in,
         http.coded_errors,
         add_routes,
         store: database.upkeep(),

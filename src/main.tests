@@ -2,16 +2,33 @@
 import server/access_test { Customer }
 import server/request_search
 import server/scenarios
-import ./scenes { log_in, approved_target, define_test, plateau, sign_up, with_server }
+import ./scenes { log_in, add_generator, new_test, sign_up, with_server }
 
 with scenarios
+
+const full_plan: Str = `
+  {
+    "actions": [
+      {"name": "browse", "path": "/"},
+      {"name": "buy", "method": "POST", "path": "/buy", "body": "item=1"}
+    ],
+    "stages": [
+      {"type": "plateau", "rate": 2, "seconds": 2, "mix": {"browse": 1}},
+      {"type": "ramp", "from": 2, "to": 20, "seconds": 20, "mix": {"browse": 3, "buy": 1}}
+    ],
+    "interval_seconds": 1,
+    "lease_intervals": 3,
+    "tolerance_percent": 5
+  }
+  `
 
 // If the tests below can't make a request to a route work, send that route one here.
 fn set_up_customer(name: Str) -> Customer {
   (owner, spare) = (sign_up(name), log_in(name))
-  _ = define_test(owner, approved_target(owner), plateau(10, 60))
+  sale = new_test(owner, full_plan)
+  _ = add_generator(sale, 10)
   Customer {
-    people: [owner],
+    people: [owner, sale.enroller],
     staff: [log_in("root")],
     staff_only: ["/targets/:id/approve", "/targets/:id/revoke"],
     leavers: [(spare, spare.new_request("POST", "/logout", ""))],

@@ -43,3 +43,23 @@ pub fn define_test(engineer: TestClient, target: Str, plan: Str) -> Reply {
     "\{\"name\": \"{engineer.name}\", \"target\": \"{target}\", \"plan\": {plan}}",
   )
 }
+
+// A test as its engineer knows it. `enroller` holds its enrollment key.
+pub data Handle { engineer: TestClient, path: Text, target: Text, enroller: TestClient }
+
+fn with_key(name: Str, key: Str) -> TestClient {
+  as_user(name).with_header("authorization", "Bearer {key}")
+}
+
+pub fn new_test(engineer: TestClient, plan: Str) -> Handle {
+  target = approved_target(engineer)
+  defined = define_test(engineer, target, plan)
+  enroller = with_key("{engineer.name}-enroller", defined.text_at("enrollment_key"))
+  Handle { engineer, path: "/tests/{defined.text_at("id")}", target, enroller }
+}
+
+pub fn add_generator(handle: Handle, capacity: Int) -> TestClient {
+  name = "{handle.engineer.name}-generator"
+  body = json.object().put("name", name).put("capacity", capacity).finish()
+  with_key(name, handle.enroller.post("/generators", body).text_at("key"))
+}

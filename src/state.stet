@@ -1,6 +1,8 @@
 // The stored data, and the rules that every change to it has to pass.
+import error
 import server/saved_state { Tx }
 import server/store
+import ./generator { Generator }
 import ./load_test { LoadTest }
 import ./target { Target }
 
@@ -12,18 +14,33 @@ pub TargetIndexes is store.Indexes<Text, Target> {
   fn add_keys(edit self, _id: Text, row: Target) { @owner.add(row.owner) }
 }
 
-pub data TestIndexes { owner: store.Index<Text>, target: store.Index<Text> }
+pub data TestIndexes {
+  owner: store.Index<Text>,
+  target: store.Index<Text>,
+  key_hash: store.Index<Text>,
+}
 
 pub TestIndexes is store.Indexes<Text, LoadTest> {
   fn add_keys(edit self, _id: Text, row: LoadTest) {
     @owner.add(row.owner)
     @target.add(row.target)
+    @key_hash.add_unique(row.enrollment_key_hash)
   }
+}
+
+// A test's id, and a number that counts from 0 within that test.
+pub type InTest = (Text, Int)
+
+pub data GeneratorIndexes { key_hash: store.Index<Text> }
+
+pub GeneratorIndexes is store.Indexes<InTest, Generator> {
+  fn add_keys(edit self, _key: InTest, row: Generator) { @key_hash.add_unique(row.key_hash) }
 }
 
 pub type State {
   pub targets: store.Table<Text, Target, store.InMemory, TargetIndexes> = store.Table(),
   pub tests: store.Table<Text, LoadTest, store.InMemory, TestIndexes> = store.Table(),
+  pub generators: store.Table<InTest, Generator, store.InMemory, GeneratorIndexes> = store.Table(),
 }
 
 pub State is store.Tables
@@ -35,8 +52,17 @@ pub fn State.is_approved(self, target: Str) -> Bool { @targets.get(target)?.appr
 pub State is saved_state.Stored {
   keeps_members = true
 
+  fn check_caller(self, user: saved_state.AppUser, _now: Moment) {
+    hash = user.key_hash else return
+    if @tests.count_by(it => it.key_hash, hash) + @generators.count_by(it => it.key_hash, hash)
+        == 0 {
+      fail error.new(401, code: "key_revoked")
+    }
+  }
+
   fn rules(before: State, after: State, edit tx: Tx) {
-    State { targets: _, tests: _ } = after  // A new table won't compile until it's listed here.
+    // A new table won't compile until it's listed here.
+    State { targets: _, tests: _, generators: _ } = after
 
     tx.guard_rule(
       "only an administrator approves or revokes a target",

@@ -44,7 +44,14 @@ test "an engineer has at most 1,000 targets" {
 
 fn started_test() -> LoadTest {
   plan = json.decode<Plan>(plateau(100, 60))
-  LoadTest { owner: "ann", name: "sale", target: "shop", plan, starts_at: Moment.epoch() }
+  LoadTest {
+    owner: "ann",
+    name: "sale",
+    target: "shop",
+    plan,
+    enrollment_key_hash: "",
+    starts_at: Moment.epoch(),
+  }
 }
 
 fn with_started_test() -> State {
