@@ -5,6 +5,7 @@ import error
 import server/auth
 import server/http { SignedIn }
 import server/members
+import ./conductor { Seat }
 import ./load_test { LoadTest }
 import ./state { State, admin_role, database }
 import ./target { Target }
@@ -37,6 +38,14 @@ pub fn sign_in(request: http.SignInRequest) -> auth.SignIn<Text> {
 pub fn test_to_enroll_in(state: State, caller: SignedIn<Text>) -> (Text, LoadTest) {
   id = caller.id.strip_prefix("enrollment:") else panic("the route takes only enrollment keys")
   (id, error.found(state.tests.get(id)))
+}
+
+pub fn own_seat(state: State, caller: SignedIn<Text>) -> Seat {
+  ["generator", test_id, digits] =
+    caller.id.split(':').list() else panic("the route takes only generators' keys")
+  number = digits.to_int() else panic("sign_in wrote a number")
+  run = error.found(state.tests.get(test_id))
+  Seat { test_id, run, number, generator: error.found(state.generators.get((test_id, number))) }
 }
 
 pub fn is_admin(caller: SignedIn<Text>) -> Bool { caller.role >= admin_role }

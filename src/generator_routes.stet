@@ -4,9 +4,13 @@ import error
 import json { Json }
 import server/auth
 import server/http { Request, Response, SignedIn }
+import server/rules
 import server/verbs { Verbs }
 import ./access
+import ./conductor { Seat, Share }
 import ./generator { Capacity, Generator, max_generators }
+import ./load_test { Phase }
+import ./plan { Action }
 import ./state { database }
 import ./target { Name }
 
@@ -14,6 +18,10 @@ pub fn add_routes(edit router: http.Router<Text>) {
   router.read("GET /tests/:id/generators", list)
   router.with(http.Options { caller_kinds: ["enrollment"] }, group => {
     group.write("POST /generators", enroll)
+  })
+
+  router.with(http.Options { caller_kinds: ["generator"] }, group => {
+    group.write("POST /poll", poll)
   })
 }
 
@@ -62,5 +70,53 @@ fn enroll(caller: SignedIn<Text>, request: Request, new: Enrollment) -> Response
     generator = Generator { name: new.name, capacity: new.capacity, key_hash: codec.hex(key.hash) }
     state.generators.insert((id, number), generator)
     http.json_of(201, view(number, generator, tx.now)).with_token("key", key)
+  })
+}
+
+data ShareView {
+  interval: Int,
+  starts_at: Moment,
+  ends_at: Moment,
+  rate: Int,
+  counts: Map<Text, Int>,
+}
+
+fn share_view(seat: Seat, share: Share) -> ShareView {
+  Share { interval, starts_at, ends_at, rate } = share
+  var counts = Map<Text, Int>()
+  for i, count in seat.run.plan.action_counts(interval, seat.number, rate) {
+    counts[seat.run.plan.actions[i].name] = count
+  }
+
+  ShareView { interval, starts_at, ends_at, rate, counts }
+}
+
+data PollReply is Json {
+  phase: Phase,
+  now: Moment,  // so that a generator can correct for its own clock
+  poll_after_ms: Int,
+  expires_at: Moment,
+  origin: Text,
+  actions: List<Action>,
+  shares: List<ShareView>,
+}
+
+// A repeated idempotency key would get stale instructions, and renew nothing.
+fn poll(caller: SignedIn<Text>, request: Request) -> Response {
+  database.write(request, rules.caller(caller).ignore_idempotency_key(), (state, tx) => {
+    seat = access.own_seat(state, caller)
+    target = state.targets.get(seat.run.target) else panic("targets are never removed")
+    instructions = conductor.poll(edit state, seat, tx.now)
+    reply = PollReply {
+      phase: seat.run.phase(tx.now),
+      now: tx.now,
+      poll_after_ms: (seat.run.step() / 2).ms(),
+      expires_at: instructions.expires_at,
+      origin: target.origin,
+      actions: seat.run.plan.actions,
+      shares: instructions.shares.map(share => share_view(seat, share)),
+    }
+
+    http.json_of(200, reply)
   })
 }

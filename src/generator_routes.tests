@@ -29,6 +29,7 @@ test "each kind of key works only on its own routes" {
       expect client.post("/generators", enrollment).status() == 401
     }
 
+    for client in [ann, sale.enroller] { expect client.post("/poll", "").status() == 401 }
     for client in [sale.enroller, west] {
       expect client.get(sale.path).status() == 401
       expect client.post("/targets", `{"name":"a","origin":"http://a"}`).status() == 401

@@ -19,6 +19,18 @@ pub fn Timetable.start_of(self, interval: Int) -> Moment { @starts_at + @step * 
 pub fn Timetable.end_of(self, interval: Int) -> Moment { @start_of(interval + 1) }
 pub fn Timetable.ends_at(self) -> Moment { @start_of(@count) }
 
+// The intervals that begin after `from`, and are over by `until`.
+pub fn Timetable.intervals_within(self, from: Moment, until: Moment) -> List<Size> {
+  claim every interval in result { from < @start_of(interval) and @end_of(interval) <= until }
+
+  var found = List<Size>()
+  for interval in 0..@count {
+    if from < @start_of(interval) and @end_of(interval) <= until { found.push(interval) }
+  }
+
+  found
+}
+
 pub fn LoadTest.step(self) -> Duration { Duration.from_seconds(@plan.interval_seconds) }
 
 pub fn LoadTest.timetable(self) -> Timetable? {

@@ -26,9 +26,9 @@ const full_plan: Str = `
 fn set_up_customer(name: Str) -> Customer {
   (owner, spare) = (sign_up(name), log_in(name))
   sale = new_test(owner, full_plan)
-  _ = add_generator(sale, 10)
+  generator = add_generator(sale, 10)
   Customer {
-    people: [owner, sale.enroller],
+    people: [owner, sale.enroller, generator],
     staff: [log_in("root")],
     staff_only: ["/targets/:id/approve", "/targets/:id/revoke"],
     leavers: [(spare, spare.new_request("POST", "/logout", ""))],

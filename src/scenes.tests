@@ -29,10 +29,10 @@ pub fn approved_target(engineer: TestClient) -> Text {
   id
 }
 
-// A plan with one action, "browse". Its intervals last 5 s, and a poll's instructions 20 s.
-pub fn plateau(rate: Int, seconds: Int) -> Text {
+// A plan with one action, "browse". A poll's instructions last for four of its intervals.
+pub fn plateau(rate: Int, seconds: Int, interval_seconds: Int = 5) -> Text {
   """
-    \{"actions": [\{"name": "browse", "path": "/"}],
+    \{"actions": [\{"name": "browse", "path": "/"}], "interval_seconds": {interval_seconds},
      "stages": [\{"type": "plateau", "rate": {rate}, "seconds": {seconds}, "mix": \{"browse": 1}}]}
     """
 }
@@ -62,4 +62,16 @@ pub fn add_generator(handle: Handle, capacity: Int) -> TestClient {
   name = "{handle.engineer.name}-generator"
   body = json.object().put("name", name).put("capacity", capacity).finish()
   with_key(name, handle.enroller.post("/generators", body).text_at("key"))
+}
+
+// Starts a test of Ann's, with a generator of each capacity standing by.
+pub fn start_test(plan: Str, capacities: [Int]) -> (Handle, List<TestClient>) {
+  handle = new_test(sign_up("ann"), plan)
+  crew = capacities.map(capacity => add_generator(handle, capacity))
+  for generator in crew {
+    expect generator.post("/poll", "").text_at("phase") == "waiting"
+  }
+
+  expect handle.engineer.post("{handle.path}/start", "").status() == 200
+  (handle, crew)
 }

@@ -4,6 +4,7 @@ import server/saved_state { Tx }
 import server/store
 import ./generator { Generator }
 import ./load_test { LoadTest }
+import ./plan { Rate }
 import ./target { Target }
 
 pub const admin_role = 1
@@ -41,6 +42,9 @@ pub type State {
   pub targets: store.Table<Text, Target, store.InMemory, TargetIndexes> = store.Table(),
   pub tests: store.Table<Text, LoadTest, store.InMemory, TestIndexes> = store.Table(),
   pub generators: store.Table<InTest, Generator, store.InMemory, GeneratorIndexes> = store.Table(),
+
+  // Each interval's shares, in the order of the generators' numbers.
+  pub shares: store.Table<InTest, List<Rate>> = store.Table(),
 }
 
 pub State is store.Tables
@@ -62,7 +66,7 @@ pub State is saved_state.Stored {
 
   fn rules(before: State, after: State, edit tx: Tx) {
     // A new table won't compile until it's listed here.
-    State { targets: _, tests: _, generators: _ } = after
+    State { targets: _, tests: _, generators: _, shares: _ } = after
 
     tx.guard_rule(
       "only an administrator approves or revokes a target",
@@ -81,6 +85,19 @@ pub State is saved_state.Stored {
       after.tests.count_by(it => it.owner, tx.user_id) <= 200,
       message: "You have too many tests.",
     )
+
+    tx.guard_rule(
+      "shares never add up to more than the planned rate",
+      shares_fit_plans(before, after),
+    )
+    tx.guard_rule(
+      "shares change only while a test runs, before their interval begins",
+      shares_change_ahead(before, after, tx.now),
+    )
+    tx.guard_rule(
+      "a share is lowered only after its generator's instructions expire",
+      live_shares_are_kept(before, after, tx.now),
+    )
   }
 }
 
@@ -89,18 +106,42 @@ fn decides_no_approval(before: State, after: State) -> Bool {
 }
 
 fn keeps_targets(before: State, after: State) -> Bool {
-  after.targets.all_changes(before.targets, (_, was, now) => {
-    was is none or (now?.origin == was?.origin and now?.owner == was?.owner)
+  after.targets.all_changes(before.targets, (_, was, new) => {
+    was is none or (new?.origin == was?.origin and new?.owner == was?.owner)
   })
 }
 
 // This can be broken by starting a test, or by revoking its target.
 fn runs_are_approved(before: State, after: State) -> Bool {
-  after.tests.all_changes(before.tests, (_, _, now) => {
-    if now is some(run) and run.is_armed() { after.is_approved(run.target) } else { true }
+  after.tests.all_changes(before.tests, (_, _, new) => {
+    if new is some(run) and run.is_armed() { after.is_approved(run.target) } else { true }
   })
     and after.targets.all_changes(before.targets, (id, _, _) => {
       after.is_approved(id)
         or not after.tests.all_with_key(it => it.target, id).values().any(run => run.is_armed())
     })
+}
+
+fn shares_fit_plans(before: State, after: State) -> Bool {
+  after.shares.all_changes(before.shares, ((id, interval), _, new) => {
+    rates = new else return true
+    after.tests.get(id) is some(run) and rates.sum() <= run.plan.load_at(interval).rate
+  })
+}
+
+fn shares_change_ahead(before: State, after: State, now: Moment) -> Bool {
+  after.shares.all_changes(before.shares, ((id, interval), _, _) => {
+    run = after.tests.get(id) else return false
+    run.is_armed() and run.timetable() is some(times) and now < times.start_of(interval)
+  })
+}
+
+fn live_shares_are_kept(before: State, after: State, now: Moment) -> Bool {
+  after.shares.all_changes(before.shares, ((id, _), was, new) => {
+    (old_rates, new_rates) = (was else [], new else [])
+    every number, rate in old_rates {
+      (new_rates.get(number) else 0) >= rate
+        or (before.generators.get((id, number))?.expires_at is some(expiry) and expiry <= now)
+    }
+  })
 }

@@ -50,7 +50,7 @@ fn started_test() -> LoadTest {
     target: "shop",
     plan,
     enrollment_key_hash: "",
-    starts_at: Moment.epoch(),
+    starts_at: Moment.epoch() + 10s,
   }
 }
 
@@ -77,4 +77,31 @@ test "an engineer has at most 200 tests" {
   })
 
   expect broken == if count == 200 { none } else { "You have too many tests." }
+}
+
+// The first interval begins at 10 s. Two generators share it, and their instructions expire at 5 s.
+fn rule_broken_by_shares(rates: List<Rate>, elapsed: Duration) -> Text? {
+  var before = with_started_test()
+  for number in 0..2 {
+    expires_at = Moment.epoch() + 5s
+    before.generators.put(("sale", number), Generator {
+      name: "west",
+      capacity: 200,
+      key_hash: "{number}",
+      expires_at,
+    })
+  }
+
+  before.shares.put(("sale", 0), [40, 40])
+  tx = saved_state.fake_tx("west", Moment.epoch() + elapsed)
+  broken_rule(before, tx, state => state.shares.put(("sale", 0), rates))
+}
+
+test rule_broken_by_shares {
+  [60, 40], 0s     => none
+  [61, 40], 0s     => "shares never add up to more than the planned rate"
+  [60, 40], 10s    => "shares change only while a test runs, before their interval begins"
+  [100, 0], 4999ms => "a share is lowered only after its generator's instructions expire"
+  [100], 4999ms    => "a share is lowered only after its generator's instructions expire"
+  [100, 0], 5s     => none
 }

@@ -1,0 +1,51 @@
+// What a generator's calls do to the stored data.
+import ./generator { Generator }
+import ./load_test { LoadTest }
+import ./plan { Rate }
+import ./shares { Member }
+import ./state { State }
+
+// A generator, along with its test and its place in the crew.
+pub data Seat { test_id: Text, run: LoadTest, number: Size, generator: Generator }
+
+pub data Share { interval: Size, starts_at: Moment, ends_at: Moment, rate: Rate }
+pub data Instructions { expires_at: Moment, shares: List<Share> = [] }
+
+// Renews the generator's instructions, and divides again each interval that they cover. Nothing
+// runs in the background: a silent generator's share moves when one of the others polls.
+pub fn poll(edit state: State, seat: Seat, now: Moment) -> Instructions {
+  claim every share in result.shares {
+    now < share.starts_at and share.ends_at <= result.expires_at
+  }
+
+  Seat { test_id, run, number, .. } = seat
+  if run.phase(now) is :finished | :stopped { return Instructions { expires_at: now } }
+
+  expires_at = now + run.step() * run.plan.lease_intervals
+  state.generators.put((test_id, number), seat.generator.renewed(expires_at))
+  times = run.timetable() else return Instructions { expires_at }
+  crew = state.generators.all().under(test_id).values()
+  var given = List<Share>()
+  for interval in times.intervals_within(now, expires_at) {
+    earlier = state.shares.get((test_id, interval)) else []
+    rates = shares.divide(run.plan.load_at(interval).rate, members(crew, earlier, now))
+    if rates != earlier { state.shares.put((test_id, interval), rates) }
+    given.push(Share {
+      interval,
+      starts_at: times.start_of(interval),
+      ends_at: times.end_of(interval),
+      rate: rates[number],
+    })
+  }
+
+  Instructions { expires_at, shares: given }
+}
+
+// Those who enrolled after the interval was last divided have no share of it yet.
+fn members(crew: [Generator], rates: [Rate], now: Moment) -> List<Member> {
+  List.filled_by(crew.size, number => Member {
+    share: rates.get(number) else 0,
+    capacity: crew[number].capacity,
+    is_live: crew[number].is_live(now),
+  })
+}

@@ -1,0 +1,98 @@
+import tasks
+import server/scenarios { TestClient, kill, move_clock, start, wait }
+import ./scenes { add_generator, log_in, new_test, plateau, sign_up, start_test, with_server }
+
+with scenarios
+
+// Polls, and returns each share's interval and rate.
+fn polled(client: TestClient) -> List<(Int, Int)> {
+  reply = client.post("/poll", "")
+  List.filled_by(reply.int_at("shares.size"), i => {
+    (reply.int_at("shares.{i}.interval"), reply.int_at("shares.{i}.rate"))
+  })
+}
+
+test "a generator has no shares until the test starts, and then is told what to send" {
+  with_server(() => {
+    sale = new_test(sign_up("ann"), plateau(100, 10))
+    west = add_generator(sale, 400)
+    expect polled(west) == []
+    expect sale.engineer.post("{sale.path}/start", "").status() == 200
+
+    reply = west.post("/poll", "")
+    expect reply.text_at("origin") == "https://staging.example"
+    expect reply.json_at("actions") == `[{"name":"browse","method":"GET","path":"/"}]`
+    expect reply.is_time_near("expires_at", 20s)
+    expect reply.json_at("shares")
+      == `[{"interval":0,"starts_at":"2027-03-01T09:00:11.000Z",`
+        + `"ends_at":"2027-03-01T09:00:16.000Z","rate":100,"counts":{"browse":500}}]`
+
+    wait(21s)
+    expect west.post("/poll", "").text_at("phase") == "finished"
+  })
+}
+
+test "a generator that joins late fills a shortfall, and takes nothing from the others" {
+  with_server(() => {
+    (sale, crew) = start_test(plateau(100, 60), [60])
+    expect polled(crew[0]) == [(0, 60)]
+    late = add_generator(sale, 140)
+    expect polled(late) == [(0, 40)]
+    wait(5s)
+    expect polled(crew[0]) == [(0, 60), (1, 30)]
+    expect polled(late) == [(0, 40), (1, 70)]
+  })
+}
+
+test "a silent generator keeps its share until its instructions expire, even across a restart" {
+  with_server(() => {
+    (_, crew) = start_test(plateau(100, 60), [100, 100])
+    expect polled(crew[1]) == [(0, 50)]
+    kill()
+    start([])
+
+    wait(19s)
+    expect polled(crew[0]) == [(2, 50), (3, 50), (4, 50)]
+    wait(1s)
+    expect polled(crew[0]) == [(2, 100), (3, 100), (4, 100)]
+
+    // When it comes back, it only gets a part of what hasn't been given out.
+    wait(5s)
+    expect polled(crew[1]) == [(3, 0), (4, 0), (5, 50)]
+  })
+}
+
+test "setting the clock back doesn't cut short instructions that were already given" {
+  with_server(() => {
+    (_, crew) = start_test(plateau(100, 60), [100, 100])
+    expect polled(crew[1]) == [(0, 50)]
+    move_clock(-2m)
+    expect polled(crew[1]) == []
+    wait(2m)
+    expect polled(crew[0]) == [(0, 50)]
+  })
+}
+
+test "a generator is told to stop when its target is revoked" {
+  with_server(() => {
+    (sale, crew) = start_test(plateau(100, 60), [100])
+    expect polled(crew[0]) == [(0, 100)]
+    expect log_in("root").post("/targets/{sale.target}/revoke", "").status() == 200
+    reply = crew[0].post("/poll", "")
+    expect reply.text_at("phase") == "stopped" and reply.int_at("shares.size") == 0
+  })
+}
+
+test "whatever fails as generators first poll at once, their shares add up to the planned rate" {
+  with_server(() => {
+    (sale, _) = start_test(plateau(100, 600, interval_seconds: 60), [])
+    crew = [60, 60, 60].map(capacity => add_generator(sale, capacity))
+    replies = simulate(() => tasks.map_index(3, i => crew[i].post("/poll", "")))
+
+    rates = crew.map(client => polled(client)[0].1)
+    expect rates.sum() == 100
+    for i, reply in replies {
+      if reply.end is :status(200) { expect reply.int_at("shares.0.rate") == rates[i] }
+    }
+  })
+}
