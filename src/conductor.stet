@@ -2,6 +2,7 @@
 import ./generator { Generator }
 import ./load_test { LoadTest }
 import ./plan { Rate }
+import ./results { Results, Tally }
 import ./shares { Member }
 import ./state { State }
 
@@ -48,4 +49,28 @@ fn members(crew: [Generator], rates: [Rate], now: Moment) -> List<Member> {
     capacity: crew[number].capacity,
     is_live: crew[number].is_live(now),
   })
+}
+
+pub type Refusal = too_early | not_assigned | already_reported
+
+// A result is taken however late it comes, since the load that it describes did reach the target.
+pub fn record(
+  edit state: State,
+  seat: Seat,
+  interval: Size,
+  rate: Rate,
+  tallies: [Tally],
+  now: Moment,
+) {
+  Seat { test_id, run, number, .. } = seat
+  if not (run.timetable() is some(times) and times.end_of(interval) <= now) {
+    fail Refusal.too_early
+  }
+
+  rates = state.shares.get((test_id, interval)) else []
+  if rate > (rates.get(number) else 0) { fail Refusal.not_assigned }
+
+  var combined = state.results.get((test_id, interval)) else Results(run.plan.actions.size)
+  if not combined.add(number, rate, tallies) { fail Refusal.already_reported }
+  state.results.put((test_id, interval), combined)
 }

@@ -12,6 +12,7 @@ import ./access
 import ./accounts
 import ./generator_routes
 import ./load_test_routes
+import ./result_routes
 import ./state { admin_role, database }
 import ./target_routes
 
@@ -20,6 +21,7 @@ fn add_routes(edit router: http.Router<Text>) {
   target_routes.add_routes(edit router)
   load_test_routes.add_routes(edit router)
   generator_routes.add_routes(edit router)
+  result_routes.add_routes(edit router)
   router.health("/healthz", () => true)
 }
 

@@ -1,7 +1,7 @@
 // Tests that find every route by themselves.
 import server/access_test { Customer }
 import server/request_search
-import server/scenarios
+import server/scenarios { wait }
 import ./scenes { log_in, add_generator, new_test, sign_up, with_server }
 
 with scenarios
@@ -13,12 +13,23 @@ const full_plan: Str = `
       {"name": "buy", "method": "POST", "path": "/buy", "body": "item=1"}
     ],
     "stages": [
-      {"type": "plateau", "rate": 2, "seconds": 2, "mix": {"browse": 1}},
-      {"type": "ramp", "from": 2, "to": 20, "seconds": 20, "mix": {"browse": 3, "buy": 1}}
+      {"type": "plateau", "rate": 2, "seconds": 2, "mix": {"browse": 1, "buy": 1}},
+      {"type": "ramp", "from": 2, "to": 20, "seconds": 3000, "mix": {"browse": 3, "buy": 1}}
     ],
     "interval_seconds": 1,
     "lease_intervals": 3,
     "tolerance_percent": 5
+  }
+  `
+
+const full_result: Str = `
+  {
+    "interval": 0,
+    "rate": 2,
+    "actions": {
+      "browse": {"sent": 2, "errors": 1, "response_times": [[7, 1], [900, 1]]},
+      "buy": {"sent": 0, "response_times": []}
+    }
   }
   `
 
@@ -27,6 +38,11 @@ fn set_up_customer(name: Str) -> Customer {
   (owner, spare) = (sign_up(name), log_in(name))
   sale = new_test(owner, full_plan)
   generator = add_generator(sale, 10)
+  _ = owner.post("{sale.path}/start", "")
+  wait(2s)
+  _ = generator.post("/poll", "")
+  wait(3s)
+  expect generator.post("/results", full_result).status() == 204
   Customer {
     people: [owner, sale.enroller, generator],
     staff: [log_in("root")],

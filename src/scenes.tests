@@ -75,3 +75,19 @@ pub fn start_test(plan: Str, capacities: [Int]) -> (Handle, List<TestClient>) {
   expect handle.engineer.post("{handle.path}/start", "").status() == 200
   (handle, crew)
 }
+
+// Reports that the generator browsed `sent` times, and that each response took `ms`.
+pub fn send_result(
+  generator: TestClient,
+  interval: Int,
+  rate: Int,
+  sent: Int,
+  ms: Int = 10,
+) -> Reply {
+  browse = json.object().put("sent", sent).put("response_times", [(ms, sent)])
+  body = json.object()
+    .put("interval", interval)
+    .put("rate", rate)
+    .object("actions", json.object().object("browse", browse))
+  generator.post("/results", body.finish())
+}

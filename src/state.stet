@@ -5,6 +5,7 @@ import server/store
 import ./generator { Generator }
 import ./load_test { LoadTest }
 import ./plan { Rate }
+import ./results { Results }
 import ./target { Target }
 
 pub const admin_role = 1
@@ -45,6 +46,7 @@ pub type State {
 
   // Each interval's shares, in the order of the generators' numbers.
   pub shares: store.Table<InTest, List<Rate>> = store.Table(),
+  pub results: store.Table<InTest, Results> = store.Table(),
 }
 
 pub State is store.Tables
@@ -66,7 +68,7 @@ pub State is saved_state.Stored {
 
   fn rules(before: State, after: State, edit tx: Tx) {
     // A new table won't compile until it's listed here.
-    State { targets: _, tests: _, generators: _, shares: _ } = after
+    State { targets: _, tests: _, generators: _, shares: _, results: _ } = after
 
     tx.guard_rule(
       "only an administrator approves or revokes a target",
@@ -98,6 +100,8 @@ pub State is saved_state.Stored {
       "a share is lowered only after its generator's instructions expire",
       live_shares_are_kept(before, after, tx.now),
     )
+
+    tx.guard_rule("each generator's interval is counted once", counts_once(before, after))
   }
 }
 
@@ -143,5 +147,20 @@ fn live_shares_are_kept(before: State, after: State, now: Moment) -> Bool {
       (new_rates.get(number) else 0) >= rate
         or (before.generators.get((id, number))?.expires_at is some(expiry) and expiry <= now)
     }
+  })
+}
+
+// No result is dropped or replaced, and the combined counts come to just what was reported as sent.
+fn counts_once(before: State, after: State) -> Bool {
+  after.results.all_changes(before.results, (_, was, new) => {
+    row = new else return false
+    keeps_efforts = if was is some(earlier) {
+      every number, effort in earlier.efforts { row.efforts.get(number) == effort }
+    } else {
+      true
+    }
+
+    keeps_efforts
+      and row.tallies.sum(tally => tally.sent()) == row.efforts.values().sum(effort => effort.sent)
   })
 }

@@ -105,3 +105,23 @@ test rule_broken_by_shares {
   [100], 4999ms    => "a share is lowered only after its generator's instructions expire"
   [100, 0], 5s     => none
 }
+
+// Each of these generators has sent one action.
+fn results_from(generators: [Int]) -> Results {
+  var combined = Results(1), tally = results.Tally {}
+  tally.times.add(10, 1)
+  for number in generators { expect combined.add(number, 1, [tally]) }
+  combined
+}
+
+test "each generator's interval is counted once" {
+  var before = with_started_test()
+  before.results.put(("sale", 0), results_from([0]))
+  rule = "each generator's interval is counted once"
+  expect broken_rule(before, as_ann(), state => state.results.put(("sale", 0), results_from([
+    0, 1,
+  ]))) is none
+  expect broken_rule(before, as_ann(), state => state.results.put(("sale", 0), results_from([1])))
+    == rule
+  expect broken_rule(before, as_ann(), state => state.results.remove(("sale", 0))) == rule
+}

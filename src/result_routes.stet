@@ -1,0 +1,78 @@
+// Generators report what they achieved in each interval.
+import error
+import json { Json }
+import server/http { Request, Response, SignedIn }
+import server/verbs { Verbs }
+import ./access
+import ./conductor { Refusal, Seat }
+import ./histogram { Milliseconds }
+import ./plan { Rate }
+import ./results { Tally }
+import ./state { database }
+
+pub fn add_routes(edit router: http.Router<Text>) {
+  router.with(http.Options { caller_kinds: ["generator"], max_body: 1 << 20 }, group => {
+    group.write("POST /results", record)
+  })
+}
+
+// The highest rate comes to 600 million in the longest interval.
+type Count = Int where 0 <= it <= 1_000_000_000
+
+data ActionResult { sent: Count, errors: Count = 0, response_times: List<(Milliseconds, Count)> }
+
+// `rate` is from the instruction that the generator followed. Its share may have been raised since
+// then, by a poll whose reply it didn't get in time.
+data NewResult is Json { interval: Size, rate: Rate, actions: Map<Text, ActionResult> }
+
+fn tallies_of(seat: Seat, new: NewResult) -> List<Tally> {
+  plan = seat.run.plan
+  error.check(
+    new.interval < plan.interval_count(),
+    "the plan has no such interval",
+    code: "bad_result",
+  )
+
+  var tallies =
+    plan.action_counts(new.interval, seat.number, new.rate).map(asked => Tally { asked })
+  for name, reported in new.actions {
+    at = plan.actions.find_where(action => action.name == name)
+      else fail error.bad_request("the plan has no such action", code: "bad_result")
+    edit tally = tallies[at]
+    tally.errors = reported.errors
+    for (ms, count) in reported.response_times { tally.times.add(ms, count) }
+
+    // Leaving out the actions that never got a response would flatter the percentiles.
+    error.check(
+      tally.sent() == reported.sent,
+      "the response time counts have to add up to sent",
+      code: "bad_result",
+    )
+    error.check(
+      reported.errors <= reported.sent,
+      "errors can't be more than sent",
+      code: "bad_result",
+    )
+  }
+
+  tallies
+}
+
+table error_for(refusal: Refusal) -> error.Error {
+  :too_early        => error.conflict("the interval hasn't ended", code: "too_early")
+  :not_assigned     => error.conflict("the rate is more than this generator's share", code: "not_assigned")
+  :already_reported => error.conflict("this interval's result has been counted", code: "already_reported")
+}
+
+fn record(caller: SignedIn<Text>, request: Request, new: NewResult) -> Response {
+  // A plan never changes, so this can be done without holding up other writers.
+  tallies = tallies_of(access.own_seat(database.state(), caller), new)
+  database.write(request, caller, (state, tx) => {
+    seat = access.own_seat(state, caller)
+    conductor.record(edit state, seat, new.interval, new.rate, tallies, tx.now) catch refusal {
+      fail error_for(refusal)
+    }
+
+    http.empty(204)
+  })
+}
