@@ -47,6 +47,7 @@ fn members(crew: [Generator], rates: [Rate], now: Moment) -> List<Member> {
   List.filled_by(crew.size, number => Member {
     share: rates.get(number) else 0,
     capacity: crew[number].capacity,
+    sustained: crew[number].sustained_rate(),
     is_live: crew[number].is_live(now),
   })
 }
@@ -73,4 +74,7 @@ pub fn record(
   var combined = state.results.get((test_id, interval)) else Results(run.plan.actions.size)
   if not combined.add(number, rate, tallies) { fail Refusal.already_reported }
   state.results.put((test_id, interval), combined)
+
+  effort = combined.efforts.get(number) else panic("it has just been added")
+  state.generators.put((test_id, number), seat.generator.judged(run.plan, interval, effort))
 }

@@ -1,6 +1,8 @@
 import tasks
 import server/scenarios { TestClient, kill, move_clock, start, wait }
-import ./scenes { add_generator, log_in, new_test, plateau, sign_up, start_test, with_server }
+import ./scenes {
+  add_generator, log_in, new_test, plateau, send_result, sign_up, start_test, with_server,
+}
 
 with scenarios
 
@@ -59,6 +61,25 @@ test "a silent generator keeps its share until its instructions expire, even acr
     // When it comes back, it only gets a part of what hasn't been given out.
     wait(5s)
     expect polled(crew[1]) == [(3, 0), (4, 0), (5, 50)]
+  })
+}
+
+test "future shares shift away from an overloaded generator" {
+  with_server(() => {
+    (sale, crew) = start_test(plateau(100, 60), [180, 180])
+    for pause in [15s, 1s] {
+      for client in crew { _ = polled(client) }
+      wait(pause)
+    }
+
+    expect send_result(crew[1], 0, rate: 50, sent: 100).status() == 204
+    expect polled(crew[0]) == [(2, 50), (3, 50), (4, 90)]
+    expect polled(crew[1]) == [(2, 50), (3, 50), (4, 10)]
+
+    listed = sale.engineer.get("{sale.path}/generators")
+    expect listed.text_at("generators.0.condition") == "ready"
+    expect listed.text_at("generators.1.condition") == "overloaded"
+    expect listed.int_at("generators.1.sustained_rate") == 20
   })
 }
 

@@ -1,13 +1,24 @@
 // A machine that has enrolled in one test.
-import ./plan { Rate }
+import ./plan { Plan, Rate }
+import ./results { Effort }
 import ./target { Name }
 
 pub const max_generators = 250
 
 pub type Capacity = Rate where it >= 1
 
+// It fell short when asked for `failed_at`, and has managed `sustained` then or since.
+pub data Overload { failed_at: Rate, sustained: Rate } where sustained < failed_at
+
 // `expires_at` is when the last of its instructions run out. It has none until it first polls.
-pub data Generator { name: Name, capacity: Capacity, key_hash: Text, expires_at: Moment? = none }
+pub data Generator {
+  name: Name,
+  capacity: Capacity,
+  key_hash: Text,
+  expires_at: Moment? = none,
+  overload: Overload? = none,
+  last_judged_interval: Size? = none,
+}
 
 pub fn Generator.is_live(self, now: Moment) -> Bool { @expires_at is some(end) and now < end }
 
@@ -17,4 +28,23 @@ pub fn Generator.renewed(self, until: Moment) -> Generator {
   claim every time: Moment { result.is_live(time) == (time < until or @is_live(time)) }
 
   Generator { ..self, expires_at: max(until, @expires_at else until) }
+}
+
+// The most that it should be asked for while others have room.
+pub fn Generator.sustained_rate(self) -> Rate { @overload?.sustained else @capacity }
+
+// A generator is overloaded from when it falls short until it keeps up with that rate again.
+pub fn Generator.judged(self, plan: Plan, interval: Size, effort: Effort) -> Generator {
+  // An idle interval shows nothing, and a result that comes out of order is old news.
+  if effort.rate == 0 or (@last_judged_interval is some(last) and interval < last) { return self }
+
+  overload: Overload? = if effort.fell_short(plan) {
+    Overload { failed_at: effort.rate, sustained: effort.sent / plan.interval_seconds }
+  } else if @overload is some(known) and effort.rate < known.failed_at {
+    Overload { ..known, sustained: max(known.sustained, effort.rate) }
+  } else {
+    none
+  }
+
+  Generator { ..self, overload, last_judged_interval: interval }
 }

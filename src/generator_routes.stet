@@ -25,20 +25,35 @@ pub fn add_routes(edit router: http.Router<Text>) {
   })
 }
 
-type Condition = ready | silent
+type Condition = ready | overloaded | silent
 
 data GeneratorView is Json {
   number: Int,
   name: Text,
   capacity: Int,
+  sustained_rate: Int?,
   condition: Condition,
   expires_at: Moment?,
 }
 
 fn view(number: Int, generator: Generator, now: Moment) -> GeneratorView {
-  Generator { name, capacity, expires_at, .. } = generator
-  condition: Condition = if generator.is_live(now) { :ready } else { :silent }
-  GeneratorView { number, name, capacity, condition, expires_at }
+  Generator { name, capacity, expires_at, overload, .. } = generator
+  condition: Condition = if not generator.is_live(now) {
+    :silent
+  } else if overload is none {
+    :ready
+  } else {
+    :overloaded
+  }
+
+  GeneratorView {
+    number,
+    name,
+    capacity,
+    sustained_rate: overload?.sustained,
+    condition,
+    expires_at,
+  }
 }
 
 data Crew is Json { generators: List<GeneratorView> }

@@ -138,3 +138,7 @@ pub fn Plan.action_counts(self, interval: Size, generator: Size, rate: Rate) -> 
     generator * max_intervals + interval,
   )
 }
+
+pub fn Plan.is_too_few(self, sent: Int, wanted: Int) -> Bool {
+  sent * 100 < wanted * (100 - @tolerance_percent)
+}

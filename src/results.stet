@@ -2,7 +2,7 @@
 // a large crew takes little more room than a small one.
 import server/store
 import ./histogram { Histogram }
-import ./plan { Rate }
+import ./plan { Plan, Rate }
 
 // The counts for one action. `asked` is how many the generators' instructions called for. Each one
 // that was sent has a time, even if it failed or timed out.
@@ -28,6 +28,10 @@ spec fn is_sum(total: Tally, first: Tally, second: Tally) -> Bool {
 
 // The rate that one generator tried for, and how many actions it managed to send.
 pub data Effort { rate: Rate, sent: Size }
+
+pub fn Effort.fell_short(self, plan: Plan) -> Bool {
+  plan.is_too_few(@sent, @rate * plan.interval_seconds)
+}
 
 pub type Results {
   pub readonly efforts: Map<Int, Effort>,  // by generator's number

@@ -3,7 +3,9 @@ import ./apportion
 import ./plan { Rate }
 
 // One generator, as it stands for one interval. It's live until its instructions expire.
-pub data Member { share: Rate, capacity: Rate, is_live: Bool } where share <= capacity
+// `sustained` is less than its capacity if it's overloaded.
+pub data Member { share: Rate, capacity: Rate, sustained: Rate, is_live: Bool }
+  where share <= capacity and sustained <= capacity
 
 // Returns each member's new share. A live member's share is never lowered, since it may already be
 // following that instruction and never hear a later one.
@@ -19,9 +21,17 @@ pub fn divide(planned: Rate, crew: [Member]) -> List<Rate> {
     if member.is_live { member.share <= result[i] <= member.capacity } else { result[i] == 0 }
   }
 
+  // No share is raised past what its member sustains, unless there's no other way to meet the plan.
+  claim if planned
+      <= crew.sum(member => if member.is_live { max(member.share, member.sustained) } else { 0 }) {
+    every i, member in crew { result[i] <= max(member.share, member.sustained) }
+  }
+
   kept = crew.map(member => Rate(if member.is_live { member.share } else { 0 }))
+  comfortable =
+    crew.map(member => Rate(if member.is_live { max(member.share, member.sustained) } else { 0 }))
   capacities = crew.map(member => Rate(if member.is_live { member.capacity } else { 0 }))
-  top_up(planned, kept, capacities)
+  top_up(planned, top_up(planned, kept, comfortable), capacities)
 }
 
 // Raises the shares toward `planned`, each in proportion to its room below its limit.

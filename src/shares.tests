@@ -1,17 +1,24 @@
-fn live(capacity: Rate, share: Rate = 0) -> Member { Member { share, capacity, is_live: true } }
+fn live(capacity: Rate, share: Rate = 0) -> Member {
+  Member { share, capacity, sustained: capacity, is_live: true }
+}
 
 fn expired(capacity: Rate, share: Rate) -> Member {
   Member { ..live(capacity, share), is_live: false }
 }
 
+fn overloaded(capacity: Rate, sustained: Rate) -> Member { Member { ..live(capacity), sustained } }
+
 test divide {
-  100, []                                => []
-  0, [live(10)]                          => [0]
-  100, [live(100), live(300)]            => [25, 75]
-  100, [live(50), live(50), live(50)]    => [33, 33, 34]
-  100, [live(30), live(40)]              => [30, 40]
-  100, [live(100, 100), live(100)]       => [100, 0]
-  100, [live(60, 60), live(100)]         => [60, 40]
-  100, [live(100, 50), expired(100, 50)] => [100, 0]
-  100, [live(70, 50), expired(70, 50)]   => [70, 0]
+  100, []                                       => []
+  0, [live(10)]                                 => [0]
+  100, [live(100), live(300)]                   => [25, 75]
+  100, [live(50), live(50), live(50)]           => [33, 33, 34]
+  100, [live(30), live(40)]                     => [30, 40]
+  100, [live(100, 100), live(100)]              => [100, 0]
+  100, [live(60, 60), live(100)]                => [60, 40]
+  100, [live(100, 50), expired(100, 50)]        => [100, 0]
+  100, [live(70, 50), expired(70, 50)]          => [70, 0]
+  100, [live(180), overloaded(180, 20)]         => [90, 10]
+  100, [live(70), overloaded(180, 20)]          => [70, 30]
+  100, [overloaded(100, 0), overloaded(100, 0)] => [50, 50]
 }

@@ -1,0 +1,31 @@
+import json
+import ./scenes { plateau }
+
+// Each result is an interval, a rate, and how many actions were sent in its 5 seconds.
+fn sustained_after(history: [(Size, Rate, Size)]) -> Int {
+  plan = Plan { ..json.decode<Plan>(plateau(100, 60)), tolerance_percent: 2 }
+  var west = Generator { name: "west", capacity: 400, key_hash: "" }
+  for (interval, rate, sent) in history {
+    west = west.judged(plan, interval, Effort { rate, sent })
+  }
+
+  west.sustained_rate()
+}
+
+test "a generator is overloaded if it falls short by more than the tolerance" {
+  expect sustained_after([(0, 100, 490)]) == 400
+  expect sustained_after([(0, 100, 489)]) == 97
+  expect sustained_after([(0, 100, 0)]) == 0
+}
+
+test "a generator recovers as far as it shows that it can keep up" {
+  expect sustained_after([(0, 100, 200), (1, 30, 150)]) == 40
+  expect sustained_after([(0, 100, 200), (1, 70, 350)]) == 70
+  expect sustained_after([(0, 100, 200), (1, 100, 500)]) == 400
+}
+
+test "the latest interval with any load decides, whatever order the results come in" {
+  expect sustained_after([(1, 100, 200), (0, 100, 500)]) == 40
+  expect sustained_after([(1, 100, 500), (0, 100, 200)]) == 400
+  expect sustained_after([(1, 0, 0), (0, 100, 200)]) == 40
+}
