@@ -142,3 +142,7 @@ pub fn Plan.action_counts(self, interval: Size, generator: Size, rate: Rate) -> 
 pub fn Plan.is_too_few(self, sent: Int, wanted: Int) -> Bool {
   sent * 100 < wanted * (100 - @tolerance_percent)
 }
+
+pub fn Plan.is_too_many(self, sent: Int, wanted: Int) -> Bool {
+  sent * 100 > wanted * (100 + @tolerance_percent)
+}
