@@ -1,4 +1,4 @@
-// Generators report what they achieved in each interval.
+// Generators report what they achieved in each interval, and engineers read the combined report.
 import error
 import json { Json }
 import server/http { Request, Response, SignedIn }
@@ -7,6 +7,7 @@ import ./access
 import ./conductor { Refusal, Seat }
 import ./histogram { Milliseconds }
 import ./plan { Rate }
+import ./report { Report }
 import ./results { Tally }
 import ./state { database }
 
@@ -14,6 +15,8 @@ pub fn add_routes(edit router: http.Router<Text>) {
   router.with(http.Options { caller_kinds: ["generator"], max_body: 1 << 20 }, group => {
     group.write("POST /results", record)
   })
+
+  router.read("GET /tests/:id/report", show_report)
 }
 
 // The highest rate comes to 600 million in the longest interval.
@@ -74,5 +77,15 @@ fn record(caller: SignedIn<Text>, request: Request, new: NewResult) -> Response 
     }
 
     http.empty(204)
+  })
+}
+
+fn show_report(caller: SignedIn<Text>, request: Request, id: Str) -> Report {
+  now = Clock.now()
+  database.read(request, state => {
+    run = access.visible_test(state, caller, id)
+    times =
+      run.timetable() else fail error.conflict("the test hasn't been started", code: "not_started")
+    report.build(state, id, run, times, now)
   })
 }

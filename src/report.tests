@@ -1,0 +1,119 @@
+import tasks
+import server/scenarios { Reply, TestClient, wait }
+import ./scenes { Handle, plateau, send_result, start_test, with_server }
+
+with scenarios
+
+fn report_of(handle: Handle) -> Reply { handle.engineer.get("{handle.path}/report") }
+
+fn periods_in(reply: Reply) -> List<Text> {
+  json.decode<Report>(reply.body).periods.map(period => {
+    verdict_text = if period.trusted {
+      "trusted"
+    } else {
+      period.marks.map(mark => mark.name).join(" ")
+    }
+
+    "{period.first_interval}-{period.last_interval} {verdict_text}"
+  })
+}
+
+fn keep_polling(crew: [TestClient], seconds: Int) {
+  for _ in 0..seconds by 2 {
+    for client in crew { expect client.post("/poll", "").status() == 200 }
+    wait(2s)
+  }
+}
+
+test "the report marks the intervals that fell short, and leaves them out of its trusted figures" {
+  with_server(() => {
+    (sale, crew) = start_test(plateau(100, 25), [900, 100])
+    keep_polling(crew, 36)
+    for interval in 0..5 {
+      _ = send_result(crew[0], interval, rate: 90, sent: 450, ms: 10)
+    }
+
+    for interval in [0, 1, 4] {
+      _ = send_result(crew[1], interval, rate: 10, sent: 50, ms: 800)
+    }
+
+    _ = send_result(crew[1], 2, rate: 10, sent: 31, ms: 9_000)
+
+    reply = report_of(sale)
+    expect periods_in(reply) == [
+      "0-1 trusted",
+      "2-2 overloaded_generator too_little_load",
+      "3-3 missing_result too_little_load",
+      "4-4 trusted",
+    ]
+    expect reply.json_at("intervals.2.achieved_rate") == "96.2"
+    expect reply.json_at("intervals.2.overloaded_generators") == "[1]"
+    expect reply.json_at("intervals.3.missing_generators") == "[1]"
+    expect reply.int_at("trusted.total.sent") == 1_500
+    expect reply.json_at("trusted.total.response_ms")
+      == `{"p50":10,"p90":10,"p95":800,"p99":800,"p999":800,"max":800}`
+    expect reply.int_at("overall.total.sent") == 2_431
+    expect reply.int_at("overall.total.response_ms.p99") == 9_000
+
+    // The missing result was only delayed.
+    _ = send_result(crew[1], 3, rate: 10, sent: 50)
+    expect periods_in(report_of(sale)).last() == "3-4 trusted"
+  })
+}
+
+test "intervals that are still to come, or that a stop cut off, aren't trusted" {
+  with_server(() => {
+    (sale, crew) = start_test(plateau(100, 25), [100])
+    keep_polling(crew, 18)
+    _ = send_result(crew[0], 0, rate: 100, sent: 500)
+    expect periods_in(report_of(sale)) == ["0-0 trusted", "1-4 not_over"]
+
+    _ = sale.engineer.post("{sale.path}/stop", "")
+    wait(5s)
+    expect send_result(crew[0], 1, rate: 100, sent: 500).status() == 204
+    expect periods_in(report_of(sale)) == ["0-0 trusted", "1-4 stopped"]
+  })
+}
+
+test "each action has its own figures, and has to be sent in its own proportion" {
+  with_server(() => {
+    mixed = plateau(4, 10)
+      .replace(`"actions": [`, `"actions": [{"name": "buy", "path": "/buy"}, `)
+      .replace(`"browse": 1`, `"browse": 3, "buy": 1`)
+    (sale, crew) = start_test(mixed, [100])
+    keep_polling(crew, 22)
+
+    many = `{"sent":15,"response_times":[[8,15]]}`
+    few = `{"sent":5,"errors":2,"response_times":[[1234,5]]}`
+    for interval, (browse, buy) in [(many, few), (few, many)] {
+      body = """
+        \{"interval": {interval}, "rate": 4, "actions": \{"browse": {browse}, "buy": {buy}}}
+        """
+      expect crew[0].post("/results", body).status() == 204
+    }
+
+    reply = report_of(sale)
+    expect periods_in(reply) == ["0-0 trusted", "1-1 wrong_mix"]
+    expect reply.int_at("trusted.actions.browse.response_ms.max") == 8
+    expect reply.int_at("trusted.actions.buy.response_ms.p50") == 1_300
+    expect reply.int_at("trusted.actions.buy.errors") == 2
+  })
+}
+
+test "whatever fails, an acknowledged result is kept, and a retry isn't counted twice" {
+  with_server(() => {
+    (sale, crew) = start_test(plateau(100, 5), [100, 100])
+    _ = crew[0].post("/poll", "")
+    wait(16s)
+    replies = simulate(() => tasks.map_index(2, i => send_result(crew[i], 0, rate: 50, sent: 250)))
+
+    missing = json.decode<Report>(report_of(sale).body).intervals[0].missing_generators
+    for i, reply in replies {
+      if reply.end is :status(204) { expect not missing.has(i) }
+      expect send_result(crew[i], 0, rate: 50, sent: 250).status()
+        == if missing.has(i) { 204 } else { 409 }
+    }
+
+    expect report_of(sale).int_at("trusted.total.sent") == 500
+  })
+}
