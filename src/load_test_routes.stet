@@ -1,4 +1,4 @@
-// Engineers define, start and stop their tests.
+// Engineers define, start, stop and delete their tests.
 import codec
 import error
 import json { Json }
@@ -18,6 +18,7 @@ pub fn add_routes(edit router: http.Router<Text>) {
   router.read("GET /tests/:id", show)
   router.write("POST /tests/:id/start", start)
   router.write("POST /tests/:id/stop", stop)
+  router.write("DELETE /tests/:id", delete)
 }
 
 data TestView is Json {
@@ -100,5 +101,18 @@ fn stop(caller: SignedIn<Text>, request: Request, id: Str) -> Response {
     run.stop(tx.now)
     state.tests.put(id, run)
     http.json_of(200, view(id, run, tx.now))
+  })
+}
+
+fn delete(caller: SignedIn<Text>, request: Request, id: Str) -> Response {
+  database.write(request, caller, (state, tx) => {
+    run = access.visible_test(state, caller, id)
+    access.check_owner(caller, run.owner)
+    if run.phase(tx.now) is :running {
+      fail error.conflict("stop the test first", code: "still_running")
+    }
+
+    state.remove_test(id)
+    http.empty(204)
   })
 }

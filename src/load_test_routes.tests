@@ -1,6 +1,7 @@
-import server/scenarios { wait }
+import server/scenarios { stored_rows, wait }
 import ./scenes {
-  approved_target, define_test, log_in, plateau, register_target, sign_up, with_server,
+  approved_target, define_test, log_in, plateau, register_target, add_generator, new_test,
+  send_result, sign_up, start_test, with_server,
 }
 
 with scenarios
@@ -60,5 +61,27 @@ test "revoking a target stops its running tests for good, and holds back those t
     expect root.post("/targets/{target}/approve", "").status() == 200
     expect ann.get(running).text_at("phase") == "stopped"
     expect ann.post("{waiting}/start", "").status() == 200
+  })
+}
+
+test "deleting a test removes all of its rows and ends its keys, and nothing else" {
+  with_server(() => {
+    (sale, crew) = start_test(plateau(100, 60), [100])
+    ann = sale.engineer
+    bystander = add_generator(new_test(ann, plateau(100, 60)), 100)
+    _ = crew[0].post("/poll", "")
+    wait(16s)
+    expect send_result(crew[0], 0, rate: 100, sent: 500).status() == 204
+
+    expect ann.delete(sale.path).text_at("error") == "still_running"
+    _ = ann.post("{sale.path}/stop", "")
+    expect log_in("root").delete(sale.path).status() == 403
+    expect ann.delete(sale.path).status() == 204
+
+    expect ["tests", "generators", "shares", "results"].map(name => stored_rows(name).size)
+      == [1, 1, 0, 0]
+    expect crew[0].post("/poll", "").status() == 401
+    expect sale.enroller.post("/generators", `{"name":"west","capacity":1}`).status() == 401
+    expect bystander.post("/poll", "").status() == 200
   })
 }

@@ -55,6 +55,13 @@ pub const database = saved_state.Database<State>.new()
 
 pub fn State.is_approved(self, target: Str) -> Bool { @targets.get(target)?.approval == :approved }
 
+pub fn State.remove_test(edit self, id: Str) {
+  @tests.remove(id)
+  _ = @generators.remove_range(:under(id))
+  _ = @shares.remove_range(:under(id))
+  _ = @results.remove_range(:under(id))
+}
+
 pub State is saved_state.Stored {
   keeps_members = true
 
@@ -134,14 +141,15 @@ fn shares_fit_plans(before: State, after: State) -> Bool {
 }
 
 fn shares_change_ahead(before: State, after: State, now: Moment) -> Bool {
-  after.shares.all_changes(before.shares, ((id, interval), _, _) => {
-    run = after.tests.get(id) else return false
+  after.shares.all_changes(before.shares, ((id, interval), _, new) => {
+    run = after.tests.get(id) else return new is none
     run.is_armed() and run.timetable() is some(times) and now < times.start_of(interval)
   })
 }
 
 fn live_shares_are_kept(before: State, after: State, now: Moment) -> Bool {
   after.shares.all_changes(before.shares, ((id, _), was, new) => {
+    if not after.tests.has(id) { return true }
     (old_rates, new_rates) = (was else [], new else [])
     every number, rate in old_rates {
       (new_rates.get(number) else 0) >= rate
@@ -150,10 +158,11 @@ fn live_shares_are_kept(before: State, after: State, now: Moment) -> Bool {
   })
 }
 
-// No result is dropped or replaced, and the combined counts come to just what was reported as sent.
+// While its test exists, no result is dropped or replaced, and the combined counts come to just
+// what was reported as sent.
 fn counts_once(before: State, after: State) -> Bool {
-  after.results.all_changes(before.results, (_, was, new) => {
-    row = new else return false
+  after.results.all_changes(before.results, ((id, _), was, new) => {
+    row = new else return not after.tests.has(id)
     keeps_efforts = if was is some(earlier) {
       every number, effort in earlier.efforts { row.efforts.get(number) == effort }
     } else {
