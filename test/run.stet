@@ -1,34 +1,117 @@
-// Runs the built server on real sockets and files. PROGRAM is its path, and URL is its address.
+// Runs the largest plan and crew through the built server, on real sockets, files and time. PROGRAM
+// is its path, and URL is its address.
 import exec
 import json { Json }
 import settings
+import tasks
 import unix
 import web
 
-data Login is Json { name: Text, password: Text }
-data Joined is Json { token: Text }
-data Made is Json { id: Text }
+const crew_size = 250
+const planned_rate = 10_000_000
+const interval_seconds = 4
+const action_names: List<Text> = List.filled_by(20, i => "action-{i}")
+
+data Session is Json { token: Text }
+data Target is Json { id: Text }
+data Defined is Json { id: Text, enrollment_key: Text }
+data Enrolled is Json { key: Text }
+data Share { interval: Int, ends_at: Moment, rate: Int, counts: Map<Text, Int> }
+data Polled is Json { shares: List<Share> }
+data Statistics { sent: Int }
+data Summary { total: Statistics }
+data Report is Json { trusted: Summary }
+
+data Action is Json { name: Text, path: Text }
+data Stage { kind: Text, rate: Int, seconds: Int, mix: Map<Text, Int> }
+Stage is Json { kind as "type" }
+data ActionResult is Json { sent: Int, response_times: List<(Int, Int)> }
 
 // Starts the server, and waits until it says that it's ready.
 fn start() -> exec.Child {
   program = settings.program("PROGRAM") else panic("PROGRAM isn't set")
-  options = exec.Start { output: :pipe, error: :inherit, overrides: exec.any_environment() }
+  options = exec.Start {
+    output: :pipe,
+    env: [
+      exec.Variable { name: "ADMIN_NAME", value: "root" },
+      exec.Variable { name: "ADMIN_PASSWORD", value: "a long password" },
+    ],
+    overrides: exec.any_environment(),
+  }
+
   :started(server) = exec.start(program, options) else panic("the server didn't start")
   if Exec.stream(server, :output)?.next() is none { panic("the server didn't start") }
   server
 }
 
-fn main() {
+fn client(key: Str?) -> web.Client {
   url = settings.url("URL") else panic("URL isn't set")
-  var api = web.Client { site: web.site(url) }, server = start()
-  login = Login { name: "ann", password: "a long password" }
-  token = api.post_json<Joined>("/join", json.encode(login)).token
-  api.auth = web.bearer_from_secret(copy token, url)
+  web.Client { site: web.site(url), auth: key.map(text => web.bearer_from_secret(copy text, url)) }
+}
 
-  // The session is really on the disk.
+fn define_largest_test(root: web.Client) -> Defined {
+  target = root.post_json<Target>("/targets", `{"name":"shop","origin":"https://staging.example"}`)
+  _ = root.post_json<Target>("/targets/{target.id}/approve", `{}`)
+
+  mix = Map.of(action_names, name => (name, 1))
+  stage = Stage { kind: "plateau", rate: planned_rate, seconds: 36 * interval_seconds, mix }
+  plan = json.object()
+    .put("actions", action_names.map(name => Action { name, path: "/{name}" }))
+    .put("stages", List.filled(100, stage))
+    .put("interval_seconds", interval_seconds)
+    .put("lease_intervals", 30)
+  body = json.object().put("name", "largest").put("target", target.id).object("plan", plan)
+  root.post_json<Defined>("/tests", body.finish())
+}
+
+// Sends a result whose response times run from 0 to an hour.
+fn report(generator: web.Client, share: Share) {
+  var actions = Map<Text, ActionResult>()
+  for name, sent in share.counts {
+    var response_times = List.filled_by(486, i => (i * i * 15, 1))
+    response_times.push((3_600_000, sent - 486))
+    actions[name] = ActionResult { sent, response_times }
+  }
+
+  body =
+    json.object().put("interval", share.interval).put("rate", share.rate).put("actions", actions)
+  _ = generator.post("/results", :json(body.finish()))
+}
+
+// On a slow machine, an interval may begin before the whole crew has polled.
+fn first_common_shares(polls: [Polled]) -> List<Share> {
+  interval = polls.map(polled => polled.shares[0].interval).max()
+  polls.filter_map(polled => polled.shares.first_where(share => share.interval == interval))
+}
+
+fn main() {
+  var server = start()
+  login = client(none).post_json<Session>("/login", `{"name":"root","password":"a long password"}`)
+  root = client(login.token)
+  defined = define_largest_test(root)
+  crew = tasks.map_index(crew_size, _ => {
+    enrolled = client(defined.enrollment_key).post_json<Enrolled>(
+      "/generators",
+      `{"name":"west","capacity":10000000}`,
+    )
+    generator = client(enrolled.key)
+    _ = generator.post_json<Polled>("/poll", `{}`)
+    generator
+  })
+
+  _ = root.post("/tests/{defined.id}/start", :json(`{}`))
+  polls = tasks.map_index(crew_size, i => crew[i].post_json<Polled>("/poll", `{}`))
+  shares = first_common_shares(polls)
+  if shares.sum(share => share.rate) != planned_rate { panic("the shares don't add up") }
+
+  _ = tasks.sleep(shares[0].ends_at - Clock.now() + 100ms)
+  _ = tasks.map_index(crew_size, i => report(crew[i], shares[i]))
+
+  // The results are really on the disk.
   _ = exec.stop(server, :kill, 0s)
   server = start()
-  _ = api.post_json<Made>("/targets", `{"name":"shop","origin":"https://staging.example"}`)
+  trusted = root.get_json<Report>("/tests/{defined.id}/report").trusted
+  if trusted.total.sent != planned_rate * interval_seconds { panic("the interval isn't trusted") }
 
   // On Windows, :term is a kill.
   stopped = exec.stop(server, :term, 10s)
