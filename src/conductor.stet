@@ -19,6 +19,12 @@ pub fn poll(edit state: State, seat: Seat, now: Moment) -> Instructions {
     now < share.starts_at and share.ends_at <= result.expires_at
   }
 
+  // It's never taken for silent while it may still be sending one of these shares.
+  claim every share in result.shares {
+    state.generators.row((seat.test_id, seat.number))?.expires_at is some(expiry)
+      and share.ends_at <= expiry
+  }
+
   Seat { test_id, run, number, .. } = seat
   if run.phase(now) is :finished | :stopped { return Instructions { expires_at: now } }
 

@@ -40,6 +40,10 @@ pub fn Histogram.total(self) -> Int { @counts.sum() }
 pub spec fn Histogram.count_in(self, bucket: Int) -> Int { @counts.get(bucket) else 0 }
 
 pub fn Histogram.add(edit self, ms: Milliseconds, count: Size) {
+  claim every at: Int {
+    @count_in(at) == (old self).count_in(at) + if at == bucket_of(ms) { count } else { 0 }
+  }
+
   bucket = bucket_of(ms)
   @counts.grow_to(bucket + 1, 0)
   @counts[bucket] += count
