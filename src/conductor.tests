@@ -1,5 +1,5 @@
 import tasks
-import server/scenarios { TestClient, kill, move_clock, start, wait }
+import server/scenarios { TestClient, kill, set_disk_fault, move_clock, start, wait }
 import ./scenes {
   add_generator, log_in, new_test, plateau, send_result, sign_up, start_test, with_server,
 }
@@ -101,6 +101,14 @@ test "a generator is told to stop when its target is revoked" {
     expect log_in("root").post("/targets/{sale.target}/revoke", "").status() == 200
     reply = crew[0].post("/poll", "")
     expect reply.text_at("phase") == "stopped" and reply.int_at("shares.size") == 0
+  })
+}
+
+test "no instructions are given out that couldn't be saved" {
+  with_server(() => {
+    (_, crew) = start_test(plateau(100, 60), [100])
+    set_disk_fault(:full)
+    expect crew[0].post("/poll", "").status() == 507
   })
 }
 
