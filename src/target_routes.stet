@@ -65,7 +65,11 @@ fn decide(admin: Staff<Text>, request: Request, id: Str, approval: Approval) -> 
   database.write(request, admin, (state, tx) => {
     target = Target { ..error.found(state.targets.get(id)), approval }
     state.targets.put(id, target)
-    if approval is :revoked { stop_tests(edit state, id, tx.now) }
+    if approval is :revoked {
+      tx.allow_when_full()
+      stop_tests(edit state, id, tx.now)
+    }
+
     http.json_of(200, view(id, target, tx.members))
   })
 }
