@@ -1,3 +1,93 @@
 # Load Test Crew Conductor
 
-An HTTP service that divides a planned load test among generator machines. SPEC.md describes it.
+An HTTP service that divides a planned load test among generator machines, moves work off those that falter, and reports which periods of the results can be trusted. It sends no load itself: a generator is any program that follows the protocol below.
+
+## Running it
+
+    stet build
+    ADMIN_NAME=root ADMIN_PASSWORD='a long password' tmp/main
+
+That adds the first administrator, listens on 127.0.0.1:8080 and keeps its data in data/. To change those, set `HOST`, `PORT` and `DATA`. `HOSTS` lists the names that it answers to.
+
+This plays every part in a short test, with curl and jq:
+
+```sh
+post() { curl -s "127.0.0.1:8080$2" -H "Authorization: Bearer $1" --json "${3:-null}"; }
+root=$(curl -s 127.0.0.1:8080/login --json '{"name": "root", "password": "a long password"}' | jq -r .token)
+ann=$(curl -s 127.0.0.1:8080/join --json '{"name": "ann", "password": "another password"}' | jq -r .token)
+
+target=$(post $ann /targets '{"name": "shop", "origin": "https://staging.example"}' | jq -r .id)
+post $root /targets/$target/approve
+
+defined=$(post $ann /tests '{"name": "sale", "target": "'$target'", "plan": {
+  "interval_seconds": 2,
+  "actions": [{"name": "browse", "path": "/"}, {"name": "buy", "method": "POST", "path": "/buy"}],
+  "stages": [
+    {"type": "ramp", "from": 0, "to": 80, "seconds": 4, "mix": {"browse": 1}},
+    {"type": "plateau", "rate": 80, "seconds": 60, "mix": {"browse": 3, "buy": 1}}]}}')
+id=$(echo "$defined" | jq -r .id)
+west=$(post $(echo "$defined" | jq -r .enrollment_key) /generators '{"name": "west", "capacity": 500}' | jq -r .key)
+
+post $ann /tests/$id/start
+post $west /poll | jq .shares    # Interval 0 is at a rate of 20, so it's to browse 40 times.
+sleep 7
+post $west /results '{"interval": 0, "rate": 20, "actions":
+  {"browse": {"sent": 40, "errors": 1, "response_times": [[12, 39], [950, 1]]}}}'
+curl -s 127.0.0.1:8080/tests/$id/report -H "Authorization: Bearer $ann" | jq '.periods, .trusted'
+```
+
+## Routes
+
+| Caller | Route | What it does |
+|-|-|-|
+| Anyone | `POST /join`, `POST /login` | Returns a bearer token, which `POST /logout` ends |
+| Anyone | `GET /healthz` | Says whether the service is ready |
+| Engineer | `POST /targets` | Asks for an origin to be approved |
+| Administrator | `POST /targets/:id/approve`, `…/revoke` | Revoking also stops the target's running tests |
+| Engineer | `POST /tests` | Defines a test, and shows its `enrollment_key`, once |
+| Owner | `POST /tests/:id/start`, `DELETE /tests/:id` | A test runs once, and can't be deleted while it runs |
+| Owner or administrator | `POST /tests/:id/stop` | Ends it for good |
+| Owner or administrator | `GET /targets`, `/targets/:id`, `/tests`, `/tests/:id` | A list takes `limit`, and as `from` the last page's `next` |
+| Owner or administrator | `GET /tests/:id/generators` | Shows each as `ready`, `overloaded` or `silent` |
+| Owner or administrator | `GET /tests/:id/report` | The combined report, during the test or after it |
+| Enrollment key | `POST /generators` | Enrolls in that test, and shows the generator's `key`, once |
+| Generator's key | `POST /poll`, `POST /results` | See below |
+
+Rates and capacities are whole actions a second, up to 10 million. A test has up to 250 generators. Its plan has up to 20 actions, each with an optional `body`, and up to 100 stages and 3,600 intervals, all in 64 KiB. A plan may set `interval_seconds` (1 to 60, default 5), `lease_intervals`, which is how long a poll's instructions last (3 to 30, default 4), and `tolerance_percent` (0 to 20, default 0).
+
+## What a generator does
+
+1. Enroll, and then poll every `poll_after_ms`, even while the `phase` is `waiting`. Only generators that are polling get shares.
+2. A reply has `shares` for intervals that haven't begun. Keep the latest for each interval, and send its `counts` of the `actions` to the `origin`, spread evenly from `starts_at` to `ends_at`. Those are by the service's clock, which the reply gives as `now`. Send nothing in an interval for which you have no share.
+3. After each interval in which you had work, post a result, and retry until you get 204 or `already_reported`. `rate` is that of the share you followed, and `sent` is what you achieved. `response_times` has pairs of milliseconds (up to an hour) and counts, which have to add up to `sent`, so count a timeout at the time when you gave up.
+4. Stop sending at once if the `phase` is `stopped` or `finished`, or your key gets 401.
+
+## The report
+
+`intervals` has each interval's planned, assigned and achieved rates, its percentiles and its marks. `periods` joins neighboring intervals that have the same marks. `trusted` has the counts and percentiles of the unmarked intervals, in total and for each action, and `overall` has those of every interval. Response times are rounded up to two significant digits.
+
+| Mark | Meaning |
+|-|-|
+| `not_over`, `stopped` | The interval hasn't ended, or the test was stopped before it did |
+| `unassigned_load` | The generators that were polling didn't have the capacity |
+| `missing_result` | A generator had a share, and hasn't reported |
+| `overloaded_generator` | A generator sent less than it tried to |
+| `too_little_load`, `too_much_load` | The total that was reported as sent isn't what was planned |
+| `wrong_mix` | The total is right, but some action's count isn't |
+
+## What's proved, and what isn't
+
+**Proved,** of the functions that make each decision:
+- An interval's shares add up to the planned rate, or to the capacity of the generators whose instructions haven't expired if that's less. None is over its generator's capacity, and none of those generators' shares is lowered.
+- A share is raised past what an overloaded generator sustains only if the plan can't be met otherwise.
+- Every share that a poll gives out ends by the expiry that's stored for its generator, and renewing never makes an expiry earlier.
+- A generator's first result for an interval is added to that interval's counts exactly, and a second changes nothing.
+- A percentile falls in the first bucket at which the counts reach that fraction of their total.
+- An interval that's over is unmarked exactly when everyone with a share has reported, and the shares, what each generator sent, the total sent and each action's count all meet the tolerance.
+- Looking up a target or a test by its id gives it only to its owner or an administrator.
+
+**Checked on every change to the data:** shares never add up to more than the plan, change only before their interval, and are lowered only after an expiry. A result is never replaced, and the combined counts equal what was reported as sent. Only an administrator approves a target, and a test runs only against an approved one.
+
+**Only tested:** everything that feeds those functions or shows their answers. That includes a ramp's rates, an interval's times, recognizing overload and recovery, the time that each bucket stands for, adding up intervals in the report, keeping paths on the approved origin, each route's access checks, and surviving crashes and races.
+
+The service has to take generators at their word, and can't stop one that ignores its instructions.
