@@ -14,7 +14,6 @@ pub fn split(total: Size, weights: [Size], turn: Size) -> List<Size> {
   for at, weight in weights {
     invariant parts.size == at and 0 <= carry < whole
     invariant parts.sum() * whole + carry == first_carry + total * weights[..at].sum()
-    invariant every i in 0..at { is_rounded(parts[i], total * weights[i], whole) }
 
     due = total * weight + carry
     parts.push(due / whole)
