@@ -1,5 +1,5 @@
 import tasks
-import server/scenarios { Reply, TestClient, wait }
+import server/scenarios { Reply, TestClient, checkpoint, wait }
 import ./scenes { Handle, plateau, send_result, start_test, with_server }
 
 with scenarios
@@ -105,7 +105,12 @@ test "whatever fails, an acknowledged result is kept, and a retry isn't counted 
     (sale, crew) = start_test(plateau(100, 5), [100, 100])
     _ = crew[0].post("/poll", "")
     wait(16s)
+    ended = checkpoint().at
     replies = simulate(() => tasks.map_index(2, i => send_result(crew[i], 0, rate: 50, sent: 250)))
+
+    // A fault may set the clock back, and a result is then too early until it has caught up.
+    behind = Duration.from_ms(ended - checkpoint().at)
+    if behind > 0s { wait(behind) }
 
     missing = json.decode<Report>(report_of(sale).body).intervals[0].missing_generators
     for i, reply in replies {
