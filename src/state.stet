@@ -88,6 +88,8 @@ pub State is saved_state.Stored {
       message: "You have too many targets.",
     )
 
+    tx.guard_rule("what has been set in a test never changes", keeps_tests(before, after))
+    tx.guard_rule("a test isn't removed while it runs", keeps_running_tests(before, after, tx.now))
     tx.guard_rule("a test runs only against an approved target", runs_are_approved(before, after))
     tx.guard_rule(
       "an engineer has at most 200 tests",
@@ -96,9 +98,15 @@ pub State is saved_state.Stored {
     )
 
     tx.guard_rule(
+      "a generator keeps its place and its capacity, and its expiry never moves earlier",
+      keeps_generators(before, after),
+    )
+
+    tx.guard_rule(
       "shares never add up to more than the planned rate",
       shares_fit_plans(before, after),
     )
+    tx.guard_rule("no share is over its generator's capacity", shares_fit_capacities(before, after))
     tx.guard_rule(
       "shares change only while a test runs, before their interval begins",
       shares_change_ahead(before, after, tx.now),
@@ -122,6 +130,25 @@ fn keeps_targets(before: State, after: State) -> Bool {
   })
 }
 
+// The rules on shares only look at the shares that change, so they rely on this.
+fn keeps_tests(before: State, after: State) -> Bool {
+  after.tests.all_changes(before.tests, (_, was, new) => {
+    (some(earlier), some(run)) = (was, new) else return true
+    run.owner == earlier.owner
+      and run.target == earlier.target
+      and run.plan == earlier.plan
+      and (earlier.starts_at is none or run.starts_at == earlier.starts_at)
+      and (earlier.stopped_at is none
+        or (run.stopped_at == earlier.stopped_at and run.starts_at == earlier.starts_at))
+  })
+}
+
+fn keeps_running_tests(before: State, after: State, now: Moment) -> Bool {
+  after.tests.all_changes(before.tests, (_, was, new) => {
+    if was is some(run) and new is none { run.phase(now) is not :running } else { true }
+  })
+}
+
 // This can be broken by starting a test, or by revoking its target.
 fn runs_are_approved(before: State, after: State) -> Bool {
   after.tests.all_changes(before.tests, (_, _, new) => {
@@ -133,10 +160,30 @@ fn runs_are_approved(before: State, after: State) -> Bool {
     })
 }
 
+// `live_shares_are_kept` believes the stored expiry, and `shares_fit_capacities` the capacity.
+fn keeps_generators(before: State, after: State) -> Bool {
+  after.generators.all_changes(before.generators, ((id, _), was, new) => {
+    earlier = was else return true
+    later = new else return not after.tests.has(id)
+    if later.capacity != earlier.capacity { return false }
+    expiry = earlier.expires_at else return true
+    later.expires_at is some(new_expiry) and expiry <= new_expiry
+  })
+}
+
 fn shares_fit_plans(before: State, after: State) -> Bool {
   after.shares.all_changes(before.shares, ((id, interval), _, new) => {
     rates = new else return true
     after.tests.get(id) is some(run) and rates.sum() <= run.plan.load_at(interval).rate
+  })
+}
+
+fn shares_fit_capacities(before: State, after: State) -> Bool {
+  after.shares.all_changes(before.shares, ((id, _), _, new) => {
+    rates = new else return true
+    every number, rate in rates {
+      rate <= (after.generators.get((id, number))?.capacity else 0)
+    }
   })
 }
 

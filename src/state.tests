@@ -61,6 +61,46 @@ fn with_started_test() -> State {
   state
 }
 
+fn rule_broken_by_edit(earlier: LoadTest, later: LoadTest) -> Text? {
+  var before = with_started_test()
+  before.tests.put("sale", earlier)
+  broken_rule(before, as_ann(), state => state.tests.put("sale", later))
+}
+
+test "what has been set in a test never changes" {
+  rule = "what has been set in a test never changes"
+  started = started_test()
+  waiting = LoadTest { ..started, starts_at: none }
+  stopped = LoadTest { ..started, stopped_at: Moment.epoch() + 20s }
+  expect rule_broken_by_edit(waiting, started) is none
+  expect rule_broken_by_edit(started, stopped) is none
+
+  for changed in [
+    LoadTest { ..started, owner: "bo" },
+    LoadTest { ..started, target: "bank" },
+    LoadTest { ..started, plan: json.decode<Plan>(plateau(99, 60)) },
+    LoadTest { ..started, starts_at: Moment.epoch() + 11s },
+    waiting,
+  ] {
+    expect rule_broken_by_edit(started, changed) == rule
+  }
+
+  expect rule_broken_by_edit(stopped, started) == rule
+  expect rule_broken_by_edit(stopped, LoadTest { ..stopped, stopped_at: Moment.epoch() + 21s })
+    == rule
+  expect rule_broken_by_edit(LoadTest { ..stopped, starts_at: none }, stopped) == rule
+}
+
+fn rule_broken_by_removal(elapsed: Duration) -> Text? {
+  tx = saved_state.fake_tx("ann", Moment.epoch() + elapsed)
+  broken_rule(with_crew(), tx, state => state.remove_test("sale"))
+}
+
+test rule_broken_by_removal {
+  69_999ms => "a test isn't removed while it runs"
+  70s      => none
+}
+
 test "a test runs only against an approved target" {
   rule = "a test runs only against an approved target"
   expect broken_rule(State {}, as_ann(), state => state.tests.put("sale", started_test())) == rule
@@ -79,22 +119,40 @@ test "an engineer has at most 200 tests" {
   expect broken == if count == 200 { none } else { "You have too many tests." }
 }
 
-// The first interval begins at 10 s. Two generators share it, and their instructions expire at 5 s.
-fn rule_broken_by_shares(rates: List<Rate>, elapsed: Duration) -> Text? {
-  var before = with_started_test()
-  for number in 0..2 {
-    expires_at = Moment.epoch() + 5s
-    before.generators.put(("sale", number), Generator {
-      name: "west",
-      capacity: 200,
-      key_hash: "{number}",
-      expires_at,
-    })
-  }
+fn enrolled(number: Int) -> Generator {
+  Generator { name: "west", capacity: 90, key_hash: "{number}", expires_at: Moment.epoch() + 5s }
+}
 
-  before.shares.put(("sale", 0), [40, 40])
+// The first interval begins at 10 s. Two generators share it, and their instructions expire at 5 s.
+fn with_crew() -> State {
+  var state = with_started_test()
+  state.generators.put(("sale", 0), Generator { ..enrolled(0), capacity: 200 })
+  state.generators.put(("sale", 1), enrolled(1))
+  state.shares.put(("sale", 0), [40, 40])
+  state
+}
+
+fn rule_broken_by_generator(changed: Generator?) -> Text? {
+  broken_rule(with_crew(), as_ann(), state => match changed {
+    some(row) => state.generators.put(("sale", 1), row)
+    none => state.generators.remove(("sale", 1))
+  })
+}
+
+test "a generator keeps its place and its capacity, and its expiry never moves earlier" {
+  rule = "a generator keeps its place and its capacity, and its expiry never moves earlier"
+  west = enrolled(1)
+  expect rule_broken_by_generator(Generator { ..west, expires_at: Moment.epoch() + 6s }) is none
+  expect rule_broken_by_generator(Generator { ..west, expires_at: Moment.epoch() + 4_999ms })
+    == rule
+  expect rule_broken_by_generator(Generator { ..west, expires_at: none }) == rule
+  expect rule_broken_by_generator(Generator { ..west, capacity: 39 }) == rule
+  expect rule_broken_by_generator(none) == rule
+}
+
+fn rule_broken_by_shares(rates: List<Rate>, elapsed: Duration) -> Text? {
   tx = saved_state.fake_tx("west", Moment.epoch() + elapsed)
-  broken_rule(before, tx, state => state.shares.put(("sale", 0), rates))
+  broken_rule(with_crew(), tx, state => state.shares.put(("sale", 0), rates))
 }
 
 test rule_broken_by_shares {
@@ -104,6 +162,19 @@ test rule_broken_by_shares {
   [100, 0], 4999ms => "a share is lowered only after its generator's instructions expire"
   [100], 4999ms    => "a share is lowered only after its generator's instructions expire"
   [100, 0], 5s     => none
+  [0, 90], 5s      => none
+  [0, 91], 5s      => "no share is over its generator's capacity"
+  [40, 40, 1], 0s  => "no share is over its generator's capacity"
+}
+
+test "a stopped test's shares don't change, and a live generator's aren't removed" {
+  expect broken_rule(with_crew(), as_ann(), state => state.shares.remove(("sale", 0)))
+    == "a share is lowered only after its generator's instructions expire"
+
+  var stopped = with_crew()
+  expect stopped.tests.update("sale", run => run.stop(Moment.epoch()))
+  expect broken_rule(stopped, as_ann(), state => state.shares.put(("sale", 0), [60, 40]))
+    == "shares change only while a test runs, before their interval begins"
 }
 
 // Each of these generators has sent one action.
