@@ -69,6 +69,32 @@ pub fn record(
   tallies: [Tally],
   now: Moment,
 ) {
+  spec key = (seat.test_id, Int(interval))
+  spec earlier = (old state).results.row(key) else Results(seat.run.plan.actions.size)
+  spec share = share_of(old state, seat.test_id, interval, seat.number)
+  claim succeeds
+    == (seat.run.timetable() is some(times)
+      and times.end_of(interval) <= now
+      and rate <= share
+      and not earlier.efforts.has(seat.number))
+  claim if fails { identical(state, old state) }
+
+  // It's added to its own interval's counts, under its own generator's number, and to no others.
+  claim if succeeds {
+    state.results.differs_only_at((old state).results, key)
+      and state.results.row(key) is some(combined)
+      and combined.efforts.get(seat.number) is some(effort)
+      and effort.rate == rate
+      and effort.sent == results.sent_in(tallies)
+      and combined.tallies.size == tallies.size
+      and earlier.tallies.size == tallies.size
+      and (every i, tally in tallies {
+        results.is_sum(combined.tallies[i], earlier.tallies[i], tally)
+      })
+      and state.generators.row((seat.test_id, seat.number))
+        == seat.generator.judged(seat.run.plan, interval, effort)
+  }
+
   Seat { test_id, run, number, .. } = seat
   if not (run.timetable() is some(times) and times.end_of(interval) <= now) {
     fail Refusal.too_early
@@ -83,4 +109,8 @@ pub fn record(
 
   effort = combined.efforts.get(number) else panic("it has just been added")
   state.generators.put((test_id, number), seat.generator.judged(run.plan, interval, effort))
+}
+
+spec fn share_of(state: State, test_id: Text, interval: Int, number: Int) -> Int {
+  if state.shares.row((test_id, interval)) is some(rates) { rates.get(number) else 0 } else { 0 }
 }

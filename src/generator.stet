@@ -26,6 +26,7 @@ pub fn Generator.is_live(self, now: Moment) -> Bool { @expires_at is some(end) a
 // older instructions.
 pub fn Generator.renewed(self, until: Moment) -> Generator {
   claim every time: Moment { result.is_live(time) == (time < until or @is_live(time)) }
+  claim result == Generator { ..self, expires_at: result.expires_at }
 
   Generator { ..self, expires_at: max(until, @expires_at else until) }
 }
@@ -35,6 +36,29 @@ pub fn Generator.sustained_rate(self) -> Rate { @overload?.sustained else @capac
 
 // A generator is overloaded from when it falls short until it keeps up with that rate again.
 pub fn Generator.judged(self, plan: Plan, interval: Size, effort: Effort) -> Generator {
+  // A result never touches its expiry or its capacity.
+  claim result == Generator {
+    ..self,
+    overload: result.overload,
+    last_judged_interval: result.last_judged_interval,
+  }
+
+  spec is_news = effort.rate > 0 and interval >= (@last_judged_interval else 0)
+  spec wanted = effort.rate * plan.interval_seconds
+  claim if not is_news {
+    result == self
+  } else if (wanted - effort.sent) * 100 > wanted * plan.tolerance_percent {
+    result.overload?.failed_at == effort.rate
+      and result.sustained_rate() == effort.sent / plan.interval_seconds
+  } else if effort.rate >= (@overload?.failed_at else 0) {
+    result.overload is none
+  } else {
+    result.overload?.failed_at == @overload?.failed_at
+      and result.sustained_rate() == max(@sustained_rate(), effort.rate)
+  }
+
+  claim if is_news { result.last_judged_interval == interval }
+
   // An idle interval shows nothing, and a result that comes out of order is old news.
   if effort.rate == 0 or (@last_judged_interval is some(last) and interval < last) { return self }
 

@@ -44,6 +44,8 @@ pub fn Histogram.add(edit self, ms: Milliseconds, count: Size) {
     @count_in(at) == (old self).count_in(at) + if at == bucket_of(ms) { count } else { 0 }
   }
 
+  claim @counts.sum() == (old @counts).sum() + count
+
   bucket = bucket_of(ms)
   @counts.grow_to(bucket + 1, 0)
   @counts[bucket] += count
@@ -53,6 +55,8 @@ pub fn Histogram.merge(edit self, other: Histogram) {
   claim every bucket: Int {
     @count_in(bucket) == (old self).count_in(bucket) + other.count_in(bucket)
   }
+
+  claim @counts.sum() == (old @counts).sum() + other.counts.sum()
 
   @counts.grow_to(other.counts.size, 0)
   for bucket, count in other.counts { @counts[bucket] += count }

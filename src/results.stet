@@ -18,9 +18,10 @@ pub fn Tally.merge(edit self, other: Tally) {
   @times.merge(other.times)
 }
 
-spec fn is_sum(total: Tally, first: Tally, second: Tally) -> Bool {
+pub spec fn is_sum(total: Tally, first: Tally, second: Tally) -> Bool {
   total.asked == first.asked + second.asked
     and total.errors == first.errors + second.errors
+    and total.times.counts.sum() == first.times.counts.sum() + second.times.counts.sum()
     and every bucket: Int {
       total.times.count_in(bucket) == first.times.count_in(bucket) + second.times.count_in(bucket)
     }
@@ -40,7 +41,16 @@ pub type Results {
 
 pub Results is store.Row
 
+pub spec fn sent_in(tallies: [Tally]) -> Int { tallies.sum(tally => tally.times.counts.sum()) }
+
+// The combined counts come to just what the generators reported as sent.
+pub spec fn Results.adds_up(self) -> Bool {
+  sent_in(@tallies) == @efforts.values().sum(effort => effort.sent)
+}
+
 pub fn Results.new(action_count: Size) -> Results {
+  claim result.adds_up()
+
   Results { efforts: Map(), tallies: List.filled(action_count, Tally {}) }
 }
 
@@ -48,10 +58,17 @@ pub fn Results.new(action_count: Size) -> Results {
 pub fn Results.add(edit self, generator: Int, rate: Rate, tallies: [Tally]) -> Bool {
   require tallies.size == @tallies.size
   claim result == not (old @efforts).has(generator)
-  claim every number: Int {
-    @efforts.has(number) == (number == generator or (old @efforts).has(number))
+  claim if result {
+    @efforts.get(generator) is some(effort)
+      and effort.rate == rate
+      and effort.sent == sent_in(tallies)
   }
 
+  claim every other: Int {
+    other == generator or @efforts.get(other) == (old @efforts).get(other)
+  }
+
+  claim if (old self).adds_up() { @adds_up() }
   claim @tallies.size == tallies.size
   claim if result {
     every i in 0..tallies.size { is_sum(@tallies[i], (old @tallies)[i], tallies[i]) }

@@ -2,6 +2,7 @@
 // rule were weakened.
 import json
 import ./plan { Plan }
+import ./results { Effort, Tally }
 import ./scenes { plateau }
 
 // Returns the name or message of the rule that this edit breaks, if it breaks one.
@@ -177,22 +178,38 @@ test "a stopped test's shares don't change, and a live generator's aren't remove
     == "shares change only while a test runs, before their interval begins"
 }
 
+fn one_action() -> Tally {
+  var tally = Tally {}
+  tally.times.add(10, 1)
+  tally
+}
+
 // Each of these generators has sent one action.
 fn results_from(generators: [Int]) -> Results {
-  var combined = Results(1), tally = results.Tally {}
-  tally.times.add(10, 1)
-  for number in generators { expect combined.add(number, 1, [tally]) }
+  var combined = Results(1)
+  for number in generators { expect combined.add(number, 1, [one_action()]) }
   combined
 }
 
-test "each generator's interval is counted once" {
+// Generator 0 has already reported.
+fn rule_broken_by_results(changed: Results?) -> Text? {
   var before = with_started_test()
   before.results.put(("sale", 0), results_from([0]))
+  broken_rule(before, as_ann(), state => match changed {
+    some(row) => state.results.put(("sale", 0), row)
+    none => state.results.remove(("sale", 0))
+  })
+}
+
+test "each generator's interval is counted once" {
   rule = "each generator's interval is counted once"
-  expect broken_rule(before, as_ann(), state => state.results.put(("sale", 0), results_from([
-    0, 1,
-  ]))) is none
-  expect broken_rule(before, as_ann(), state => state.results.put(("sale", 0), results_from([1])))
-    == rule
-  expect broken_rule(before, as_ann(), state => state.results.remove(("sale", 0))) == rule
+  expect rule_broken_by_results(results_from([0, 1])) is none
+  expect rule_broken_by_results(results_from([1])) == rule
+  expect rule_broken_by_results(none) == rule
+
+  var doubled = results_from([0]), uncounted = results_from([0]), replaced = results_from([0])
+  results.count_again(edit doubled, one_action())
+  results.set_effort(edit uncounted, 1, Effort { rate: 1, sent: 1 })
+  results.set_effort(edit replaced, 0, Effort { rate: 0, sent: 1 })
+  for changed in [doubled, uncounted, replaced] { expect rule_broken_by_results(changed) == rule }
 }
