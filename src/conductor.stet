@@ -25,17 +25,73 @@ pub fn poll(edit state: State, seat: Seat, now: Moment) -> Instructions {
       and share.ends_at <= expiry
   }
 
+  // It's given its stored share of each interval, and those add up as the spec promises.
+  claim every share in result.shares {
+    state.shares.row((seat.test_id, share.interval)) is some(rates)
+      and rates.get(seat.number) == share.rate
+      and is_fair_division(
+        rates,
+        planned: seat.run.plan.load_at(share.interval).rate,
+        crew: crew_of(state, seat.test_id),
+        earlier: (old state).shares.row((seat.test_id, share.interval)) else [],
+        now: now,
+      )
+  }
+
+  // While the test runs, it's told of every interval that its lease covers, and otherwise of none.
+  claim if seat.run.stopped_at is none
+      and seat.run.timetable() is some(times)
+      and now < times.ends_at() {
+    result.expires_at == now + times.step * seat.run.plan.lease_intervals
+      and result.shares.map(share => share.interval)
+        == times.intervals_within(now, result.expires_at)
+      and every share in result.shares {
+        share.starts_at == times.start_of(share.interval)
+          and share.ends_at == times.end_of(share.interval)
+      }
+  } else {
+    result.shares.is_empty()
+  }
+
+  // It renews its own instructions, and nobody else's.
+  claim if seat.run.phase(now) is :waiting | :running {
+    state.generators.differs_only_at((old state).generators, (seat.test_id, seat.number))
+      and state.generators.row((seat.test_id, seat.number))
+        == seat.generator.renewed(result.expires_at)
+  }
+
   Seat { test_id, run, number, .. } = seat
   if run.phase(now) is :finished | :stopped { return Instructions { expires_at: now } }
 
   expires_at = now + run.step() * run.plan.lease_intervals
   state.generators.put((test_id, number), seat.generator.renewed(expires_at))
   times = run.timetable() else return Instructions { expires_at }
-  crew = state.generators.all().under(test_id).values()
+  crew = crew_of(state, test_id)
   var given = List<Share>()
-  for interval in times.intervals_within(now, expires_at) {
+  covered = times.intervals_within(now, expires_at)
+  for at, interval in covered {
+    invariant given.size == at and every i in 0..at { given[i].interval == covered[i] }
+    invariant every i in at..covered.size {
+      identical(
+        state.shares.row((test_id, covered[i])),
+        (old state).shares.row((test_id, covered[i])),
+      )
+    }
+
+    invariant every share in given {
+      state.shares.row((test_id, share.interval)) is some(rates)
+        and rates.get(number) == share.rate
+        and is_fair_division(
+          rates,
+          run.plan.load_at(share.interval).rate,
+          crew,
+          (old state).shares.row((test_id, share.interval)) else [],
+          now,
+        )
+    }
+
     earlier = state.shares.get((test_id, interval)) else []
-    rates = shares.divide(run.plan.load_at(interval).rate, members(crew, earlier, now))
+    rates = divided(run.plan.load_at(interval).rate, crew, earlier, now)
     if rates != earlier { state.shares.put((test_id, interval), rates) }
     given.push(Share {
       interval,
@@ -46,6 +102,59 @@ pub fn poll(edit state: State, seat: Seat, now: Moment) -> Instructions {
   }
 
   Instructions { expires_at, shares: given }
+}
+
+// All of a test's generators, each at the position of its number.
+fn crew_of(state: State, test_id: Str) -> List<Generator> {
+  claim result.size == state.generators.count_in(:under(test_id))
+  claim every number, member in result { state.generators.row((test_id, number)) == member }
+
+  List.filled_by(state.generators.count_under(test_id), number => {
+    state.generators.get((test_id, number))
+      else panic("generators are numbered from 0, with no gaps")
+  })
+}
+
+fn divided(planned: Rate, crew: [Generator], earlier: [Rate], now: Moment) -> List<Rate> {
+  claim is_fair_division(result, planned, crew, earlier, now)
+
+  shares.divide(planned, members(crew, earlier, now))
+}
+
+// What `shares.divide` promises, said of the stored generators. This calls none of the code that
+// feeds it, so that a slip there fails the proof.
+spec fn is_fair_division(
+  rates: [Rate],
+  planned: Int,
+  crew: [Generator],
+  earlier: [Rate],
+  now: Moment,
+) -> Bool {
+  numbers = range_list(0, crew.size)
+  needs_no_strain =
+    planned <= numbers.sum(i => comfortable_rate(crew[i], earlier.get(i) else 0, now))
+  rates.size == crew.size
+    and rates.sum() == min(planned, crew.sum(member => usable_capacity(member, now)))
+    and every i, member in crew {
+      rates[i] <= usable_capacity(member, now)
+        and (has_expired(member, now) or rates[i] >= (earlier.get(i) else 0))
+        and (not needs_no_strain
+          or rates[i] <= comfortable_rate(member, earlier.get(i) else 0, now))
+    }
+}
+
+spec fn has_expired(member: Generator, now: Moment) -> Bool { (member.expires_at else now) <= now }
+
+spec fn usable_capacity(member: Generator, now: Moment) -> Int {
+  if has_expired(member, now) { 0 } else { member.capacity }
+}
+
+spec fn comfortable_rate(member: Generator, held: Int, now: Moment) -> Int {
+  if has_expired(member, now) {
+    0
+  } else {
+    max(held, member.overload?.sustained else member.capacity)
+  }
 }
 
 // Those who enrolled after the interval was last divided have no share of it yet.

@@ -23,6 +23,15 @@ pub fn Timetable.ends_at(self) -> Moment { @start_of(@count) }
 pub fn Timetable.intervals_within(self, from: Moment, until: Moment) -> List<Size> {
   claim every interval in result { from < @start_of(interval) and @end_of(interval) <= until }
 
+  // None is left out or repeated.
+  claim every interval in 0..@count {
+    if from < @start_of(interval) and @end_of(interval) <= until { result.has(interval) }
+  }
+
+  claim every j, interval in result {
+    interval < @count and every i in 0..j { result[i] < interval }
+  }
+
   var found = List<Size>()
   for interval in 0..@count {
     if from < @start_of(interval) and @end_of(interval) <= until { found.push(interval) }
