@@ -61,6 +61,7 @@ fn Stage.mix(self) -> read Mix {
 fn Ramp.rate_at(self, step: Int, steps: Int) -> Rate {
   require 0 <= step < steps
   claim min(@from, @to) <= result <= max(@from, @to)
+  claim -steps < (result - @from) * 2 * steps - (@to - @from) * (2 * step + 1) <= steps
 
   half_steps_done = 2 * step + 1
   half_steps_left = 2 * steps - half_steps_done
@@ -102,15 +103,38 @@ pub fn Plan.flaw(self) -> Flaw? {
 }
 
 pub fn Plan.interval_count(self) -> Int {
+  claim result == @intervals_in(@stages)
+
   @stages.sum(stage => stage.seconds() / @interval_seconds)
+}
+
+spec fn Plan.intervals_in(self, stages: [Stage]) -> Int {
+  stages.sum(stage => stage.seconds() / @interval_seconds)
 }
 
 // What one interval calls for. `weights` has an entry for each of the plan's actions.
 pub data Load { stage: Int, rate: Rate, weights: List<Size> }
 
 pub fn Plan.load_at(self, interval: Size) -> Load {
+  // The stages follow one another, and an interval has the rate and the mix of the one that it's
+  // in.
+  claim 0 <= result.stage < @stages.size
+  spec found = @stages[result.stage]
+  spec first = @intervals_in(@stages[..result.stage])
+  spec length = found.seconds() / @interval_seconds
+  claim first <= interval < first + length
+  claim match found {
+    :ramp(ramp) => result.rate == ramp.rate_at(interval - first, length)
+    :plateau(plateau) => result.rate == plateau.rate
+  }
+
+  claim result.weights.size == @actions.size
+    and every i, action in @actions { result.weights[i] == (found.mix().get(action.name) else 0) }
+
   var step = Int(interval)
   for at, stage in @stages {
+    invariant step >= 0 and step == interval - @intervals_in(@stages[..at])
+
     steps = stage.seconds() / @interval_seconds
     if step < steps {
       rate = match stage {
@@ -131,6 +155,12 @@ pub fn Plan.load_at(self, interval: Size) -> Load {
 // How many of each action a generator is to send in an interval, at the given rate.
 pub fn Plan.action_counts(self, interval: Size, generator: Size, rate: Rate) -> List<Size> {
   claim result.sum() == rate * @interval_seconds
+
+  // Each action's count is less than one away from its exact part of the mix.
+  spec weights = @load_at(interval).weights
+  claim result.size == @actions.size and every i, weight in weights {
+    apportion.is_rounded(result[i], rate * @interval_seconds * weight, weights.sum())
+  }
 
   apportion.split(
     rate * @interval_seconds,
