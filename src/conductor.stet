@@ -1,13 +1,18 @@
 // What a generator's calls do to the stored data.
+import ./division { rates_in }
 import ./generator { Generator }
 import ./load_test { LoadTest }
 import ./plan { Rate }
 import ./results { Results, Tally }
-import ./shares { Member }
-import ./state { State }
+import ./state { InTest, State }
 
 // A generator, along with its test and its place in the crew.
 pub data Seat { test_id: Text, run: LoadTest, number: Size, generator: Generator }
+
+pub spec fn Seat.is_stored_in(self, state: State) -> Bool {
+  identical(state.tests.row(@test_id), some(@run))
+    and identical(state.generators.row((@test_id, @number)), some(@generator))
+}
 
 pub data Share { interval: Size, starts_at: Moment, ends_at: Moment, rate: Rate }
 pub data Instructions { expires_at: Moment, shares: List<Share> = [] }
@@ -15,6 +20,7 @@ pub data Instructions { expires_at: Moment, shares: List<Share> = [] }
 // Renews the generator's instructions, and divides again each interval that they cover. Nothing
 // runs in the background: a silent generator's share moves when one of the others polls.
 pub fn poll(edit state: State, seat: Seat, now: Moment) -> Instructions {
+  proved require seat.is_stored_in(state)
   claim every share in result.shares {
     now < share.starts_at and share.ends_at <= result.expires_at
   }
@@ -29,11 +35,11 @@ pub fn poll(edit state: State, seat: Seat, now: Moment) -> Instructions {
   claim every share in result.shares {
     state.shares.row((seat.test_id, share.interval)) is some(rates)
       and rates.get(seat.number) == share.rate
-      and is_fair_division(
+      and division.is_fair(
         rates,
         planned: seat.run.plan.load_at(share.interval).rate,
-        crew: crew_of(state, seat.test_id),
-        earlier: (old state).shares.row((seat.test_id, share.interval)) else [],
+        crew: division.crew_of(state, seat.test_id),
+        earlier: rates_in(old state, (seat.test_id, share.interval)),
         now: now,
       )
   }
@@ -53,6 +59,14 @@ pub fn poll(edit state: State, seat: Seat, now: Moment) -> Instructions {
     result.shares.is_empty()
   }
 
+  // No other interval's shares change, in this test or any other.
+  claim every key: InTest {
+    identical(state.shares.row(key), (old state).shares.row(key))
+      or (key.0 == seat.test_id
+        and (any share in result.shares { share.interval == key.1 })
+        and division.respects_crew(old state, key, rates_in(state, key), now))
+  }
+
   // It renews its own instructions, and nobody else's.
   claim if seat.run.phase(now) is :waiting | :running {
     state.generators.differs_only_at((old state).generators, (seat.test_id, seat.number))
@@ -66,105 +80,19 @@ pub fn poll(edit state: State, seat: Seat, now: Moment) -> Instructions {
   expires_at = now + run.step() * run.plan.lease_intervals
   state.generators.put((test_id, number), seat.generator.renewed(expires_at))
   times = run.timetable() else return Instructions { expires_at }
-  crew = crew_of(state, test_id)
-  var given = List<Share>()
   covered = times.intervals_within(now, expires_at)
-  for at, interval in covered {
-    invariant given.size == at and every i in 0..at { given[i].interval == covered[i] }
-    invariant every i in at..covered.size {
-      identical(
-        state.shares.row((test_id, covered[i])),
-        (old state).shares.row((test_id, covered[i])),
-      )
-    }
-
-    invariant every share in given {
-      state.shares.row((test_id, share.interval)) is some(rates)
-        and rates.get(number) == share.rate
-        and is_fair_division(
-          rates,
-          run.plan.load_at(share.interval).rate,
-          crew,
-          (old state).shares.row((test_id, share.interval)) else [],
-          now,
-        )
-    }
-
-    earlier = state.shares.get((test_id, interval)) else []
-    rates = divided(run.plan.load_at(interval).rate, crew, earlier, now)
-    if rates != earlier { state.shares.put((test_id, interval), rates) }
-    given.push(Share {
+  division.divide_again(edit state, test_id, run.plan, covered, now)
+  given = covered.map(interval => {
+    rates = state.shares.get((test_id, interval)) else panic("it has just been divided")
+    Share {
       interval,
       starts_at: times.start_of(interval),
       ends_at: times.end_of(interval),
       rate: rates[number],
-    })
-  }
+    }
+  })
 
   Instructions { expires_at, shares: given }
-}
-
-// All of a test's generators, each at the position of its number.
-fn crew_of(state: State, test_id: Str) -> List<Generator> {
-  claim result.size == state.generators.count_in(:under(test_id))
-  claim every number, member in result { state.generators.row((test_id, number)) == member }
-
-  List.filled_by(state.generators.count_under(test_id), number => {
-    state.generators.get((test_id, number))
-      else panic("generators are numbered from 0, with no gaps")
-  })
-}
-
-fn divided(planned: Rate, crew: [Generator], earlier: [Rate], now: Moment) -> List<Rate> {
-  claim is_fair_division(result, planned, crew, earlier, now)
-
-  shares.divide(planned, members(crew, earlier, now))
-}
-
-// What `shares.divide` promises, said of the stored generators. This calls none of the code that
-// feeds it, so that a slip there fails the proof.
-spec fn is_fair_division(
-  rates: [Rate],
-  planned: Int,
-  crew: [Generator],
-  earlier: [Rate],
-  now: Moment,
-) -> Bool {
-  numbers = range_list(0, crew.size)
-  needs_no_strain =
-    planned <= numbers.sum(i => comfortable_rate(crew[i], earlier.get(i) else 0, now))
-  rates.size == crew.size
-    and rates.sum() == min(planned, crew.sum(member => usable_capacity(member, now)))
-    and every i, member in crew {
-      rates[i] <= usable_capacity(member, now)
-        and (has_expired(member, now) or rates[i] >= (earlier.get(i) else 0))
-        and (not needs_no_strain
-          or rates[i] <= comfortable_rate(member, earlier.get(i) else 0, now))
-    }
-}
-
-spec fn has_expired(member: Generator, now: Moment) -> Bool { (member.expires_at else now) <= now }
-
-spec fn usable_capacity(member: Generator, now: Moment) -> Int {
-  if has_expired(member, now) { 0 } else { member.capacity }
-}
-
-spec fn comfortable_rate(member: Generator, held: Int, now: Moment) -> Int {
-  if has_expired(member, now) {
-    0
-  } else {
-    max(held, member.overload?.sustained else member.capacity)
-  }
-}
-
-// Those who enrolled after the interval was last divided have no share of it yet.
-fn members(crew: [Generator], rates: [Rate], now: Moment) -> List<Member> {
-  List.filled_by(crew.size, number => Member {
-    share: rates.get(number) else 0,
-    capacity: crew[number].capacity,
-    sustained: crew[number].sustained_rate(),
-    is_live: crew[number].is_live(now),
-  })
 }
 
 pub type Refusal = too_early | not_assigned | already_reported
@@ -178,9 +106,10 @@ pub fn record(
   tallies: [Tally],
   now: Moment,
 ) {
+  proved require seat.is_stored_in(state)
   spec key = (seat.test_id, Int(interval))
   spec earlier = (old state).results.row(key) else Results(seat.run.plan.actions.size)
-  spec share = share_of(old state, seat.test_id, interval, seat.number)
+  spec share = rates_in(old state, key).get(seat.number) else 0
   claim succeeds
     == (seat.run.timetable() is some(times)
       and times.end_of(interval) <= now
@@ -204,6 +133,12 @@ pub fn record(
         == seat.generator.judged(seat.run.plan, interval, effort)
   }
 
+  claim if succeeds {
+    state.results.row(key) is some(combined)
+      and (every number, effort in earlier.efforts { combined.efforts.get(number) == effort })
+      and (combined.adds_up() or not earlier.adds_up())
+  }
+
   Seat { test_id, run, number, .. } = seat
   if not (run.timetable() is some(times) and times.end_of(interval) <= now) {
     fail Refusal.too_early
@@ -218,8 +153,4 @@ pub fn record(
 
   effort = combined.efforts.get(number) else panic("it has just been added")
   state.generators.put((test_id, number), seat.generator.judged(run.plan, interval, effort))
-}
-
-spec fn share_of(state: State, test_id: Text, interval: Int, number: Int) -> Int {
-  if state.shares.row((test_id, interval)) is some(rates) { rates.get(number) else 0 } else { 0 }
 }

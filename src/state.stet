@@ -77,48 +77,96 @@ pub State is saved_state.Stored {
     // A new table won't compile until it's listed here.
     State { targets: _, tests: _, generators: _, shares: _, results: _ } = after
 
-    tx.guard_rule(
+    kept_approvals = tx.keeps_rule(
       "only an administrator approves or revokes a target",
       tx.role >= admin_role or decides_no_approval(before, after),
     )
-    tx.guard_rule("a target keeps its origin and its owner", keeps_targets(before, after))
+    proved require kept_approvals
+
+    kept_targets =
+      tx.keeps_rule("a target keeps its origin and its owner", keeps_targets(before, after))
+    proved require kept_targets
+
+    kept_tests =
+      tx.keeps_rule("what has been set in a test never changes", keeps_tests(before, after))
+    proved require kept_tests
+
+    kept_running = tx.keeps_rule(
+      "a test isn't removed while it runs",
+      keeps_running_tests(before, after, tx.now),
+    )
+    proved require kept_running
+
+    kept_generators = tx.keeps_rule(
+      "a generator keeps its place and its capacity, and its expiry never moves earlier",
+      keeps_generators(before, after),
+    )
+    proved require kept_generators
+
+    kept_plans = tx.keeps_rule(
+      "shares never add up to more than the planned rate",
+      shares_fit_plans(before, after),
+    )
+    proved require kept_plans
+
+    kept_capacities = tx.keeps_rule(
+      "no share is over its generator's capacity",
+      shares_fit_capacities(before, after),
+    )
+    proved require kept_capacities
+
+    kept_ahead = tx.keeps_rule(
+      "shares change only while a test runs, before their interval begins",
+      shares_change_ahead(before, after, tx.now),
+    )
+    proved require kept_ahead
+
+    kept_live_shares = tx.keeps_rule(
+      "a share is lowered only after its generator's instructions expire",
+      live_shares_are_kept(before, after, tx.now),
+    )
+    proved require kept_live_shares
+
+    is_approved = runs_are_approved(before, after)
+    tx.guard_rule("a test runs only against an approved target", is_approved)
+    is_counted_once = counts_once(before, after)
+    tx.guard_rule("each generator's interval is counted once", is_counted_once)
+
+    // The proofs of those two need to know about rows that were saved earlier.
+    if not tx.skips_proof {
+      proved require if before.is_all_approved() { after.is_all_approved() and is_approved }
+      proved require if before.all_adds_up() { after.all_adds_up() and is_counted_once }
+    }
+
+    // Routes leave it to these two to refuse a request.
     tx.guard_rule(
       "an engineer has at most 1,000 targets",
       after.targets.count_by(it => it.owner, tx.user_id) <= 1_000,
       message: "You have too many targets.",
     )
-
-    tx.guard_rule("what has been set in a test never changes", keeps_tests(before, after))
-    tx.guard_rule("a test isn't removed while it runs", keeps_running_tests(before, after, tx.now))
-    tx.guard_rule("a test runs only against an approved target", runs_are_approved(before, after))
     tx.guard_rule(
       "an engineer has at most 200 tests",
       after.tests.count_by(it => it.owner, tx.user_id) <= 200,
       message: "You have too many tests.",
     )
-
-    tx.guard_rule(
-      "a generator keeps its place and its capacity, and its expiry never moves earlier",
-      keeps_generators(before, after),
-    )
-
-    tx.guard_rule(
-      "shares never add up to more than the planned rate",
-      shares_fit_plans(before, after),
-    )
-    tx.guard_rule("no share is over its generator's capacity", shares_fit_capacities(before, after))
-    tx.guard_rule(
-      "shares change only while a test runs, before their interval begins",
-      shares_change_ahead(before, after, tx.now),
-    )
-    tx.guard_rule(
-      "a share is lowered only after its generator's instructions expire",
-      live_shares_are_kept(before, after, tx.now),
-    )
-
-    tx.guard_rule("each generator's interval is counted once", counts_once(before, after))
   }
 }
+
+pub spec fn State.is_all_approved(self) -> Bool {
+  every id: Text {
+    if @tests.row(id) is some(run) and run.starts_at is not none and run.stopped_at is none {
+      @targets.row(run.target)?.approval == :approved
+    }
+  }
+}
+
+pub spec fn State.all_adds_up(self) -> Bool {
+  every key: InTest {
+    if @results.row(key) is some(row) { row.adds_up() }
+  }
+}
+
+pub proof fn new_state_is_valid() { claim State {}.is_all_approved() and State {}.all_adds_up() }
 
 fn decides_no_approval(before: State, after: State) -> Bool {
   after.targets.all_new_values(before.targets, row => row.approval, it => it is :pending)
@@ -216,7 +264,12 @@ fn counts_once(before: State, after: State) -> Bool {
       true
     }
 
-    keeps_efforts
-      and row.tallies.sum(tally => tally.sent()) == row.efforts.values().sum(effort => effort.sent)
+    keeps_efforts and counts_match_efforts(row)
   })
+}
+
+fn counts_match_efforts(row: Results) -> Bool {
+  claim result == row.adds_up()
+
+  row.tallies.sum(tally => tally.sent()) == row.efforts.values().sum(effort => effort.sent)
 }

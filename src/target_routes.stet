@@ -5,6 +5,7 @@ import server/http { Created, Reply, Request, Response, SignedIn, Staff }
 import server/members { Members }
 import server/verbs { Verbs }
 import ./access
+import ./load_test { LoadTest }
 import ./paging { Page, Wanted }
 import ./state { database, State }
 import ./target { Approval, Name, Origin, Target }
@@ -65,7 +66,7 @@ fn decide(admin: Staff<Text>, request: Request, id: Str, approval: Approval) -> 
   database.write(request, admin, (state, tx) => {
     target = Target { ..error.found(state.targets.get(id)), approval }
     state.targets.put(id, target)
-    if approval is :revoked {
+    if approval is not :approved {
       tx.allow_when_full()
       stop_tests(edit state, id, tx.now)
     }
@@ -75,7 +76,29 @@ fn decide(admin: Staff<Text>, request: Request, id: Str, approval: Approval) -> 
 }
 
 fn stop_tests(edit state: State, target: Str, now: Moment) {
-  for id in state.tests.all_with_key(it => it.target, target).keys() {
+  claim only_stops_tests(old state, state, now)
+  claim every id: Text {
+    if state.tests.row(id) is some(run) and run.target == target { not run.is_armed() }
+  }
+
+  ids = state.tests.all_with_key(it => it.target, target).keys()
+  prove every id: Text {
+    if state.tests.row(id) is some(run) and run.target == target { ids.has(id) }
+  }
+
+  for done, id in ids {
+    invariant only_stops_tests(old state, state, now)
+    invariant every i in 0..done { state.tests.row(ids[i]) is some(run) and not run.is_armed() }
+
     _ = state.tests.update(id, run => if run.is_armed() { run.stop(now) })
+  }
+}
+
+spec fn only_stops_tests(before: State, after: State, now: Moment) -> Bool {
+  every id: Text {
+    identical(after.tests.row(id), before.tests.row(id))
+      or (before.tests.row(id) is some(run)
+        and run.is_armed()
+        and identical(after.tests.row(id), some(LoadTest { ..run, stopped_at: now })))
   }
 }

@@ -1,0 +1,136 @@
+// Divides intervals among a test's stored generators, and stores the shares.
+import ./generator { Generator }
+import ./plan { Plan, Rate }
+import ./shares { Member }
+import ./state { InTest, State }
+
+pub fn divide_again(edit state: State, test_id: Str, plan: Plan, intervals: [Size], now: Moment) {
+  proved require every j, interval in intervals {
+    every i in 0..j { intervals[i] < interval }
+  }
+
+  claim every interval in intervals {
+    is_fair(
+      rates_in(state, (test_id, interval)),
+      plan.load_at(interval).rate,
+      crew_of(state, test_id),
+      rates_in(old state, (test_id, interval)),
+      now,
+    )
+  }
+
+  claim every key: InTest {
+    identical(state.shares.row(key), (old state).shares.row(key))
+      or (key.0 == test_id
+        and (any interval in intervals { interval == key.1 })
+        and respects_crew(old state, key, rates_in(state, key), now))
+  }
+
+  crew = crew_of(state, test_id)
+  for at, interval in intervals {
+    invariant every done in intervals[..at] {
+      is_fair(
+        rates_in(state, (test_id, done)),
+        plan.load_at(done).rate,
+        crew,
+        rates_in(old state, (test_id, done)),
+        now,
+      )
+    }
+
+    invariant every key: InTest {
+      identical(state.shares.row(key), (old state).shares.row(key))
+        or (key.0 == test_id
+          and (any i in 0..at { intervals[i] == key.1 })
+          and respects_crew(old state, key, rates_in(state, key), now))
+    }
+
+    earlier = state.shares.get((test_id, interval)) else []
+    prove earlier == rates_in(old state, (test_id, interval))
+    rates = divided(plan.load_at(interval).rate, crew, earlier, now)
+    prove respects_crew(old state, (test_id, interval), rates, now)
+    if rates != earlier { state.shares.put((test_id, interval), rates) }
+  }
+}
+
+// All of a test's generators, each at the position of its number.
+pub fn crew_of(state: State, test_id: Str) -> List<Generator> {
+  claim result.size == state.generators.count_in(:under(test_id))
+  claim every number, member in result { state.generators.row((test_id, number)) == member }
+
+  List.filled_by(state.generators.count_under(test_id), number => {
+    state.generators.get((test_id, number))
+      else panic("generators are numbered from 0, with no gaps")
+  })
+}
+
+fn divided(planned: Rate, crew: [Generator], earlier: [Rate], now: Moment) -> List<Rate> {
+  require holders_have_polled(crew, earlier)
+  claim is_fair(result, planned, crew, earlier, now)
+
+  shares.divide(planned, members(crew, earlier, now))
+}
+
+fn holders_have_polled(crew: [Generator], rates: [Rate]) -> Bool {
+  rates.size <= crew.size
+    and every number, rate in rates { rate == 0 or crew[number].expires_at is not none }
+}
+
+// Those who enrolled after the interval was last divided have no share of it yet.
+fn members(crew: [Generator], rates: [Rate], now: Moment) -> List<Member> {
+  List.filled_by(crew.size, number => Member {
+    share: rates.get(number) else 0,
+    capacity: crew[number].capacity,
+    sustained: crew[number].sustained_rate(),
+    is_live: crew[number].is_live(now),
+  })
+}
+
+pub spec fn rates_in(state: State, key: InTest) -> [Rate] { state.shares.row(key) else [] }
+
+// What `shares.divide` promises, said of the stored generators. This calls none of the code that
+// feeds it, so that a slip there fails the proof.
+pub spec fn is_fair(
+  rates: [Rate],
+  planned: Int,
+  crew: [Generator],
+  earlier: [Rate],
+  now: Moment,
+) -> Bool {
+  numbers = range_list(0, crew.size)
+  needs_no_strain =
+    planned <= numbers.sum(i => comfortable_rate(crew[i], earlier.get(i) else 0, now))
+  rates.size == crew.size
+    and rates.sum() == min(planned, crew.sum(member => usable_capacity(member, now)))
+    and every i, member in crew {
+      rates[i] <= usable_capacity(member, now)
+        and (has_expired(member, now) or rates[i] >= (earlier.get(i) else 0))
+        and (not needs_no_strain
+          or rates[i] <= comfortable_rate(member, earlier.get(i) else 0, now))
+    }
+}
+
+spec fn has_expired(member: Generator, now: Moment) -> Bool { (member.expires_at else now) <= now }
+
+spec fn usable_capacity(member: Generator, now: Moment) -> Int {
+  if has_expired(member, now) { 0 } else { member.capacity }
+}
+
+spec fn comfortable_rate(member: Generator, held: Int, now: Moment) -> Int {
+  if has_expired(member, now) {
+    0
+  } else {
+    max(held, member.overload?.sustained else member.capacity)
+  }
+}
+
+// What `State.rules` needs of an interval's new shares.
+pub spec fn respects_crew(before: State, key: InTest, rates: [Rate], now: Moment) -> Bool {
+  (every number, rate in rates {
+    rate <= (before.generators.row((key.0, number))?.capacity else 0)
+  })
+    and every number, rate in rates_in(before, key) {
+      (rates.get(number) else 0) >= rate
+        or (before.generators.row((key.0, number))?.expires_at is some(expiry) and expiry <= now)
+    }
+}
