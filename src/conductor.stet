@@ -4,7 +4,7 @@ import ./generator { Generator }
 import ./load_test { LoadTest }
 import ./plan { Rate }
 import ./results { Results, Tally }
-import ./state { InTest, State }
+import ./state { InTest, Instruction, State }
 
 // A generator, along with its test and its place in the crew.
 pub data Seat { test_id: Text, run: LoadTest, number: Size, generator: Generator }
@@ -29,6 +29,12 @@ pub fn poll(edit state: State, seat: Seat, now: Moment) -> Instructions {
   claim every share in result.shares {
     state.generators.row((seat.test_id, seat.number))?.expires_at is some(expiry)
       and share.ends_at <= expiry
+      and state.has_reserved(Instruction {
+        test_id: seat.test_id,
+        number: seat.number,
+        interval: share.interval,
+        rate: share.rate,
+      })
   }
 
   // It's given its stored share of each interval, and those add up as the spec promises.

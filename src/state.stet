@@ -136,6 +136,7 @@ pub State is saved_state.Stored {
     if not tx.skips_proof {
       proved require if before.is_all_approved() { after.is_all_approved() and is_approved }
       proved require if before.all_adds_up() { after.all_adds_up() and is_counted_once }
+      proved require honors_instructions(before, after)
     }
 
     // Routes leave it to these two to refuse a request.
@@ -163,6 +164,30 @@ pub spec fn State.is_all_approved(self) -> Bool {
 pub spec fn State.all_adds_up(self) -> Bool {
   every key: InTest {
     if @results.row(key) is some(row) { row.adds_up() }
+  }
+}
+
+pub data Instruction { test_id: Text, number: Size, interval: Size, rate: Rate }
+
+// Whether that load is in the generator's stored share, and can't expire before the interval
+// begins.
+pub spec fn State.has_reserved(self, told: Instruction) -> Bool {
+  @tests.row(told.test_id) is some(run)
+    and run.timetable() is some(times)
+    and @generators.row((told.test_id, told.number))?.expires_at is some(expiry)
+    and times.start_of(told.interval) <= expiry
+    and @shares.row((told.test_id, told.interval)) is some(rates)
+    and told.rate <= (rates.get(told.number) else 0)
+}
+
+// What a generator has been told to send is never given to another, whatever the clock does. So
+// however many replies are lost, the instructions that a crew holds can't add up to more than the
+// stored shares.
+spec fn honors_instructions(before: State, after: State) -> Bool {
+  every told: Instruction {
+    if before.has_reserved(told) and after.tests.row(told.test_id) is not none {
+      after.has_reserved(told)
+    }
   }
 }
 
