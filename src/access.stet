@@ -5,6 +5,7 @@ import error
 import server/auth
 import server/http { SignedIn }
 import server/members
+import server/saved_state { Tx }
 import ./conductor { Seat }
 import ./load_test { LoadTest }
 import ./state { State, admin_role, database }
@@ -48,30 +49,43 @@ pub fn own_seat(state: State, caller: SignedIn<Text>) -> Seat {
   Seat { test_id, run, number, generator: error.found(state.generators.get((test_id, number))) }
 }
 
-pub fn is_admin(caller: SignedIn<Text>) -> Bool { caller.role >= admin_role }
+// The engineer or administrator who is asking.
+pub type Person { pub readonly id: Text, role: Int }
 
-fn may_see(caller: SignedIn<Text>, owner: Str) -> Bool { caller.id == owner or is_admin(caller) }
+pub fn reader(caller: SignedIn<Text>) -> Person { Person { id: caller.id, role: caller.role } }
 
-pub fn visible_target(state: State, caller: SignedIn<Text>, id: Str) -> Target {
-  claim if succeeds { result.owner == caller.id or caller.role >= admin_role }
+// `State.rules` goes by the change's user, and a proof doesn't know that that's the caller.
+pub fn writer(tx: Tx) -> Person { Person { id: tx.user_id, role: tx.role } }
+
+pub fn Person.is_admin(self) -> Bool { @role >= admin_role }
+
+fn Person.may_see(self, owner: Str) -> Bool { @id == owner or @is_admin() }
+
+pub fn visible_target(state: State, person: Person, id: Str) -> Target {
+  claim succeeds
+    == (state.targets.row(id) is some(row)
+      and (row.owner == person.id or person.role >= admin_role))
+  claim if succeeds { identical(state.targets.row(id), some(result)) }
 
   found = error.found(state.targets.get(id))
-  if not may_see(caller, found.owner) { fail error.not_found() }
+  if not person.may_see(found.owner) { fail error.not_found() }
   found
 }
 
 // Whoever can see a test may also stop it.
-pub fn visible_test(state: State, caller: SignedIn<Text>, id: Str) -> LoadTest {
-  claim if succeeds { result.owner == caller.id or caller.role >= admin_role }
+pub fn visible_test(state: State, person: Person, id: Str) -> LoadTest {
+  claim succeeds
+    == (state.tests.row(id) is some(row) and (row.owner == person.id or person.role >= admin_role))
+  claim if succeeds { identical(state.tests.row(id), some(result)) }
 
   found = error.found(state.tests.get(id))
-  if not may_see(caller, found.owner) { fail error.not_found() }
+  if not person.may_see(found.owner) { fail error.not_found() }
   found
 }
 
 // For what even an administrator may not do with someone else's row.
-pub fn check_owner(caller: SignedIn<Text>, owner: Str) {
-  if caller.id != owner {
+pub fn check_owner(person: Person, owner: Str) {
+  if person.id != owner {
     fail error.forbidden("only its owner may do that", code: "not_owner")
   }
 }

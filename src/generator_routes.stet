@@ -61,7 +61,7 @@ data Crew is Json { generators: List<GeneratorView> }
 fn list(caller: SignedIn<Text>, request: Request, id: Str) -> Crew {
   now = Clock.now()
   database.read(request, state => {
-    _ = access.visible_test(state, caller, id)
+    _ = access.visible_test(state, access.reader(caller), id)
     rows = state.generators.all().under(id)
     Crew { generators: rows.map(row => view(row.key().1, row.value(), now)) }
   })

@@ -48,7 +48,8 @@ data NewTest is Json { name: Name, target: Text, plan: Plan }
 fn define(caller: SignedIn<Text>, request: Request, new: NewTest) -> Response {
   if new.plan.flaw() is some(flaw) { fail error.bad_request("{flaw.message}", code: "bad_plan") }
   database.write(request, caller, (state, tx) => {
-    access.check_owner(caller, access.visible_target(state, caller, new.target).owner)
+    person = access.writer(tx)
+    access.check_owner(person, access.visible_target(state, person, new.target).owner)
     check_approved(state, new.target)
     id = tx.new_id()
     key = auth.new_token()
@@ -69,20 +70,26 @@ fn list(caller: SignedIn<Text>, request: Request, wanted: Wanted) -> Page<TestVi
   now = Clock.now()
   database.read(request, state => {
     all = state.tests.all_by(it => it.owner)
-    rows = if access.is_admin(caller) { all } else { all.from(caller.id).through(caller.id) }
+    rows = if access.reader(caller).is_admin() {
+      all
+    } else {
+      all.from(caller.id).through(caller.id)
+    }
+
     page = rows.page(wanted.from, wanted.limit, (id, run) => view(id, run, now))
     Page { items: page.items, next: page.next }
   })
 }
 
 fn show(caller: SignedIn<Text>, id: Str) -> TestView {
-  view(id, access.visible_test(database.state(), caller, id), Clock.now())
+  view(id, access.visible_test(database.state(), access.reader(caller), id), Clock.now())
 }
 
 fn start(caller: SignedIn<Text>, request: Request, id: Str) -> Response {
   database.write(request, caller, (state, tx) => {
-    var run = access.visible_test(state, caller, id)
-    access.check_owner(caller, run.owner)
+    person = access.writer(tx)
+    var run = access.visible_test(state, person, id)
+    access.check_owner(person, run.owner)
     if run.phase(tx.now) is not :waiting {
       fail error.conflict("a test runs only once", code: "not_waiting")
     }
@@ -97,7 +104,7 @@ fn start(caller: SignedIn<Text>, request: Request, id: Str) -> Response {
 fn stop(caller: SignedIn<Text>, request: Request, id: Str) -> Response {
   database.write(request, caller, (state, tx) => {
     tx.allow_when_full()
-    var run = access.visible_test(state, caller, id)
+    var run = access.visible_test(state, access.writer(tx), id)
     run.stop(tx.now)
     state.tests.put(id, run)
     http.json_of(200, view(id, run, tx.now))
@@ -106,8 +113,9 @@ fn stop(caller: SignedIn<Text>, request: Request, id: Str) -> Response {
 
 fn delete(caller: SignedIn<Text>, request: Request, id: Str) -> Response {
   database.write(request, caller, (state, tx) => {
-    run = access.visible_test(state, caller, id)
-    access.check_owner(caller, run.owner)
+    person = access.writer(tx)
+    run = access.visible_test(state, person, id)
+    access.check_owner(person, run.owner)
     if run.phase(tx.now) is :running {
       fail error.conflict("stop the test first", code: "still_running")
     }

@@ -83,7 +83,7 @@ fn record(caller: SignedIn<Text>, request: Request, new: NewResult) -> Response 
 fn show_report(caller: SignedIn<Text>, request: Request, id: Str) -> Report {
   now = Clock.now()
   database.read(request, state => {
-    run = access.visible_test(state, caller, id)
+    run = access.visible_test(state, access.reader(caller), id)
     times =
       run.timetable() else fail error.conflict("the test hasn't been started", code: "not_started")
     report.build(state, id, run, times, now)

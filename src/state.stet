@@ -91,6 +91,12 @@ pub State is saved_state.Stored {
       tx.keeps_rule("what has been set in a test never changes", keeps_tests(before, after))
     proved require kept_tests
 
+    kept_owners = tx.keeps_rule(
+      "only its owner changes a target or a test, but for an administrator's approval or stop",
+      owners_make_changes(before, after, tx.user_id, is_admin: tx.role >= admin_role),
+    )
+    proved require kept_owners
+
     kept_running = tx.keeps_rule(
       "a test isn't removed while it runs",
       keeps_running_tests(before, after, tx.now),
@@ -214,6 +220,17 @@ fn keeps_tests(before: State, after: State) -> Bool {
       and (earlier.stopped_at is none
         or (run.stopped_at == earlier.stopped_at and run.starts_at == earlier.starts_at))
   })
+}
+
+fn owners_make_changes(before: State, after: State, user: Str, is_admin: Bool) -> Bool {
+  after.targets.all_changes(
+    before.targets,
+    (_, was, new) => is_admin or (was else new)?.owner == user,
+  )
+    and after.tests.all_changes(before.tests, (_, was, new) => {
+      if (was else new)?.owner == user { return true }
+      is_admin and was is some(run) and new == LoadTest { ..run, stopped_at: new?.stopped_at }
+    })
 }
 
 fn keeps_running_tests(before: State, after: State, now: Moment) -> Bool {

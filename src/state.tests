@@ -14,6 +14,7 @@ fn broken_rule(before: State, take tx: Tx, make_edit: fn(edit State)) -> Text? {
 }
 
 fn as_ann() -> Tx { saved_state.fake_tx("ann", Moment.epoch()) }
+fn as_bo(role: Int = 0) -> Tx { saved_state.fake_tx("bo", Moment.epoch(), role) }
 fn as_admin() -> Tx { saved_state.fake_tx("root", Moment.epoch(), admin_role) }
 
 const shop = Target { owner: "ann", name: "shop", origin: "https://staging.example" }
@@ -90,6 +91,29 @@ test "what has been set in a test never changes" {
   expect rule_broken_by_edit(stopped, LoadTest { ..stopped, stopped_at: Moment.epoch() + 21s })
     == rule
   expect rule_broken_by_edit(LoadTest { ..stopped, starts_at: none }, stopped) == rule
+}
+
+test "only its owner changes a target or a test, but for an administrator's approval or stop" {
+  rule = "only its owner changes a target or a test, but for an administrator's approval or stop"
+  waiting = LoadTest { ..started_test(), starts_at: none }
+  var before = with_started_test()
+  before.tests.put("sale", waiting)
+  expect broken_rule(before, as_bo(), state => state.targets.put("bank", shop)) == rule
+  expect broken_rule(before, as_bo(), state => state.targets.put("shop", Target {
+    ..shop,
+    name: "mine",
+  })) == rule
+
+  stopped = LoadTest { ..waiting, stopped_at: Moment.epoch() }
+  expect broken_rule(before, as_bo(), state => state.tests.put("sale", stopped)) == rule
+  expect broken_rule(before, as_admin(), state => state.tests.put("sale", stopped)) is none
+
+  for role in [0, admin_role] {
+    expect broken_rule(before, as_bo(role), state => state.tests.put("new", waiting)) == rule
+    expect broken_rule(before, as_bo(role), state => state.tests.put("sale", started_test()))
+      == rule
+    expect broken_rule(before, as_bo(role), state => state.remove_test("sale")) == rule
+  }
 }
 
 fn rule_broken_by_removal(elapsed: Duration) -> Text? {

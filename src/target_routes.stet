@@ -41,7 +41,12 @@ fn register(caller: SignedIn<Text>, request: Request, new: NewTarget) -> Respons
 fn list(caller: SignedIn<Text>, request: Request, wanted: Wanted) -> Page<TargetView> {
   page = database.read(request, state => {
     all = state.targets.all_by(it => it.owner)
-    rows = if access.is_admin(caller) { all } else { all.from(caller.id).through(caller.id) }
+    rows = if access.reader(caller).is_admin() {
+      all
+    } else {
+      all.from(caller.id).through(caller.id)
+    }
+
     rows.page(wanted.from, wanted.limit, (id, target) => (id, target))
   })
 
@@ -50,7 +55,7 @@ fn list(caller: SignedIn<Text>, request: Request, wanted: Wanted) -> Page<Target
 }
 
 fn show(caller: SignedIn<Text>, id: Str) -> TargetView {
-  target = access.visible_target(database.state(), caller, id)
+  target = access.visible_target(database.state(), access.reader(caller), id)
   view(id, target, database.members())
 }
 
