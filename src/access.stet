@@ -6,8 +6,10 @@ import server/auth
 import server/http { SignedIn }
 import server/members
 import server/saved_state { Tx }
+import server/store
 import ./conductor { Seat }
 import ./load_test { LoadTest }
+import ./paging { Wanted }
 import ./state { State, admin_role, database }
 import ./target { Target }
 
@@ -50,14 +52,14 @@ pub fn own_seat(state: State, caller: SignedIn<Text>) -> Seat {
 }
 
 // The engineer or administrator who is asking.
-pub type Person { pub readonly id: Text, role: Int }
+pub type Person { pub readonly id: Text, pub readonly role: Int }
 
 pub fn reader(caller: SignedIn<Text>) -> Person { Person { id: caller.id, role: caller.role } }
 
 // `State.rules` goes by the change's user, and a proof doesn't know that that's the caller.
 pub fn writer(tx: Tx) -> Person { Person { id: tx.user_id, role: tx.role } }
 
-pub fn Person.is_admin(self) -> Bool { @role >= admin_role }
+fn Person.is_admin(self) -> Bool { @role >= admin_role }
 
 fn Person.may_see(self, owner: Str) -> Bool { @id == owner or @is_admin() }
 
@@ -81,6 +83,28 @@ pub fn visible_test(state: State, person: Person, id: Str) -> LoadTest {
   found = error.found(state.tests.get(id))
   if not person.may_see(found.owner) { fail error.not_found() }
   found
+}
+
+pub fn visible_targets(state: State, person: Person, wanted: Wanted) -> store.Page<(Text, Target)> {
+  claim every (_, row) in result.items { row.owner == person.id or person.role >= admin_role }
+
+  Wanted { from, limit } = wanted
+  if person.is_admin() {
+    state.targets.all_by(it => it.owner).page(from, limit, (id, row) => (id, row))
+  } else {
+    state.targets.all_with_key(it => it.owner, person.id).page(from, limit, (id, row) => (id, row))
+  }
+}
+
+pub fn visible_tests(state: State, person: Person, wanted: Wanted) -> store.Page<(Text, LoadTest)> {
+  claim every (_, row) in result.items { row.owner == person.id or person.role >= admin_role }
+
+  Wanted { from, limit } = wanted
+  if person.is_admin() {
+    state.tests.all_by(it => it.owner).page(from, limit, (id, row) => (id, row))
+  } else {
+    state.tests.all_with_key(it => it.owner, person.id).page(from, limit, (id, row) => (id, row))
+  }
 }
 
 // For what even an administrator may not do with someone else's row.

@@ -68,17 +68,8 @@ fn define(caller: SignedIn<Text>, request: Request, new: NewTest) -> Response {
 
 fn list(caller: SignedIn<Text>, request: Request, wanted: Wanted) -> Page<TestView> {
   now = Clock.now()
-  database.read(request, state => {
-    all = state.tests.all_by(it => it.owner)
-    rows = if access.reader(caller).is_admin() {
-      all
-    } else {
-      all.from(caller.id).through(caller.id)
-    }
-
-    page = rows.page(wanted.from, wanted.limit, (id, run) => view(id, run, now))
-    Page { items: page.items, next: page.next }
-  })
+  page = database.read(request, state => access.visible_tests(state, access.reader(caller), wanted))
+  Page { items: page.items.map(((id, run)) => view(id, run, now)), next: page.next }
 }
 
 fn show(caller: SignedIn<Text>, id: Str) -> TestView {

@@ -12,6 +12,7 @@ import ./access
 import ./accounts
 import ./generator_routes
 import ./load_test_routes
+import ./privacy
 import ./result_routes
 import ./state { admin_role, database }
 import ./target_routes

@@ -39,17 +39,8 @@ fn register(caller: SignedIn<Text>, request: Request, new: NewTarget) -> Respons
 }
 
 fn list(caller: SignedIn<Text>, request: Request, wanted: Wanted) -> Page<TargetView> {
-  page = database.read(request, state => {
-    all = state.targets.all_by(it => it.owner)
-    rows = if access.reader(caller).is_admin() {
-      all
-    } else {
-      all.from(caller.id).through(caller.id)
-    }
-
-    rows.page(wanted.from, wanted.limit, (id, target) => (id, target))
-  })
-
+  page =
+    database.read(request, state => access.visible_targets(state, access.reader(caller), wanted))
   people = database.members()
   Page { items: page.items.map(((id, target)) => view(id, target, people)), next: page.next }
 }

@@ -1,0 +1,71 @@
+import json { Json }
+import server/scenarios { TestClient, anonymous, wait }
+import server/two_worlds
+import ./paging { Page }
+import ./scenes { add_generator, log_in, new_test, plateau, send_result, sign_up, with_server }
+
+with scenarios
+
+test "Bo can't tell that Ann has run a test" {
+  set_time_limit(120s)
+  two_worlds.run(with_server, worlds => {
+    (ann, bo) = (sign_up("ann"), sign_up("bo"))
+    own = new_test(bo, plateau(100, 60))
+    east = add_generator(own, 100)
+    outsiders = [bo, own.enroller, east, anonymous()]
+    secret = worlds.secretly(owner: ann, outsiders: outsiders, () => {
+      sale = new_test(ann, plateau(100, 60))
+      west = add_generator(sale, 100)
+      started = ann.post("{sale.path}/start", "")
+      _ = west.post("/poll", "")
+      wait(16s)
+      expect send_result(west, 0, rate: 100, sent: 500).status() == 204
+      started
+    })
+
+    _ = bo.post("{own.path}/start", "")
+    _ = east.post("/poll", "")
+    wait(16s)
+    expect send_result(east, 0, rate: 100, sent: 500).status() == 204
+    for outsider in outsiders {
+      _ = outsider.post("/targets/{secret.text_at("target")}/revoke", "")
+    }
+
+    worlds.also_get(["/tests?limit=1", "/targets?limit=1"])
+  })
+}
+
+// Reads a list one row at a time, and returns each row's id and the cursor that led to it.
+fn walk(client: TestClient, path: Str, take cursor: Text) -> List<(Text, Text)> {
+  var rows = List<(Text, Text)>()
+  loop {
+    page = json.decode<Page<Listed>>(client.get("{path}?limit=1&from={cursor}").body)
+    for item in page.items { rows.push((item.id, cursor)) }
+    cursor = page.next else return rows
+  }
+}
+
+data Listed is Json { id: Text }
+
+test "an engineer's pages have all of their rows, and no cursor leads to anyone else's" {
+  with_server(() => {
+    engineers = ["ann", "bo", "cy"].map(name => sign_up(name))
+    owned = engineers.map(engineer => List.filled_by(2, _ => new_test(engineer, plateau(100, 60))))
+    root = log_in("root")
+    cursors = (walk(root, "/tests", "") + walk(root, "/targets", "")).map(row => row.1)
+    expect cursors.size == 12
+
+    for i, engineer in engineers {
+      tests = owned[i].map(handle => Text(handle.path.trim_prefix("/tests/")))
+      targets = owned[i].map(handle => handle.target)
+      for (path, ids) in [("/tests", tests), ("/targets", targets)] {
+        expect walk(engineer, path, "").map(row => row.0) == ids
+        for cursor in cursors {
+          for sent in [cursor[..], cursor[..cursor.size / 2]] {
+            expect walk(engineer, path, sent).all(row => ids.has(row.0))
+          }
+        }
+      }
+    }
+  })
+}
