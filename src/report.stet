@@ -46,33 +46,84 @@ pub data Statistics { sent: Int, errors: Int, response_ms: Percentiles? }
 pub data Percentiles { p50: Int, p90: Int, p95: Int, p99: Int, p999: Int, max: Int }
 
 pub fn build(state: State, id: Str, run: LoadTest, times: Timetable, now: Moment) -> Report {
+  spec found = survey(state, id, run, times, now)
+  claim identical(result.intervals, found.intervals)
+  claim identical(result.trusted, summary(run.plan, found.trusted))
+  claim identical(result.overall, summary(run.plan, found.overall))
+  claim covers(result.periods, result.intervals)
+
+  Survey { intervals, trusted, overall } = survey(state, id, run, times, now)
+  Report {
+    phase: run.phase(now),
+    periods: periods(intervals),
+    trusted: summary(run.plan, trusted),
+    overall: summary(run.plan, overall),
+    intervals,
+  }
+}
+
+// The tallies are in the order of the plan's actions.
+data Survey { intervals: List<Interval>, trusted: List<Tally>, overall: List<Tally> }
+
+fn survey(state: State, id: Str, run: LoadTest, times: Timetable, now: Moment) -> Survey {
+  claim result.intervals.size == max(times.count, 0) and is_numbered(result.intervals)
+  claim every number, row in result.intervals {
+    row.trusted == verdict.was_delivered(run.plan, evidence_for(state, id, run, times, number, now))
+  }
+
+  claim every number, row in result.intervals {
+    identical(
+      row,
+      describe(run.plan, times, number, evidence_for(state, id, run, times, number, now)),
+    )
+  }
+
+  // `overall` has each interval's stored counts once, and `trusted` has just the unmarked ones'.
+  claim result.overall.size == result.trusted.size == run.plan.actions.size
+  claim is_total(result.overall, state, id, result.intervals, with_marked: true)
+  claim is_total(result.trusted, state, id, result.intervals, with_marked: false)
+
   plan = run.plan
   var trusted = List.filled(plan.actions.size, Tally {})
   var overall = List.filled(plan.actions.size, Tally {})
   var intervals = List<Interval>()
   for number in 0..times.count {
-    evidence = Evidence {
-      progress: progress(times.end_of(number), run.stopped_at, now),
-      planned: plan.load_at(number).rate,
-      shares: state.shares.get((id, number)) else [],
-      results: state.results.get((id, number)) else Results(plan.actions.size),
-    }
+    invariant intervals.size == number and is_numbered(intervals)
+    invariant overall.size == trusted.size == plan.actions.size
+    invariant is_total(overall, state, id, intervals, with_marked: true)
+    invariant is_total(trusted, state, id, intervals, with_marked: false)
 
+    evidence = evidence_for(state, id, run, times, number, now)
     interval = describe(plan, times, number, evidence)
-    for i, tally in evidence.results.tallies {
-      overall[i].merge(tally)
-      if interval.trusted { trusted[i].merge(tally) }
-    }
-
+    results.merge_each(edit overall, evidence.results.tallies)
+    if interval.trusted { results.merge_each(edit trusted, evidence.results.tallies) }
     intervals.push(interval)
   }
 
-  Report {
-    phase: run.phase(now),
-    periods: periods(intervals),
-    trusted: summary(plan, trusted),
-    overall: summary(plan, overall),
-    intervals,
+  Survey { intervals, trusted, overall }
+}
+
+fn evidence_for(
+  state: State,
+  id: Str,
+  run: LoadTest,
+  times: Timetable,
+  number: Size,
+  now: Moment,
+) -> Evidence {
+  claim (result.progress is :over) == (times.end_of(number) <= min(now, run.stopped_at else now))
+  claim result.planned == run.plan.load_at(number).rate
+  claim result.shares == (state.shares.row((id, number)) else [])
+  claim identical(
+    result.results,
+    state.results.row((id, number)) else Results(run.plan.actions.size),
+  )
+
+  Evidence {
+    progress: progress(times.end_of(number), run.stopped_at, now),
+    planned: run.plan.load_at(number).rate,
+    shares: state.shares.get((id, number)) else [],
+    results: state.results.get((id, number)) else Results(run.plan.actions.size),
   }
 }
 
@@ -82,6 +133,10 @@ fn progress(ends_at: Moment, stopped_at: Moment?, now: Moment) -> Progress {
 }
 
 fn describe(plan: Plan, times: Timetable, number: Size, evidence: Evidence) -> Interval {
+  claim result.interval == number and result.trusted == result.marks.is_empty()
+  claim result.trusted == verdict.was_delivered(plan, evidence)
+  claim result.total == statistics(merged(evidence.results.tallies))
+
   marks = verdict.marks(plan, evidence)
   total = statistics(merged(evidence.results.tallies))
   Interval {
@@ -101,8 +156,13 @@ fn describe(plan: Plan, times: Timetable, number: Size, evidence: Evidence) -> I
 }
 
 fn periods(intervals: [Interval]) -> List<Period> {
+  proved require is_numbered(intervals)
+  claim covers(result, intervals)
+
   var found = List<Period>()
-  for Interval { interval, starts_at, ends_at, trusted, marks, .. } in intervals {
+  for at, Interval { interval, starts_at, ends_at, trusted, marks, .. } in intervals {
+    invariant covers(found, intervals[..at])
+
     if edit found.last() is some(period) and period.marks == marks {
       period.last_interval = interval
       period.ends_at = ends_at
@@ -122,14 +182,29 @@ fn periods(intervals: [Interval]) -> List<Period> {
 }
 
 fn summary(plan: Plan, tallies: [Tally]) -> Summary {
+  claim result.total == statistics(merged(tallies))
+  claim every i, action in plan.actions {
+    result.actions.get(action.name) == statistics(tallies[i])
+      or any later in i + 1..plan.actions.size { plan.actions[later].name == action.name }
+  }
+
   var actions = Map<Text, Statistics>()
   for i, action in plan.actions { actions[action.name] = statistics(tallies[i]) }
   Summary { total: statistics(merged(tallies)), actions }
 }
 
 fn merged(tallies: [Tally]) -> Tally {
+  claim every figure: Figure { figure.of(result) == tallies.sum(tally => figure.of(tally)) }
+
   var total = Tally {}
-  for tally in tallies { total.merge(tally) }
+  for at, tally in tallies {
+    invariant every figure: Figure {
+      figure.of(total) == tallies[..at].sum(each => figure.of(each))
+    }
+
+    total.merge(tally)
+  }
+
   total
 }
 
@@ -146,4 +221,70 @@ fn percentiles(times: Histogram) -> Percentiles? {
     p999: try times.percentile(999),
     max: try times.percentile(1_000),
   }
+}
+
+// Each count that a tally has.
+type Figure = sent | errors | responses_in(Int)
+
+spec fn Figure.of(self, tally: Tally) -> Int {
+  match self {
+    :sent => tally.times.counts.sum()
+    :errors => tally.errors
+    :responses_in(bucket) => tally.times.count_in(bucket)
+  }
+}
+
+spec fn Figure.stored(self, state: State, id: Str, interval: Int, action: Int) -> Int {
+  if state.results.row((id, interval)) is some(row) and row.tallies.get(action) is some(tally) {
+    @of(tally)
+  } else {
+    0
+  }
+}
+
+spec fn is_total(
+  totals: [Tally],
+  state: State,
+  id: Str,
+  intervals: [Interval],
+  with_marked: Bool,
+) -> Bool {
+  every action, total in totals {
+    every figure: Figure {
+      figure.of(total) == intervals.sum(row => {
+        if with_marked or row.marks.is_empty() {
+          figure.stored(state, id, row.interval, action)
+        } else {
+          0
+        }
+      })
+    }
+  }
+}
+
+spec fn is_numbered(intervals: [Interval]) -> Bool {
+  every number, row in intervals {
+    row.interval == number and row.trusted == row.marks.is_empty()
+  }
+}
+
+// The periods follow one another from the first interval to the last, with no gap or overlap. Each
+// has the marks of all of its intervals, and different ones from the period before.
+spec fn covers(found: [Period], intervals: [Interval]) -> Bool {
+  (found.first()?.first_interval else 0) == 0
+    and (found.last()?.last_interval else -1) == intervals.size - 1
+    and (every i in 1..found.size {
+      found[i].first_interval == found[i - 1].last_interval + 1
+        and found[i].marks != found[i - 1].marks
+    })
+    and every period in found { period.describes(intervals) }
+}
+
+spec fn Period.describes(self, intervals: [Interval]) -> Bool {
+  0 <= @first_interval <= @last_interval < intervals.size
+    and @starts_at == intervals[@first_interval].starts_at
+    and @ends_at == intervals[@last_interval].ends_at
+    and every i in @first_interval..=@last_interval {
+      intervals[i].marks == @marks and intervals[i].trusted == @trusted
+    }
 }

@@ -61,6 +61,44 @@ test "the report marks the intervals that fell short, and leaves them out of its
   })
 }
 
+test "each percentile is the time at its own rank among all of the generators' responses" {
+  with_server(() => {
+    (sale, crew) = start_test(plateau(200, 5), [100, 100])
+    keep_polling(crew, 16)
+
+    // Of the 1,000, those ranked 500, 900, 950, 990, 999 and 1,000 each have a time of their own.
+    times = [
+      "[[1,250],[50,1],[51,200],[95,1],[96,39],[98,8],[100,1]]",
+      "[[1,249],[51,199],[90,1],[91,49],[97,1],[99,1]]",
+    ]
+    for i, pairs in times {
+      body = """
+        \{"interval": 0, "rate": 100, "actions": \{"browse": \{"sent": 500, "response_times": {pairs}}}}
+        """
+      expect crew[i].post("/results", body).status() == 204
+    }
+
+    reply = report_of(sale)
+    for part in ["trusted.total", "trusted.actions.browse", "overall.total", "intervals.0.total"] {
+      expect reply.json_at("{part}.response_ms")
+        == `{"p50":50,"p90":90,"p95":95,"p99":97,"p999":99,"max":100}`
+    }
+  })
+}
+
+fn progress_at(now: Duration, stopped: Duration?) -> Progress {
+  start = Moment.epoch()
+  progress(start + 5s, stopped.map(elapsed => start + elapsed), start + now)
+}
+
+test progress_at {
+  4_999ms, none => :not_over
+  5s, none      => :over
+  9s, 4_999ms   => :cut_off
+  9s, 5s        => :over
+  4s, 6s        => :not_over
+}
+
 test "intervals that are still to come, or that a stop cut off, aren't trusted" {
   with_server(() => {
     (sale, crew) = start_test(plateau(100, 25), [100])

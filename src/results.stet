@@ -18,6 +18,14 @@ pub fn Tally.merge(edit self, other: Tally) {
   @times.merge(other.times)
 }
 
+pub fn merge_each(edit totals: List<Tally>, tallies: [Tally]) {
+  require tallies.size == totals.size
+  claim totals.size == tallies.size
+  claim every i in 0..tallies.size { is_sum(totals[i], (old totals)[i], tallies[i]) }
+
+  for i, tally in tallies { totals[i].merge(tally) }
+}
+
 pub spec fn is_sum(total: Tally, first: Tally, second: Tally) -> Bool {
   total.asked == first.asked + second.asked
     and total.errors == first.errors + second.errors
@@ -78,6 +86,6 @@ pub fn Results.add(edit self, generator: Int, rate: Rate, tallies: [Tally]) -> B
 
   if @efforts.has(generator) { return false }
   @efforts[generator] = Effort { rate, sent: tallies.sum(tally => tally.sent()) }
-  for i, tally in tallies { @tallies[i].merge(tally) }
+  merge_each(edit @tallies, tallies)
   true
 }

@@ -86,7 +86,7 @@ fn load_mark(plan: Plan, planned: Rate, tallies: [Tally]) -> Mark? {
 }
 
 // What "trusted" means. These call none of the code above, so that a slip there fails the proof.
-spec fn was_delivered(plan: Plan, evidence: Evidence) -> Bool {
+pub spec fn was_delivered(plan: Plan, evidence: Evidence) -> Bool {
   evidence.progress is :over
     and evidence.shares.sum() * 100 >= evidence.planned * (100 - plan.tolerance_percent)
     and (every number, share in evidence.shares {
