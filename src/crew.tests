@@ -2,39 +2,61 @@
 // only what the generators were told and what they did.
 import json { Json }
 import server/scenarios { TestClient, checkpoint, kill, start, wait }
-import ./report { Report }
-import ./scenes { add_generator, new_test, send_result, sign_up, with_server }
+import ./report { Interval, Report, Statistics, Summary }
+import ./scenes { Handle, add_generator, new_test, sign_up, with_server }
 
 with scenarios
 
 const plan_text: Str = `
   {
-    "actions": [{"name": "browse", "path": "/"}],
+    "actions": [{"name": "browse", "path": "/"}, {"name": "buy", "path": "/buy"}],
     "stages": [
       {"type": "ramp", "from": 0, "to": 120, "seconds": 6, "mix": {"browse": 1}},
-      {"type": "plateau", "rate": 61, "seconds": 6, "mix": {"browse": 1}}
+      {"type": "plateau", "rate": 61, "seconds": 6, "mix": {"buy": 1, "browse": 3}}
     ],
     "interval_seconds": 1,
-    "lease_intervals": 3
+    "lease_intervals": 3,
+    "tolerance_percent": TOLERANCE
   }
   `
 
 const planned_rates = [10, 30, 50, 70, 90, 110, 61, 61, 61, 61, 61, 61]
-const capacities = [20, 45, 70]
-const response_ms = [5, 50, 500]
+const ramp_intervals = 6
+const action_names: List<Text> = ["browse", "buy"]
+const capacities = [20, 45, 70, 8]
+const response_ms = [5, 50, 500, 5_000]
 
-data Told { interval: Int, starts_at: Moment, ends_at: Moment, rate: Int }
+data Told { interval: Int, starts_at: Moment, ends_at: Moment, rate: Int, counts: Map<Text, Int> }
 data Polled is Json { phase: Text, now: Moment, expires_at: Moment, shares: List<Told> }
+data ActionResult is Json { sent: Int, errors: Int, response_times: List<(Int, Int)> }
 
-// `told` is its latest instruction for each interval, and `sent` is what it has reported.
+type Habit = exact | lagging | slow | only_browsing
+
+// How many of this action a machine really sends.
+fn Habit.sent(self, share: Told, action: Str) -> Int {
+  asked = share.counts[action]
+  match self {
+    :exact => asked
+    :lagging => asked - asked / 10
+    :slow => asked / 2
+    :only_browsing => if action == "browse" { share.rate } else { 0 }
+  }
+}
+
+// For each interval, `offered` is the rate in the service's latest reply, `heard` is the latest
+// share that reached the machine, and `reported` is the result that it sent.
 data Machine {
   client: TestClient,
   capacity: Int,
+  ms: Int,
   expires_at: Moment = Moment.epoch(),
-  told: List<Int> = List.filled(planned_rates.size, 0),
-  sent: Map<Int, Int> = Map(),
+  offered: List<Int> = List.filled(planned_rates.size, 0),
+  heard: Map<Int, Told> = Map(),
+  reported: Map<Int, Map<Text, ActionResult>> = Map(),
+  habit: Habit = :exact,
   is_silent: Bool = false,
-  is_slow: Bool = false,
+  loses_replies: Bool = false,
+  holds_results: Bool = false,
 }
 
 fn Machine.poll(edit self) -> Polled {
@@ -42,28 +64,63 @@ fn Machine.poll(edit self) -> Polled {
   @expires_at = polled.expires_at
   for share in polled.shares {
     expect polled.now < share.starts_at and share.ends_at <= polled.expires_at
-    expect @told[share.interval] <= share.rate <= @capacity
-    @told[share.interval] = share.rate
+    expect @offered[share.interval] <= share.rate <= @capacity
+    expect share.counts.values().sum() == share.rate
+    bought = share.counts["buy"]
+    expect if share.interval < ramp_intervals {
+      bought == 0
+    } else {
+      (bought * 4 - share.rate).abs() < 4
+    }
+
+    @offered[share.interval] = share.rate
+    if share.rate > 0 and not @loses_replies { @heard[share.interval] = share }
   }
 
   polled
 }
 
 // Reports each interval that has ended since the last time, and then repeats itself.
-fn Machine.report(edit self, ended: Int, ms: Int) {
-  for interval in 0..min(ended, planned_rates.size) {
-    rate = @told[interval]
-    if rate == 0 or @sent.has(interval) { continue }
-    sent = if @is_slow { rate / 2 } else { rate }
-    @sent[interval] = sent
-    for status in [204, 409] {
-      expect send_result(@client, interval, rate, sent, ms).status() == status
+fn Machine.report(edit self, ended: Int, is_newest_first: Bool) {
+  var due =
+    @heard.keys().filter(interval => interval < ended and not @reported.has(interval)).sorted()
+  if is_newest_first { due.reverse() }
+  for interval in due {
+    share = @heard[interval]
+    var actions = Map<Text, ActionResult>()
+    for i, name in action_names {
+      sent = @habit.sent(share, name)
+      actions[name] = ActionResult {
+        sent,
+        errors: sent / 7,
+        response_times: [(@ms * (interval + i + 1), sent)],
+      }
     }
+
+    body = json.object()
+      .put("interval", interval)
+      .put("rate", share.rate)
+      .put("actions", actions)
+      .finish()
+    for status in [204, 409] { expect @client.post("/results", body).status() == status }
+    @reported[interval] = actions
   }
 }
 
-fn poll_all(edit crew: List<Machine>) {
-  // After a second pass, each has heard of any raise that another's poll caused.
+fn Machine.sent(self, interval: Int) -> Int {
+  @reported.get(interval).map(actions => actions.values().sum(action => action.sent)) else 0
+}
+
+fn Machine.fell_short(self, interval: Int, tolerance: Int) -> Bool {
+  @reported.has(interval) and not is_close(@sent(interval), @heard[interval].rate, tolerance)
+}
+
+fn is_close(sent: Int, wanted: Int, tolerance: Int) -> Bool {
+  (sent - wanted).abs() * 100 <= wanted * tolerance
+}
+
+fn poll_all(edit crew: List<Machine>, is_stopped: Bool) {
+  // After a second pass, each has been offered any raise that another's poll caused.
   var replies = List<Polled>()
   for _ in 0..2 {
     replies.clear()
@@ -72,8 +129,12 @@ fn poll_all(edit crew: List<Machine>) {
     }
   }
 
+  if is_stopped {
+    expect replies.all(reply => reply.phase != "running" and reply.shares.is_empty())
+  }
+
   for interval, planned in planned_rates {
-    expect crew.sum(machine => machine.told[interval]) <= planned
+    expect crew.sum(machine => machine.offered[interval]) <= planned
   }
 
   first = replies.first() else return
@@ -82,61 +143,203 @@ fn poll_all(edit crew: List<Machine>) {
   for share in first.shares {
     // A pass takes time, so an interval may begin before everyone has been asked about it.
     if replies.any(reply => reply.now >= share.starts_at) { continue }
-    expect crew.sum(machine => machine.told[share.interval])
+    expect crew.sum(machine => machine.offered[share.interval])
       == min(planned_rates[share.interval], capacity)
   }
 }
 
-fn check_report(combined: Report, crew: [Machine]) {
-  var responses = List<Int>()
-  for interval, planned in planned_rates {
-    sent = crew.map(machine => machine.sent.get(interval) else 0)
-    expect combined.intervals[interval].total.sent == sent.sum()
-    expect combined.intervals[interval].trusted == (sent.sum() == planned)
-    if sent.sum() == planned {
-      for number, count in sent { responses.grow_by(count, response_ms[number]) }
+fn results_in(crew: [Machine], intervals: [Int], names: [Text]) -> List<ActionResult> {
+  var found = List<ActionResult>()
+  for machine in crew {
+    for interval, actions in machine.reported {
+      if intervals.has(interval) { found.append(names.map(name => actions[name])) }
     }
   }
 
-  responses.sort()
-  figures = combined.trusted.total
-  expect figures.sent == responses.size
-  expect figures.response_ms?.p50 == responses.get(responses.size.ceil_div(2) - 1)
-  expect figures.response_ms?.p90 == responses.get((responses.size * 9).ceil_div(10) - 1)
+  found
 }
 
-type Number = Int where 0 <= it <= 2
-type Event = nothing | toggle_silence(Number) | toggle_slowness(Number) | crash
+// Compares the figures with a sorted list of every response.
+fn check_figures(figures: Statistics, reported: [ActionResult]) {
+  var responses = List<Int>()
+  for action in reported {
+    for (ms, count) in action.response_times { responses.grow_by(count, ms) }
+  }
 
-// There's an event in each second.
-test "the promises hold whichever generators falter, and whenever" (events: [Event; 14]) {
+  responses.sort()
+  expect figures.sent == responses.size
+  expect figures.errors == reported.sum(action => action.errors)
+  expect (figures.response_ms is none) == responses.is_empty()
+  shown = figures.response_ms else return
+  expect [shown.p50, shown.p90, shown.p95, shown.p99, shown.p999, shown.max]
+    == [500, 900, 950, 990, 999, 1_000].map(
+      rank => responses[(responses.size * rank).ceil_div(1_000) - 1]
+    )
+}
+
+fn check_summary(summary: Summary, crew: [Machine], intervals: [Int]) {
+  check_figures(summary.total, results_in(crew, intervals, action_names))
+  for name in action_names {
+    check_figures(summary.actions[name], results_in(crew, intervals, [name]))
+  }
+}
+
+fn check_interval(row: Interval, crew: [Machine], tolerance: Int, is_cut_off: Bool) {
+  interval = row.interval
+  planned = planned_rates[interval]
+  offered = crew.sum(machine => machine.offered[interval])
+  expect offered <= row.assigned_rate <= planned and row.planned_rate == planned
+  check_figures(row.total, results_in(crew, [interval], action_names))
+  if is_cut_off {
+    expect row.marks == [:stopped] and not row.trusted
+    return
+  }
+
+  for number, machine in crew {
+    expect row.overloaded_generators.has(number) == machine.fell_short(interval, tolerance)
+
+    // Load that was assigned but never offered belongs to some silent machine, and we can't tell
+    // which.
+    if machine.offered[interval] > 0 or offered == row.assigned_rate {
+      expect row.missing_generators.has(number)
+        == (machine.offered[interval] > 0 and not machine.reported.has(interval))
+    }
+  }
+
+  is_mix_right = action_names.all(name => {
+    asked = crew.sum(machine => if machine.reported.has(interval) {
+      machine.heard[interval].counts[name]
+    } else {
+      0
+    })
+
+    is_close(results_in(crew, [interval], [name]).sum(action => action.sent), asked, tolerance)
+  })
+
+  is_anyone_at_fault = not (row.missing_generators + row.overloaded_generators).is_empty()
+  expect row.trusted
+    == (is_close(row.total.sent, planned, tolerance) and is_mix_right and not is_anyone_at_fault)
+
+  // Whatever else happened, an interval that had exactly its planned load is trusted.
+  if row.total.sent == planned and is_mix_right { expect row.trusted }
+}
+
+fn check_report(combined: Report, crew: [Machine], tolerance: Int, ended_at_stop: Int?) {
+  expect combined.intervals.map(row => row.interval) == List.filled_by(planned_rates.size, i => i)
+  for row in combined.intervals {
+    check_interval(
+      row,
+      crew,
+      tolerance,
+      is_cut_off: ended_at_stop is some(ended) and row.interval >= ended,
+    )
+  }
+
+  check_summary(combined.overall, crew, combined.intervals.map(row => row.interval))
+  check_summary(
+    combined.trusted,
+    crew,
+    combined.intervals.filter(row => row.trusted).map(row => row.interval),
+  )
+}
+
+data Listed { sustained_rate: Int? }
+data Roster is Json { generators: List<Listed> }
+
+// A machine's latest interval decides, whichever of its results came last.
+fn check_overloads(roster: Roster, crew: [Machine], tolerance: Int) {
+  for number, machine in crew {
+    latest = machine.reported.keys().max() else continue
+    shortfalls = machine.reported.keys().filter(interval => machine.fell_short(interval, tolerance))
+    sustained = roster.generators[number].sustained_rate
+    if shortfalls.has(latest) {
+      expect sustained == machine.sent(latest)
+    } else if shortfalls.all(
+      interval => machine.heard[interval].rate <= machine.heard[latest].rate
+    ) {
+      expect sustained is none
+    }
+  }
+}
+
+fn enroll_next(sale: Handle, edit crew: List<Machine>) {
+  capacity = capacities.get(crew.size) else return
+  if sale.engineer.get(sale.path).text_at("phase") is "stopped" | "finished" { return }
+  crew.push(Machine { client: add_generator(sale, capacity), capacity, ms: response_ms[crew.size] })
+}
+
+type Number = Int where 0 <= it <= 3
+type Change = toggle_silence | toggle_lost_replies | toggle_held_results | take_up(Habit)
+type Event = nothing | enrollment | crash
+
+fn Machine.apply(edit self, change: Change) {
+  match change {
+    :toggle_silence => @is_silent = not @is_silent
+    :toggle_lost_replies => @loses_replies = not @loses_replies
+    :toggle_held_results => @holds_results = not @holds_results
+    :take_up(habit) => @habit = habit
+  }
+}
+
+// What happens at the start of one second.
+data Second { number: Number, change: Change?, event: Event }
+type SecondsLeft = Int where 1 <= it <= 14
+
+data History {
+  seconds: [Second; 14],
+  latecomers: Number,
+  stop_with: SecondsLeft?,
+  is_tolerant: Bool,
+  is_newest_first: Bool,
+}
+
+fn server_time() -> Moment { Moment.from_ms(checkpoint().at) }
+
+test "the promises hold whichever generators falter, and whenever" (history: History) {
   set_time_limit(120s)
+  tolerance = if history.is_tolerant { 10 } else { 0 }
   with_server(() => {
-    sale = new_test(sign_up("ann"), plan_text)
-    var crew =
-      capacities.map(capacity => Machine { client: add_generator(sale, capacity), capacity })
+    sale = new_test(sign_up("ann"), plan_text.replace("TOLERANCE", "{tolerance}"))
+    var crew = List<Machine>()
+    for _ in history.latecomers..capacities.size { enroll_next(sale, edit crew) }
     started = sale.engineer.post("{sale.path}/start", "")
     starts_at = json.decode<Moment>(started.json_at("starts_at"))
-    for event in events {
+    var ended_at_stop: Int? = none
+    for at, Second { number, change, event } in history.seconds {
+      if change is some(made) { crew[number % crew.size].apply(made) }
       match event {
         :nothing => {}
-        :toggle_silence(number) => crew[number].is_silent = not crew[number].is_silent
-        :toggle_slowness(number) => crew[number].is_slow = not crew[number].is_slow
+        :enrollment => enroll_next(sale, edit crew)
         :crash => {
           kill()
           start([])
         }
       }
 
-      poll_all(edit crew)
+      if history.stop_with == history.seconds.size - at {
+        // This keeps the stop clear of an interval's end, so we know which one it fell in.
+        wait(server_time().round_up(1s) + 100ms - server_time())
+        expect sale.engineer.post("{sale.path}/stop", "").status() == 200
+        ended_at_stop = (server_time() - starts_at) / 1s
+      }
+
+      poll_all(edit crew, is_stopped: ended_at_stop is not none)
       wait(1s)
-      ended = (Moment.from_ms(checkpoint().at) - starts_at) / 1s
-      for number in 0..crew.size {
-        if not crew[number].is_silent { crew[number].report(ended, response_ms[number]) }
+      ended = (server_time() - starts_at) / 1s
+      for edit machine in crew {
+        if not machine.is_silent and not machine.holds_results {
+          machine.report(ended, history.is_newest_first)
+        }
       }
     }
 
     wait(5s)
-    check_report(json.decode<Report>(sale.engineer.get("{sale.path}/report").body), crew)
+    combined = json.decode<Report>(sale.engineer.get("{sale.path}/report").body)
+    check_report(combined, crew, tolerance, ended_at_stop)
+    check_overloads(
+      json.decode<Roster>(sale.engineer.get("{sale.path}/generators").body),
+      crew,
+      tolerance,
+    )
   })
 }
