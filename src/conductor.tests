@@ -104,6 +104,32 @@ test "a generator is told to stop when its target is revoked" {
   })
 }
 
+test "tests that run side by side each keep their own target, crew and approval" {
+  with_server(() => {
+    ann = sign_up("ann")
+    origins = ["https://shop.example", "http://bank.example:8080"]
+    handles = origins.map(origin => new_test(ann, plateau(100, 60), origin))
+    crew = handles.map(handle => add_generator(handle, 100))
+    for handle in handles { expect ann.post("{handle.path}/start", "").status() == 200 }
+    for i, reply in tasks.map_index(2, i => crew[i].post("/poll", "")) {
+      expect reply.text_at("origin") == origins[i] and reply.int_at("shares.0.rate") == 100
+    }
+
+    expect log_in("root").post("/targets/{handles[0].target}/revoke", "").status() == 200
+    expect polled(crew[0]) == [] and polled(crew[1]) == [(0, 100)]
+  })
+}
+
+test "a poll that repeats an idempotency key still gets fresh instructions" {
+  with_server(() => {
+    (_, crew) = start_test(plateau(100, 60), [100])
+    west = crew[0].with_header("idempotency-key", "the-same-key-every-time")
+    expect polled(west) == [(0, 100)]
+    wait(5s)
+    expect polled(west) == [(0, 100), (1, 100)]
+  })
+}
+
 test "no instructions are given out that couldn't be saved" {
   with_server(() => {
     (_, crew) = start_test(plateau(100, 60), [100])

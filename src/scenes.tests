@@ -17,14 +17,16 @@ pub fn log_in(name: Str) -> TestClient {
     .with_login(anonymous().post("/login", "name={name}&password={name}+password", :form))
 }
 
+const usual_origin: Str = "https://staging.example"
+
 // Returns the new target's id.
-pub fn register_target(engineer: TestClient) -> Text {
-  body = json.object().put("name", engineer.name).put("origin", "https://staging.example").finish()
+pub fn register_target(engineer: TestClient, origin: Str = usual_origin) -> Text {
+  body = json.object().put("name", engineer.name).put("origin", origin).finish()
   engineer.post("/targets", body).text_at("id")
 }
 
-pub fn approved_target(engineer: TestClient) -> Text {
-  id = register_target(engineer)
+pub fn approved_target(engineer: TestClient, origin: Str = usual_origin) -> Text {
+  id = register_target(engineer, origin)
   expect log_in("root").post("/targets/{id}/approve", "").status() == 200
   id
 }
@@ -51,8 +53,8 @@ fn with_key(name: Str, key: Str) -> TestClient {
   as_user(name).with_header("authorization", "Bearer {key}")
 }
 
-pub fn new_test(engineer: TestClient, plan: Str) -> Handle {
-  target = approved_target(engineer)
+pub fn new_test(engineer: TestClient, plan: Str, origin: Str = usual_origin) -> Handle {
+  target = approved_target(engineer, origin)
   defined = define_test(engineer, target, plan)
   enroller = with_key("{engineer.name}-enroller", defined.text_at("enrollment_key"))
   Handle { engineer, path: "/tests/{defined.text_at("id")}", target, enroller }
