@@ -1,3 +1,4 @@
+import tasks
 import server/scenarios { stored_rows, wait }
 import ./scenes {
   approved_target, define_test, log_in, plateau, register_target, add_generator, new_test,
@@ -27,6 +28,7 @@ test "a test runs once, and finishes by itself" {
   with_server(() => {
     ann = sign_up("ann")
     path = "/tests/{define_test(ann, approved_target(ann), plateau(100, 20)).text_at("id")}"
+    expect ann.get("{path}/report").text_at("error") == "not_started"
     expect ann.post("{path}/start", "").text_at("phase") == "running"
     expect ann.post("{path}/start", "").text_at("error") == "not_waiting"
     wait(29s)
@@ -83,5 +85,34 @@ test "deleting a test removes all of its rows and ends its keys, and nothing els
     expect crew[0].post("/poll", "").status() == 401
     expect sale.enroller.post("/generators", `{"name":"west","capacity":1}`).status() == 401
     expect bystander.post("/poll", "").status() == 200
+  })
+}
+
+test "a start that races a revocation never leaves the test running" {
+  with_server(() => {
+    (sale, root) = (new_test(sign_up("ann"), plateau(100, 60)), log_in("root"))
+    calls = [(sale.engineer, "{sale.path}/start"), (root, "/targets/{sale.target}/revoke")]
+    statuses =
+      simulate(only: [], () => tasks.map_index(2, i => calls[i].0.post(calls[i].1, "").status()))
+    phase = sale.engineer.get(sale.path).text_at("phase")
+    expect (statuses == [200, 200] and phase == "stopped")
+      or (statuses == [409, 200] and phase == "waiting")
+  })
+}
+
+test "a poll or an enrollment that races a deletion leaves no rows behind" {
+  with_server(() => {
+    sale = new_test(sign_up("ann"), plateau(100, 60))
+    west = add_generator(sale, 100)
+    statuses = simulate(only: [], () => {
+      tasks.map_index(3, i => match i {
+        0 => sale.engineer.delete(sale.path).status()
+        1 => west.post("/poll", "").status()
+        else => sale.enroller.post("/generators", `{"name":"east","capacity":1}`).status()
+      })
+    })
+
+    expect statuses is [204, 200 | 401, 201 | 401]
+    expect stored_rows("generators").is_empty()
   })
 }
