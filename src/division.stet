@@ -2,7 +2,7 @@
 import ./generator { Generator }
 import ./plan { Plan, Rate }
 import ./shares { Member }
-import ./state { InTest, State }
+import ./state { InTest, State, keeps_live_shares }
 
 pub fn divide_again(edit state: State, test_id: Str, plan: Plan, intervals: [Size], now: Moment) {
   proved require every j, interval in intervals {
@@ -128,9 +128,5 @@ spec fn comfortable_rate(member: Generator, held: Int, now: Moment) -> Int {
 pub spec fn respects_crew(before: State, key: InTest, rates: [Rate], now: Moment) -> Bool {
   (every number, rate in rates {
     rate <= (before.generators.row((key.0, number))?.capacity else 0)
-  })
-    and every number, rate in rates_in(before, key) {
-      (rates.get(number) else 0) >= rate
-        or (before.generators.row((key.0, number))?.expires_at is some(expiry) and expiry <= now)
-    }
+  }) and keeps_live_shares(before, key.0, rates_in(before, key), rates, now)
 }

@@ -286,13 +286,37 @@ fn shares_change_ahead(before: State, after: State, now: Moment) -> Bool {
 
 fn live_shares_are_kept(before: State, after: State, now: Moment) -> Bool {
   after.shares.all_changes(before.shares, ((id, _), was, new) => {
-    if not after.tests.has(id) { return true }
-    (old_rates, new_rates) = (was else [], new else [])
-    every number, rate in old_rates {
-      (new_rates.get(number) else 0) >= rate
-        or (before.generators.get((id, number))?.expires_at is some(expiry) and expiry <= now)
-    }
+    not after.tests.has(id) or lowers_only_expired(before, id, was else [], new else [], now)
   })
+}
+
+fn lowers_only_expired(
+  before: State,
+  id: Text,
+  earlier: [Rate],
+  rates: [Rate],
+  now: Moment,
+) -> Bool {
+  claim result == keeps_live_shares(before, id, earlier, rates, now)
+
+  every number, rate in earlier {
+    (rates.get(number) else 0) >= rate
+      or (before.generators.get((id, number))?.expires_at is some(expiry) and expiry <= now)
+  }
+}
+
+pub spec fn keeps_live_shares(
+  before: State,
+  id: Text,
+  earlier: [Rate],
+  rates: [Rate],
+  now: Moment,
+) -> Bool {
+  every number, rate in earlier {
+    if (rates.get(number) else 0) < rate {
+      before.generators.row((id, number))?.expires_at is some(expiry) and expiry <= now
+    }
+  }
 }
 
 // While its test exists, no result is dropped or replaced, and the combined counts come to just
