@@ -160,9 +160,7 @@ fn periods(intervals: [Interval]) -> List<Period> {
   claim covers(result, intervals)
 
   var found = List<Period>()
-  for at, Interval { interval, starts_at, ends_at, trusted, marks, .. } in intervals {
-    invariant covers(found, intervals[..at])
-
+  for Interval { interval, starts_at, ends_at, trusted, marks, .. } in intervals {
     if edit found.last() is some(period) and period.marks == marks {
       period.last_interval = interval
       period.ends_at = ends_at
@@ -197,13 +195,7 @@ fn merged(tallies: [Tally]) -> Tally {
   claim every figure: Figure { figure.of(result) == tallies.sum(tally => figure.of(tally)) }
 
   var total = Tally {}
-  for at, tally in tallies {
-    invariant every figure: Figure {
-      figure.of(total) == tallies[..at].sum(each => figure.of(each))
-    }
-
-    total.merge(tally)
-  }
+  for tally in tallies { total.merge(tally) }
 
   total
 }

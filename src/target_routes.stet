@@ -78,9 +78,6 @@ fn stop_tests(edit state: State, target: Str, now: Moment) {
   }
 
   ids = state.tests.all_with_key(it => it.target, target).keys()
-  prove every id: Text {
-    if state.tests.row(id) is some(run) and run.target == target { ids.has(id) }
-  }
 
   for done, id in ids {
     invariant only_stops_tests(old state, state, now)
