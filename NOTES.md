@@ -16,6 +16,7 @@
 5. An interval in which my load wasn't delivered is never shown as trusted.
 6. Load is only directed at a target that an administrator has approved.
 7. No other engineer can see or change my targets and tests.
+8. My test's plan and target never change, and nor do its start and its stop once they're set.
 
 ## Other rules
 

@@ -77,17 +77,35 @@ Rates and capacities are whole actions a second, up to 10 million. A test has up
 
 ## What's proved, and what isn't
 
-**Proved,** of the functions that make each decision:
-- An interval's shares add up to the planned rate, or to the capacity of the generators whose instructions haven't expired if that's less. None is over its generator's capacity, and none of those generators' shares is lowered.
-- A share is raised past what an overloaded generator sustains only if the plan can't be met otherwise.
-- Every share that a poll gives out ends by the expiry that's stored for its generator, and renewing never makes an expiry earlier.
-- A generator's first result for an interval is added to that interval's counts exactly, and a second changes nothing.
-- A percentile falls in the first bucket at which the counts reach that fraction of their total.
-- An interval that's over is unmarked exactly when everyone with a share has reported, and the shares, what each generator sent, the total sent and each action's count all meet the tolerance.
-- Looking up a target or a test by its id gives it only to its owner or an administrator.
+**Proved for every route,** including any that's added later. These are in src/state.stet, and all but the third are also checked at each write.
+- An interval's stored shares never add up to more than the planned rate, and none is over its generator's capacity.
+- Shares change only while their test runs, before their interval begins. One is lowered only after its generator's expiry, and an expiry never moves earlier.
+- A rate that a poll has given out stays in that generator's stored share until the test is deleted, whatever the clock does.
+- A generator's reported rate and total are never replaced or dropped while its test exists, and an interval's combined counts add up to those totals.
+- Only an administrator approves or revokes a target, and a test runs only against an approved one.
+- A target keeps its origin and owner, and a generator its capacity. A test keeps its owner, target and plan, and its start and stop once they're set. It can't be deleted while it runs.
+- No engineer changes another's target, or defines, starts, stops or deletes another's test. An administrator can only stop it.
 
-**Checked on every change to the data:** shares never add up to more than the plan, change only before their interval, and are lowered only after an expiry. A result is never replaced, and the combined counts equal what was reported as sent. Only an administrator approves a target, and a test runs only against an approved one.
+**Proved of the functions that the routes call:**
+- *The plan.* An interval has its stage's mix, and its plateau's rate or the rate at the middle of its step of the ramp. A share's actions add up to its rate over the interval, and each is less than one away from the exact mix.
+- *A poll.* While the test runs, it gives the generator its stored share of every interval that its lease covers, and otherwise gives none. Each of those intervals' shares then add up to the planned rate, or to the capacity of the generators whose instructions haven't expired if that's less. A share is raised past what an overloaded generator sustains only if the plan can't be met otherwise. No other shares or generators change.
+- *A result.* It's taken exactly when its interval has ended, its rate is within the share, and it's that generator's first for the interval. It's then added once to that interval's counts, and to no other's. One that's refused changes nothing.
+- *Overload.* A generator that falls short by more than the tolerance is overloaded until it keeps up with that rate. An idle interval, or a result that's older than the last one judged, makes no difference.
+- *Trust.* An interval is trusted exactly when it has ended without being cut off by a stop, everyone with a share has reported, and the shares, what each generator sent, the total sent and each action's count all meet the tolerance. Any other has a mark.
+- *The report.* `overall` is made from every interval's stored counts, each once, and `trusted` from just the unmarked ones'. `periods` covers each interval once, with that interval's marks. A percentile falls in the first bucket at which the counts reach that fraction of their total.
+- *Privacy.* A target or a test is found by its id exactly when the caller is its owner or an administrator, and to anyone else it looks just like one that doesn't exist. An engineer's lists have only their own rows, whatever cursor they send.
 
-**Only tested:** everything that feeds those functions or shows their answers. That includes a ramp's rates, an interval's times, recognizing overload and recovery, the time that each bucket stands for, adding up intervals in the report, keeping paths on the approved origin, each route's access checks, and surviving crashes and races.
+**Where the proofs stop.** They take the store library at its word, and say nothing of a request that panics, which saves nothing. The proofs about approved targets and combined counts start from an empty store, so they trust rows that an older version saved. The code and the claims share the functions that give an interval's times, a test's phase and a stage's length and mix.
+
+**Only checked at run time:** the limits of 1,000 targets, 200 tests and 250 generators, that a plan is sound, and that a result's own counts add up.
+
+**Only tested:**
+- Those shared functions, which marks an untrusted interval gets, and its rates and lists of generators.
+- Reading a result's JSON into counts, and turning counts into replies. That includes a poll's origin, which fraction each percentile's name stands for, and rounding times to two digits.
+- Signing in, the generators' keys, and that each route passes on the real caller and the right test.
+- That a list leaves no row out, and that no whole reply gives away another engineer's work. Timing isn't tested.
+- Keeping paths on the approved origin, and surviving crashes and races.
+
+src/crew.tests checks the spec's promises from the outside, over generated histories with silent and slow generators, lost replies, late enrollment, results out of order, crashes and stops.
 
 The service has to take generators at their word, and can't stop one that ignores its instructions.

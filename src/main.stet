@@ -12,7 +12,7 @@ import ./access
 import ./accounts
 import ./generator_routes
 import ./load_test_routes
-import ./privacy
+import ./privacy  // so that its proofs are part of the program
 import ./result_routes
 import ./state { admin_role, database }
 import ./target_routes
