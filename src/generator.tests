@@ -29,3 +29,7 @@ test "the latest interval with any load decides, whatever order the results come
   expect sustained_after([(1, 100, 500), (0, 100, 200)]) == 400
   expect sustained_after([(1, 0, 0), (0, 100, 200)]) == 40
 }
+
+test "falling short at a lower rate doesn't make a generator easier to clear" {
+  expect sustained_after([(0, 100, 200), (1, 34, 165), (2, 34, 170)]) == 34
+}
