@@ -59,6 +59,11 @@ pub fn Generator.judged(self, plan: Plan, interval: Size, effort: Effort) -> Gen
 
   claim if is_news { result.last_judged_interval == interval }
 
+  // Nothing that it does at a lower rate makes up for a shortfall.
+  claim if @overload is some(known) and effort.rate < known.failed_at {
+    result.overload?.failed_at == known.failed_at
+  }
+
   // An idle interval shows nothing, and a result that comes out of order is old news.
   if effort.rate == 0 or (@last_judged_interval is some(last) and interval < last) { return self }
 
