@@ -23,7 +23,7 @@
 - A generator belongs to one test. A machine that serves two at once enrolls in each, and divides its own capacity.
 - A test's first interval begins two intervals after it's started, rounded up to a whole second.
 - A stage lasts a whole number of intervals. A ramp is a staircase, and each step has the ramp's rate at its middle.
-- Shares are in proportion to capacity. For an overloaded generator, that's the rate it sustains, which rises as it keeps up with more. It recovers fully once it keeps up with the rate at which it last fell short.
+- Shares are in proportion to capacity. For an overloaded generator, that's the rate it sustains, which rises as it keeps up with more. It recovers fully once it keeps up with the highest rate at which it fell short.
 - A share that a live generator holds is never lowered, so relief from overload begins up to one lease later.
 - An expired generator's shares move at the next poll by another, and only for intervals that haven't begun. It rejoins by polling.
 - After a stop or a revocation, a generator that can't reach the service goes on until its instructions expire.

@@ -246,18 +246,28 @@ fn check_report(combined: Report, crew: [Machine], tolerance: Int, ended_at_stop
 data Listed { sustained_rate: Int? }
 data Roster is Json { generators: List<Listed> }
 
-// A machine's latest interval decides, whichever of its results came last.
+// The intervals whose results weren't overtaken by a later one's, in order.
+fn Machine.judged_intervals(self) -> List<Int> {
+  var found = List<Int>()
+  for interval, _ in @reported {
+    if found.all(earlier => earlier < interval) { found.push(interval) }
+  }
+
+  found
+}
+
+// A machine is overloaded exactly when it fell short at a rate that it hasn't been asked for since.
 fn check_overloads(roster: Roster, crew: [Machine], tolerance: Int) {
   for number, machine in crew {
-    latest = machine.reported.keys().max() else continue
-    shortfalls = machine.reported.keys().filter(interval => machine.fell_short(interval, tolerance))
+    judged = machine.judged_intervals()
+    shortfalls = judged.filter(interval => machine.fell_short(interval, tolerance))
     sustained = roster.generators[number].sustained_rate
-    if shortfalls.has(latest) {
+    expect (sustained is not none) == shortfalls.any(short => judged.all(later => {
+      later <= short or machine.heard[later].rate < machine.heard[short].rate
+    }))
+
+    if judged.last() is some(latest) and shortfalls.has(latest) {
       expect sustained == machine.sent(latest)
-    } else if shortfalls.all(
-      interval => machine.heard[interval].rate <= machine.heard[latest].rate
-    ) {
-      expect sustained is none
     }
   }
 }

@@ -7,7 +7,8 @@ pub const max_generators = 250
 
 pub type Capacity = Rate where it >= 1
 
-// It fell short when asked for `failed_at`, and has managed `sustained` then or since.
+// `failed_at` is the highest rate at which it fell short, and that it hasn't kept up with since.
+// `sustained` is the most that it has managed, in or after its latest shortfall.
 pub data Overload { failed_at: Rate, sustained: Rate } where sustained < failed_at
 
 // `expires_at` is when the last of its instructions run out. It has none until it first polls.
@@ -48,7 +49,7 @@ pub fn Generator.judged(self, plan: Plan, interval: Size, effort: Effort) -> Gen
   claim if not is_news {
     result == self
   } else if (wanted - effort.sent) * 100 > wanted * plan.tolerance_percent {
-    result.overload?.failed_at == effort.rate
+    result.overload?.failed_at == max(effort.rate, @overload?.failed_at else 0)
       and result.sustained_rate() == effort.sent / plan.interval_seconds
   } else if effort.rate >= (@overload?.failed_at else 0) {
     result.overload is none
@@ -68,7 +69,8 @@ pub fn Generator.judged(self, plan: Plan, interval: Size, effort: Effort) -> Gen
   if effort.rate == 0 or (@last_judged_interval is some(last) and interval < last) { return self }
 
   overload: Overload? = if effort.fell_short(plan) {
-    Overload { failed_at: effort.rate, sustained: effort.sent / plan.interval_seconds }
+    failed_at = max(effort.rate, @overload?.failed_at else 0)
+    Overload { failed_at, sustained: effort.sent / plan.interval_seconds }
   } else if @overload is some(known) and effort.rate < known.failed_at {
     Overload { ..known, sustained: max(known.sustained, effort.rate) }
   } else {
