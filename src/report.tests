@@ -160,3 +160,26 @@ test "whatever fails, an acknowledged result is kept, and a retry isn't counted 
     expect report_of(sale).int_at("trusted.total.sent") == 500
   })
 }
+
+test "a generator that obeys a stop isn't blamed for what it didn't send" {
+  with_server(() => {
+    (sale, crew) = start_test(plateau(100, 25), [100, 100])
+    keep_polling(crew, 18)
+    _ = sale.engineer.post("{sale.path}/stop", "")
+    wait(5s)
+    expect send_result(crew[0], 0, rate: 50, sent: 250).status() == 204
+    expect send_result(crew[1], 0, rate: 50, sent: 200).status() == 204
+    for client in crew {
+      expect send_result(client, 1, rate: 50, sent: 100).status() == 204
+    }
+
+    reply = report_of(sale)
+    expect reply.json_at("intervals.0.overloaded_generators") == "[1]"
+    expect reply.json_at("intervals.1.overloaded_generators") == "[]"
+    expect reply.int_at("intervals.1.total.sent") == 200
+
+    listed = sale.engineer.get("{sale.path}/generators")
+    expect listed.text_at("generators.0.condition") == "ready"
+    expect listed.int_at("generators.1.sustained_rate") == 40
+  })
+}
