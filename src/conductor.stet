@@ -139,6 +139,12 @@ pub fn record(
         == seat.generator.judged(seat.run.plan, interval, effort)
   }
 
+  // A generator is told to stop sending when its test is stopped, so that's never held against it.
+  spec is_cut_off = seat.run.stopped_at is some(stop)
+    and seat.run.timetable() is some(times)
+    and stop < times.end_of(interval)
+  claim if is_cut_off { identical(state.generators, (old state).generators) }
+
   claim if succeeds {
     state.results.row(key) is some(combined)
       and (every number, effort in earlier.efforts { combined.efforts.get(number) == effort })

@@ -137,6 +137,10 @@ fn describe(plan: Plan, times: Timetable, number: Size, evidence: Evidence) -> I
   claim result.trusted == verdict.was_delivered(plan, evidence)
   claim result.total == statistics(merged(evidence.results.tallies))
 
+  // Nobody is blamed for an interval that didn't run to its end.
+  claim evidence.progress is :over
+    or (result.missing_generators.is_empty() and result.overloaded_generators.is_empty())
+
   marks = verdict.marks(plan, evidence)
   total = statistics(merged(evidence.results.tallies))
   Interval {
