@@ -116,6 +116,9 @@ pub fn record(
   spec key = (seat.test_id, Int(interval))
   spec earlier = (old state).results.row(key) else Results(seat.run.plan.actions.size)
   spec share = rates_in(old state, key).get(seat.number) else 0
+  spec is_cut_off = seat.run.stopped_at is some(stop)
+    and seat.run.timetable() is some(times)
+    and stop < times.end_of(interval)
   claim succeeds
     == (seat.run.timetable() is some(times)
       and times.end_of(interval) <= now
@@ -135,14 +138,12 @@ pub fn record(
       and (every i, tally in tallies {
         results.is_sum(combined.tallies[i], earlier.tallies[i], tally)
       })
-      and state.generators.row((seat.test_id, seat.number))
-        == seat.generator.judged(seat.run.plan, interval, effort)
+      and (is_cut_off
+        or state.generators.row((seat.test_id, seat.number))
+          == seat.generator.judged(seat.run.plan, interval, effort))
   }
 
   // A generator is told to stop sending when its test is stopped, so that's never held against it.
-  spec is_cut_off = seat.run.stopped_at is some(stop)
-    and seat.run.timetable() is some(times)
-    and stop < times.end_of(interval)
   claim if is_cut_off { identical(state.generators, (old state).generators) }
 
   claim if succeeds {
@@ -152,9 +153,8 @@ pub fn record(
   }
 
   Seat { test_id, run, number, .. } = seat
-  if not (run.timetable() is some(times) and times.end_of(interval) <= now) {
-    fail Refusal.too_early
-  }
+  times = run.timetable() else fail Refusal.too_early
+  if now < times.end_of(interval) { fail Refusal.too_early }
 
   rates = state.shares.get((test_id, interval)) else []
   if rate > (rates.get(number) else 0) { fail Refusal.not_assigned }
@@ -163,6 +163,7 @@ pub fn record(
   if not combined.add(number, rate, tallies) { fail Refusal.already_reported }
   state.results.put((test_id, interval), combined)
 
+  if run.stopped_at is some(stop) and stop < times.end_of(interval) { return }
   effort = combined.efforts.get(number) else panic("it has just been added")
   state.generators.put((test_id, number), seat.generator.judged(run.plan, interval, effort))
 }

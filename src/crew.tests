@@ -192,6 +192,7 @@ fn check_interval(row: Interval, crew: [Machine], tolerance: Int, is_cut_off: Bo
   check_figures(row.total, results_in(crew, [interval], action_names))
   if is_cut_off {
     expect row.marks == [:stopped] and not row.trusted
+    expect row.missing_generators == [] and row.overloaded_generators == []
     return
   }
 
@@ -246,10 +247,11 @@ fn check_report(combined: Report, crew: [Machine], tolerance: Int, ended_at_stop
 data Listed { sustained_rate: Int? }
 data Roster is Json { generators: List<Listed> }
 
-// The intervals whose results weren't overtaken by a later one's, in order.
-fn Machine.judged_intervals(self) -> List<Int> {
+// The intervals that ran to their end, and whose results weren't overtaken by a later one's.
+fn Machine.judged_intervals(self, ended_at_stop: Int?) -> List<Int> {
   var found = List<Int>()
   for interval, _ in @reported {
+    if ended_at_stop is some(ended) and interval >= ended { continue }
     if found.all(earlier => earlier < interval) { found.push(interval) }
   }
 
@@ -257,9 +259,9 @@ fn Machine.judged_intervals(self) -> List<Int> {
 }
 
 // A machine is overloaded exactly when it fell short at a rate that it hasn't been asked for since.
-fn check_overloads(roster: Roster, crew: [Machine], tolerance: Int) {
+fn check_overloads(roster: Roster, crew: [Machine], tolerance: Int, ended_at_stop: Int?) {
   for number, machine in crew {
-    judged = machine.judged_intervals()
+    judged = machine.judged_intervals(ended_at_stop)
     shortfalls = judged.filter(interval => machine.fell_short(interval, tolerance))
     sustained = roster.generators[number].sustained_rate
     expect (sustained is not none) == shortfalls.any(short => judged.all(later => {
@@ -350,6 +352,7 @@ test "the promises hold whichever generators falter, and whenever" (history: His
       json.decode<Roster>(sale.engineer.get("{sale.path}/generators").body),
       crew,
       tolerance,
+      ended_at_stop,
     )
   })
 }

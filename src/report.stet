@@ -141,6 +141,7 @@ fn describe(plan: Plan, times: Timetable, number: Size, evidence: Evidence) -> I
   claim evidence.progress is :over
     or (result.missing_generators.is_empty() and result.overloaded_generators.is_empty())
 
+  is_over = evidence.progress is :over
   marks = verdict.marks(plan, evidence)
   total = statistics(merged(evidence.results.tallies))
   Interval {
@@ -153,8 +154,8 @@ fn describe(plan: Plan, times: Timetable, number: Size, evidence: Evidence) -> I
     achieved_rate: F64(total.sent) / F64(plan.interval_seconds),
     trusted: marks.is_empty(),
     marks,
-    missing_generators: if evidence.progress is :over { evidence.missing() } else { [] },
-    overloaded_generators: evidence.overloaded(plan).sorted(),
+    missing_generators: if is_over { evidence.missing() } else { [] },
+    overloaded_generators: if is_over { evidence.overloaded(plan).sorted() } else { [] },
     total,
   }
 }
