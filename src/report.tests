@@ -183,3 +183,28 @@ test "a generator that obeys a stop isn't blamed for what it didn't send" {
     expect listed.int_at("generators.1.sustained_rate") == 40
   })
 }
+
+test "an action has to be within the tolerance of the plan, and not just of what was handed out" {
+  with_server(() => {
+    mixed = plateau(200, 10)
+      .replace(
+        `"actions": [`,
+        `"tolerance_percent": 20, "actions": [{"name": "buy", "path": "/buy"}, `,
+      )
+      .replace(`"browse": 1`, `"browse": 9, "buy": 1`)
+    (sale, crew) = start_test(mixed, [160])
+    keep_polling(crew, 22)
+
+    // The plan has 100 purchases in each interval, and the generator is asked for 80.
+    for interval, (browsed, bought) in [(720, 80), (736, 64)] {
+      body = """
+        \{"interval": {interval}, "rate": 160, "actions": \{
+          "browse": \{"sent": {browsed}, "response_times": [[8, {browsed}]]},
+          "buy": \{"sent": {bought}, "response_times": [[8, {bought}]]}}}
+        """
+      expect crew[0].post("/results", body).status() == 204
+    }
+
+    expect periods_in(report_of(sale)) == ["0-0 trusted", "1-1 wrong_mix"]
+  })
+}
