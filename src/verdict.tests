@@ -40,3 +40,24 @@ test "each way of missing the intended load has its mark" {
 test "a generator that never heard of a raise isn't blamed, but the interval is marked" {
   expect marks_for(400, [400], [(200, 100, 100)]) == [:too_little_load]
 }
+
+// These mixes divide each of the rates exactly, so rounding plays no part.
+test "whatever rate was followed, an interval is trusted just when each action is near the plan" {
+  (tolerance, followed, buy_percent) = (each(0, 5, 20), each(70, 80, 90, 100), each(0, 10, 50))
+  plan = Plan { ..json.decode<Plan>(sample), tolerance_percent: tolerance }
+  wanted: List<Size> = [100 - buy_percent, buy_percent]
+  for browsed in max(wanted[0] - 25, 0)..=wanted[0] + 25 {
+    for bought in max(wanted[1] - 20, 0)..=wanted[1] + 20 {
+      sent = [browsed, bought]
+      var tallies = wanted.map(count => Tally { asked: count * followed / 100 })
+      var combined = Results(2)
+      for i, count in sent { tallies[i].times.add(10, count) }
+      expect combined.add(0, followed, tallies)
+
+      evidence = Evidence { progress: :over, planned: 100, shares: [100], results: combined }
+      is_near = [0, 1].all(i => (sent[i] - wanted[i]).abs() * 100 <= wanted[i] * tolerance)
+      has_kept_up = sent.sum() * 100 >= followed * (100 - tolerance)
+      expect marks(plan, evidence).is_empty() == (is_near and has_kept_up)
+    }
+  }
+}
