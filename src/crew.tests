@@ -207,6 +207,9 @@ fn check_interval(row: Interval, crew: [Machine], tolerance: Int, is_cut_off: Bo
     }
   }
 
+  reporters = crew.filter(machine => machine.reported.has(interval))
+  unfollowed = planned - reporters.sum(machine => machine.heard[interval].rate)
+  buy_quarters = if interval < ramp_intervals { 0 } else { 1 }
   is_mix_right = action_names.all(name => {
     asked = crew.sum(machine => if machine.reported.has(interval) {
       machine.heard[interval].counts[name]
@@ -214,7 +217,10 @@ fn check_interval(row: Interval, crew: [Machine], tolerance: Int, is_cut_off: Bo
       0
     })
 
-    is_close(results_in(crew, [interval], [name]).sum(action => action.sent), asked, tolerance)
+    // The plan also has this action's part of the load that nobody followed.
+    quarters = unfollowed * if name == "buy" { buy_quarters } else { 4 - buy_quarters }
+    sent = results_in(crew, [interval], [name]).sum(action => action.sent)
+    [quarters / 4, quarters.ceil_div(4)].any(rest => is_close(sent, asked + rest, tolerance))
   })
 
   is_anyone_at_fault = not (row.missing_generators + row.overloaded_generators).is_empty()

@@ -113,15 +113,18 @@ fn evidence_for(
 ) -> Evidence {
   claim (result.progress is :over) == (times.end_of(number) <= min(now, run.stopped_at else now))
   claim result.planned == run.plan.load_at(number).rate
+  claim result.weights == run.plan.load_at(number).weights
   claim result.shares == (state.shares.row((id, number)) else [])
   claim identical(
     result.results,
     state.results.row((id, number)) else Results(run.plan.actions.size),
   )
 
+  load = run.plan.load_at(number)
   Evidence {
     progress: progress(times.end_of(number), run.stopped_at, now),
-    planned: run.plan.load_at(number).rate,
+    planned: load.rate,
+    weights: load.weights,
     shares: state.shares.get((id, number)) else [],
     results: state.results.get((id, number)) else Results(run.plan.actions.size),
   }

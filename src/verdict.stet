@@ -5,7 +5,14 @@ import ./results { Effort, Results, Tally }
 // An interval is cut off if its test was stopped before it ended.
 pub type Progress = not_over | cut_off | over
 
-pub data Evidence { progress: Progress, planned: Rate, shares: List<Rate>, results: Results }
+// `weights` is the planned mix, in the order of the plan's actions.
+pub data Evidence {
+  progress: Progress,
+  planned: Rate,
+  weights: List<Size>,
+  shares: List<Rate>,
+  results: Results,
+}
 
 pub type Mark =
   | not_over
@@ -63,26 +70,34 @@ pub fn marks(plan: Plan, evidence: Evidence) -> List<Mark> {
   if plan.is_too_few(evidence.shares.sum(), evidence.planned) { found.push(:unassigned_load) }
   if not evidence.missing().is_empty() { found.push(:missing_result) }
   if not evidence.overloaded(plan).is_empty() { found.push(:overloaded_generator) }
-  if load_mark(plan, evidence.planned, evidence.results.tallies) is some(mark) { found.push(mark) }
+  if load_mark(plan, evidence) is some(mark) { found.push(mark) }
   found
 }
 
-fn load_mark(plan: Plan, planned: Rate, tallies: [Tally]) -> Mark? {
-  claim (result is none) == is_intended_load(plan, planned, tallies)
+fn load_mark(plan: Plan, evidence: Evidence) -> Mark? {
+  claim (result is none) == is_intended_load(plan, evidence)
 
-  var total = 0, is_mix_right = true
-  for tally in tallies {
-    sent = tally.sent()
-    total += sent
-    if plan.is_too_few(sent, tally.asked) or plan.is_too_many(sent, tally.asked) {
-      is_mix_right = false
-    }
-  }
-
-  wanted = planned * plan.interval_seconds
+  tallies = evidence.results.tallies
+  total = tallies.sum(tally => tally.sent())
+  wanted = evidence.planned * plan.interval_seconds
   if plan.is_too_few(total, wanted) { return :too_little_load }
   if plan.is_too_many(total, wanted) { return :too_much_load }
-  if is_mix_right { none } else { :wrong_mix }
+
+  unasked = wanted - tallies.sum(tally => tally.asked)
+  for i, tally in tallies {
+    if not has_its_part(plan, tally, unasked, evidence.weights, i) { return :wrong_mix }
+  }
+
+  none
+}
+
+fn has_its_part(plan: Plan, tally: Tally, unasked: Int, weights: [Size], action: Int) -> Bool {
+  claim result == is_intended_count(plan, tally, unasked, weights, action)
+
+  part = unasked * weights[action]
+  least = tally.asked + part.floor_div(weights.sum())
+  most = tally.asked + part.ceil_div(weights.sum())
+  not plan.is_too_few(tally.sent(), least) and not plan.is_too_many(tally.sent(), most)
 }
 
 // What "trusted" means. These call none of the code above, so that a slip there fails the proof.
@@ -93,18 +108,40 @@ pub spec fn was_delivered(plan: Plan, evidence: Evidence) -> Bool {
       share == 0 or evidence.results.efforts.has(number)
     })
     and (every _, effort in evidence.results.efforts { kept_up(plan, effort) })
-    and is_intended_load(plan, evidence.planned, evidence.results.tallies)
+    and is_intended_load(plan, evidence)
 }
 
 spec fn kept_up(plan: Plan, effort: Effort) -> Bool {
   effort.sent * 100 >= effort.rate * plan.interval_seconds * (100 - plan.tolerance_percent)
 }
 
-spec fn is_intended_load(plan: Plan, planned: Int, tallies: [Tally]) -> Bool {
-  is_close(plan, tallies.sum(tally => tally.times.counts.sum()), planned * plan.interval_seconds)
-    and every tally in tallies { is_close(plan, tally.times.counts.sum(), tally.asked) }
+spec fn is_intended_load(plan: Plan, evidence: Evidence) -> Bool {
+  tallies = evidence.results.tallies
+  wanted = evidence.planned * plan.interval_seconds
+  unasked = wanted - tallies.sum(tally => tally.asked)
+  is_close(plan, tallies.sum(tally => tally.times.counts.sum()), wanted, wanted)
+    and every i, tally in tallies { is_intended_count(plan, tally, unasked, evidence.weights, i) }
 }
 
-spec fn is_close(plan: Plan, sent: Int, wanted: Int) -> Bool {
-  -wanted * plan.tolerance_percent <= (sent - wanted) * 100 <= wanted * plan.tolerance_percent
+// An action's planned count is what the generators were asked for, and its part of any load that
+// none of them was. That part may be rounded either way.
+spec fn is_intended_count(
+  plan: Plan,
+  tally: Tally,
+  unasked: Int,
+  weights: [Size],
+  action: Int,
+) -> Bool {
+  weights.get(action) is some(weight)
+    and weights.sum() > 0
+    and is_close(
+      plan,
+      tally.times.counts.sum(),
+      least: tally.asked + (unasked * weight).floor_div(weights.sum()),
+      most: tally.asked + (unasked * weight).ceil_div(weights.sum()),
+    )
+}
+
+spec fn is_close(plan: Plan, sent: Int, least: Int, most: Int) -> Bool {
+  least * (100 - plan.tolerance_percent) <= sent * 100 <= most * (100 + plan.tolerance_percent)
 }

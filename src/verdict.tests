@@ -19,7 +19,13 @@ fn marks_for(planned: Rate, shares: [Rate], reports: [(Rate, Size, Size)]) -> Li
     expect combined.add(number, rate, tallies)
   }
 
-  marks(json.decode<Plan>(sample), Evidence { progress: :over, planned, shares, results: combined })
+  marks(json.decode<Plan>(sample), Evidence {
+    progress: :over,
+    planned,
+    weights: [1, 1],
+    shares,
+    results: combined,
+  })
 }
 
 test "an interval is trusted if its load was delivered, within the tolerance" {
@@ -54,7 +60,14 @@ test "whatever rate was followed, an interval is trusted just when each action i
       for i, count in sent { tallies[i].times.add(10, count) }
       expect combined.add(0, followed, tallies)
 
-      evidence = Evidence { progress: :over, planned: 100, shares: [100], results: combined }
+      evidence = Evidence {
+        progress: :over,
+        planned: 100,
+        weights: wanted,
+        shares: [100],
+        results: combined,
+      }
+
       is_near = [0, 1].all(i => (sent[i] - wanted[i]).abs() * 100 <= wanted[i] * tolerance)
       has_kept_up = sent.sum() * 100 >= followed * (100 - tolerance)
       expect marks(plan, evidence).is_empty() == (is_near and has_kept_up)
