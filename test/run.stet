@@ -1,21 +1,16 @@
-// Runs the largest plan and crew through the built server, on real sockets, files and time. PROGRAM
-// is its path, and URL is its address.
+// Runs the largest plan and crew through the built server, on real sockets, files and time.
 import exec
 import json { Json }
-import settings
 import tasks
 import unix
 import web
+import ./built { Defined, Enrolled, Target, client, log_in_as_root, start }
 
 const crew_size = 250
 const planned_rate = 10_000_000
 const interval_seconds = 4
 const action_names: List<Text> = List.filled_by(20, i => "action-{i}")
 
-data Session is Json { token: Text }
-data Target is Json { id: Text }
-data Defined is Json { id: Text, enrollment_key: Text }
-data Enrolled is Json { key: Text }
 data Share { interval: Int, ends_at: Moment, rate: Int, counts: Map<Text, Int> }
 data Polled is Json { shares: List<Share> }
 data Statistics { sent: Int }
@@ -26,28 +21,6 @@ data Action is Json { name: Text, path: Text }
 data Stage { kind: Text, rate: Int, seconds: Int, mix: Map<Text, Int> }
 Stage is Json { kind as "type" }
 data ActionResult is Json { sent: Int, response_times: List<(Int, Int)> }
-
-// Starts the server, and waits until it says that it's ready.
-fn start() -> exec.Child {
-  program = settings.program("PROGRAM") else panic("PROGRAM isn't set")
-  options = exec.Start {
-    output: :pipe,
-    env: [
-      exec.Variable { name: "ADMIN_NAME", value: "root" },
-      exec.Variable { name: "ADMIN_PASSWORD", value: "a long password" },
-    ],
-    overrides: exec.any_environment(),
-  }
-
-  :started(server) = exec.start(program, options) else panic("the server didn't start")
-  if Exec.stream(server, :output)?.next() is none { panic("the server didn't start") }
-  server
-}
-
-fn client(key: Str?) -> web.Client {
-  url = settings.url("URL") else panic("URL isn't set")
-  web.Client { site: web.site(url), auth: key.map(text => web.bearer_from_secret(copy text, url)) }
-}
 
 fn define_largest_test(root: web.Client) -> Defined {
   target = root.post_json<Target>("/targets", `{"name":"shop","origin":"https://staging.example"}`)
@@ -86,8 +59,7 @@ fn first_common_shares(polls: [Polled]) -> List<Share> {
 
 fn main() {
   var server = start()
-  login = client(none).post_json<Session>("/login", `{"name":"root","password":"a long password"}`)
-  root = client(login.token)
+  root = log_in_as_root()
   defined = define_largest_test(root)
   crew = tasks.map_index(crew_size, _ => {
     enrolled = client(defined.enrollment_key).post_json<Enrolled>(
