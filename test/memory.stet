@@ -1,0 +1,56 @@
+// One engineer stores more results than would fit in the server's memory, and another's generator
+// is still served.
+import exec
+import json { Json }
+import tasks
+import web
+import ./built { Defined, Enrolled, Session, Target, client, log_in_as_root, start }
+
+const test_count = 200
+const interval_count = 10
+const action_names: List<Text> = List.filled_by(20, i => "action-{i}")
+
+data Action is Json { name: Text, path: Text }
+data Stage { kind: Text, rate: Int, seconds: Int, mix: Map<Text, Int> }
+Stage is Json { kind as "type" }
+data ActionResult is Json { sent: Int, response_times: List<(Int, Int)> }
+
+// Signs up an engineer, starts that many tests of theirs, and returns each one's generator.
+fn start_tests(name: Str, count: Size) -> List<web.Client> {
+  login = json.object().put("name", name).put("password", "another password").finish()
+  engineer = client(client(none).post_json<Session>("/join", login).token)
+  target =
+    engineer.post_json<Target>("/targets", `{"name":"shop","origin":"https://staging.example"}`)
+  _ = log_in_as_root().post("/targets/{target.id}/approve", :json(`{}`))
+
+  mix = Map.of(action_names, action => (action, 1))
+  plan = json.object()
+    .put("actions", action_names.map(action => Action { name: action, path: "/" }))
+    .put("stages", [Stage { kind: "plateau", rate: 20, seconds: 3_600, mix }])
+    .put("interval_seconds", 1)
+  body = json.object().put("name", name).put("target", target.id).object("plan", plan).finish()
+  tasks.map_index(count, _ => {
+    defined = engineer.post_json<Defined>("/tests", body)
+    _ = engineer.post("/tests/{defined.id}/start", :json(`{}`))
+    enroller = client(defined.enrollment_key)
+    client(enroller.post_json<Enrolled>("/generators", `{"name":"west","capacity":20}`).key)
+  })
+}
+
+fn main() {
+  server = start(memory: "128M")
+  bystanders = start_tests("bo", 1)
+  crew = start_tests("ann", test_count)
+  _ = tasks.sleep(Duration.from_seconds(interval_count + 3))
+
+  // A response that took an hour makes its action's histogram as long as one can be.
+  actions =
+    Map.of(action_names, name => (name, ActionResult { sent: 1, response_times: [(3_600_000, 1)] }))
+  for interval in 0..interval_count {
+    body = json.object().put("interval", interval).put("rate", 0).put("actions", actions).finish()
+    for generator in crew { _ = generator.post("/results", :json(body)) }
+    _ = bystanders[0].post("/poll", :json(`{}`))
+  }
+
+  _ = exec.stop(server, :kill, 0s)
+}
