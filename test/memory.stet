@@ -1,5 +1,5 @@
-// One engineer stores more results than would fit in the server's memory, and another's generator
-// is still served.
+// One engineer stores more results than would fit in the server's memory. Another's generator is
+// still served, and the server can still start, report on every test and delete it.
 import exec
 import json { Json }
 import tasks
@@ -14,9 +14,14 @@ data Action is Json { name: Text, path: Text }
 data Stage { kind: Text, rate: Int, seconds: Int, mix: Map<Text, Int> }
 Stage is Json { kind as "type" }
 data ActionResult is Json { sent: Int, response_times: List<(Int, Int)> }
+data Statistics { sent: Int }
+data Summary { total: Statistics }
+data Report is Json { overall: Summary }
 
-// Signs up an engineer, starts that many tests of theirs, and returns each one's generator.
-fn start_tests(name: Str, count: Size) -> List<web.Client> {
+data Running { engineer: web.Client, id: Text, generator: web.Client }
+
+// Signs up an engineer, and starts that many tests of theirs.
+fn start_tests(name: Str, count: Size) -> List<Running> {
   login = json.object().put("name", name).put("password", "another password").finish()
   engineer = client(client(none).post_json<Session>("/join", login).token)
   target =
@@ -33,14 +38,15 @@ fn start_tests(name: Str, count: Size) -> List<web.Client> {
     defined = engineer.post_json<Defined>("/tests", body)
     _ = engineer.post("/tests/{defined.id}/start", :json(`{}`))
     enroller = client(defined.enrollment_key)
-    client(enroller.post_json<Enrolled>("/generators", `{"name":"west","capacity":20}`).key)
+    enrolled = enroller.post_json<Enrolled>("/generators", `{"name":"west","capacity":20}`)
+    Running { engineer, id: defined.id, generator: client(enrolled.key) }
   })
 }
 
 fn main() {
-  server = start(memory: "128M")
+  var server = start(memory: "128M")
   bystanders = start_tests("bo", 1)
-  crew = start_tests("ann", test_count)
+  runs = start_tests("ann", test_count)
   _ = tasks.sleep(Duration.from_seconds(interval_count + 3))
 
   // A response that took an hour makes its action's histogram as long as one can be.
@@ -48,8 +54,21 @@ fn main() {
     Map.of(action_names, name => (name, ActionResult { sent: 1, response_times: [(3_600_000, 1)] }))
   for interval in 0..interval_count {
     body = json.object().put("interval", interval).put("rate", 0).put("actions", actions).finish()
-    for generator in crew { _ = generator.post("/results", :json(body)) }
-    _ = bystanders[0].post("/poll", :json(`{}`))
+    for run in runs {
+      _ = run.generator.post("/poll", :json(`{}`))
+      _ = run.generator.post("/results", :json(body))
+    }
+
+    _ = bystanders[0].generator.post("/poll", :json(`{}`))
+  }
+
+  _ = exec.stop(server, :kill, 0s)
+  server = start(memory: "128M")
+  for Running { engineer, id, .. } in runs {
+    sent = engineer.get_json<Report>("/tests/{id}/report").overall.total.sent
+    if sent != interval_count * action_names.size { panic("results were lost") }
+    _ = engineer.post("/tests/{id}/stop", :json(`{}`))
+    _ = engineer.request("/tests/{id}", web.Request { method: "DELETE" })
   }
 
   _ = exec.stop(server, :kill, 0s)
