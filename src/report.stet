@@ -3,7 +3,7 @@
 import json { Json }
 import ./histogram { Histogram }
 import ./load_test { LoadTest, Phase, Timetable }
-import ./plan { Plan }
+import ./plan { Plan, Rate }
 import ./results { Results, Tally }
 import ./state { State }
 import ./verdict { Evidence, Mark, Progress }
@@ -45,14 +45,14 @@ pub data Summary { total: Statistics, actions: Map<Text, Statistics> }
 pub data Statistics { sent: Int, errors: Int, response_ms: Percentiles? }
 pub data Percentiles { p50: Int, p90: Int, p95: Int, p99: Int, p999: Int, max: Int }
 
-pub fn build(state: State, id: Str, run: LoadTest, times: Timetable, now: Moment) -> Report {
-  spec found = survey(state, id, run, times, now)
+pub fn build(run: LoadTest, found: Survey, now: Moment) -> Report {
+  proved require is_numbered(found.intervals)
   claim identical(result.intervals, found.intervals)
   claim identical(result.trusted, summary(run.plan, found.trusted))
   claim identical(result.overall, summary(run.plan, found.overall))
   claim covers(result.periods, result.intervals)
 
-  Survey { intervals, trusted, overall } = survey(state, id, run, times, now)
+  Survey { intervals, trusted, overall } = found
   Report {
     phase: run.phase(now),
     periods: periods(intervals),
@@ -63,19 +63,21 @@ pub fn build(state: State, id: Str, run: LoadTest, times: Timetable, now: Moment
 }
 
 // The tallies are in the order of the plan's actions.
-data Survey { intervals: List<Interval>, trusted: List<Tally>, overall: List<Tally> }
+pub type Survey { intervals: List<Interval>, trusted: List<Tally>, overall: List<Tally> }
 
-fn survey(state: State, id: Str, run: LoadTest, times: Timetable, now: Moment) -> Survey {
+pub fn survey(state: State, id: Str, run: LoadTest, times: Timetable, now: Moment) -> Survey {
   claim result.intervals.size == max(times.count, 0) and is_numbered(result.intervals)
   claim every number, row in result.intervals {
-    row.trusted == verdict.was_delivered(run.plan, evidence_for(state, id, run, times, number, now))
-  }
-
-  claim every number, row in result.intervals {
-    identical(
-      row,
-      describe(run.plan, times, number, evidence_for(state, id, run, times, number, now)),
+    evidence = evidence_for(
+      run,
+      times,
+      number,
+      now,
+      state.shares.row((id, number)),
+      state.results.row((id, number)),
     )
+    row.trusted == verdict.was_delivered(run.plan, evidence)
+      and identical(row, describe(run.plan, times, number, evidence))
   }
 
   // `overall` has each interval's stored counts once, and `trusted` has just the unmarked ones'.
@@ -93,7 +95,14 @@ fn survey(state: State, id: Str, run: LoadTest, times: Timetable, now: Moment) -
     invariant is_total(overall, state, id, intervals, with_marked: true)
     invariant is_total(trusted, state, id, intervals, with_marked: false)
 
-    evidence = evidence_for(state, id, run, times, number, now)
+    evidence = evidence_for(
+      run,
+      times,
+      number,
+      now,
+      state.shares.get((id, number)),
+      state.results.get((id, number)),
+    )
     interval = describe(plan, times, number, evidence)
     results.merge_each(edit overall, evidence.results.tallies)
     if interval.trusted { results.merge_each(edit trusted, evidence.results.tallies) }
@@ -104,29 +113,26 @@ fn survey(state: State, id: Str, run: LoadTest, times: Timetable, now: Moment) -
 }
 
 fn evidence_for(
-  state: State,
-  id: Str,
   run: LoadTest,
   times: Timetable,
   number: Size,
   now: Moment,
+  shares: List<Rate>?,
+  reported: Results?,
 ) -> Evidence {
   claim (result.progress is :over) == (times.end_of(number) <= min(now, run.stopped_at else now))
   claim result.planned == run.plan.load_at(number).rate
   claim result.weights == run.plan.load_at(number).weights
-  claim result.shares == (state.shares.row((id, number)) else [])
-  claim identical(
-    result.results,
-    state.results.row((id, number)) else Results(run.plan.actions.size),
-  )
+  claim result.shares == (shares else [])
+  claim identical(result.results, reported else Results(run.plan.actions.size))
 
   load = run.plan.load_at(number)
   Evidence {
     progress: progress(times.end_of(number), run.stopped_at, now),
     planned: load.rate,
     weights: load.weights,
-    shares: state.shares.get((id, number)) else [],
-    results: state.results.get((id, number)) else Results(run.plan.actions.size),
+    shares: shares else [],
+    results: reported else Results(run.plan.actions.size),
   }
 }
 

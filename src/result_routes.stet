@@ -86,6 +86,6 @@ fn show_report(caller: SignedIn<Text>, request: Request, id: Str) -> Report {
     run = access.visible_test(state, access.reader(caller), id)
     times =
       run.timetable() else fail error.conflict("the test hasn't been started", code: "not_started")
-    report.build(state, id, run, times, now)
+    report.build(run, report.survey(state, id, run, times, now), now)
   })
 }
