@@ -83,7 +83,7 @@ Rates and capacities are whole actions a second, up to 10 million. A test has up
 - A rate that a poll has given out stays in that generator's stored share until the test is deleted, whatever the clock does.
 - A generator's reported rate and total are never replaced or dropped while its test exists, and an interval's combined counts add up to those totals.
 - Only an administrator approves or revokes a target, and a test runs only against an approved one.
-- A target keeps its origin and owner, and a generator its capacity. A test keeps its owner, target and plan, and its start and stop once they're set. It can't be deleted while it runs.
+- A target keeps its origin and owner, and a generator its capacity. A test keeps its owner, target and plan, and its start and stop once they're set. It can't be deleted while it runs, and deleting it removes all of its rows.
 - No engineer changes another's target, or defines, starts, stops or deletes another's test. An administrator can only stop it.
 
 **Proved of the functions that the routes call:**

@@ -1,8 +1,8 @@
 import tasks
-import server/scenarios { stored_rows, wait }
+import server/scenarios { wait }
 import ./scenes {
   approved_target, define_test, log_in, plateau, register_target, add_generator, new_test,
-  send_result, sign_up, start_test, with_server,
+  send_result, sign_up, start_test, with_key, with_server,
 }
 
 with scenarios
@@ -80,8 +80,7 @@ test "deleting a test removes all of its rows and ends its keys, and nothing els
     expect log_in("root").delete(sale.path).status() == 403
     expect ann.delete(sale.path).status() == 204
 
-    expect ["tests", "generators", "shares", "results"].map(name => stored_rows(name).size)
-      == [1, 1, 0, 0]
+    expect ann.get("/tests").int_at("items.size") == 1
     expect crew[0].post("/poll", "").status() == 401
     expect sale.enroller.post("/generators", `{"name":"west","capacity":1}`).status() == 401
     expect bystander.post("/poll", "").status() == 200
@@ -104,15 +103,20 @@ test "a poll or an enrollment that races a deletion leaves no rows behind" {
   with_server(() => {
     sale = new_test(sign_up("ann"), plateau(100, 60))
     west = add_generator(sale, 100)
-    statuses = simulate(only: [], () => {
+    replies = simulate(only: [], () => {
       tasks.map_index(3, i => match i {
-        0 => sale.engineer.delete(sale.path).status()
-        1 => west.post("/poll", "").status()
-        else => sale.enroller.post("/generators", `{"name":"east","capacity":1}`).status()
+        0 => sale.engineer.delete(sale.path)
+        1 => west.post("/poll", "")
+        else => sale.enroller.post("/generators", `{"name":"east","capacity":1}`)
       })
     })
 
-    expect statuses is [204, 200 | 401, 201 | 401]
-    expect stored_rows("generators").is_empty()
+    expect replies.map(reply => reply.status()) is [204, 200 | 401, 201 | 401]
+
+    // A key whose row was left behind would still sign in, and get 404.
+    expect west.post("/poll", "").status() == 401
+    if replies[2].status() == 201 {
+      expect with_key("east", replies[2].text_at("key")).post("/poll", "").status() == 401
+    }
   })
 }

@@ -49,7 +49,7 @@ pub fn define_test(engineer: TestClient, target: Str, plan: Str) -> Reply {
 // A test as its engineer knows it. `enroller` holds its enrollment key.
 pub data Handle { engineer: TestClient, path: Text, target: Text, enroller: TestClient }
 
-fn with_key(name: Str, key: Str) -> TestClient {
+pub fn with_key(name: Str, key: Str) -> TestClient {
   as_user(name).with_header("authorization", "Bearer {key}")
 }
 

@@ -103,6 +103,9 @@ pub State is saved_state.Stored {
     )
     proved require kept_running
 
+    kept_tidy = tx.keeps_rule("a removed test leaves no rows behind", leaves_no_rows(before, after))
+    proved require kept_tidy
+
     kept_generators = tx.keeps_rule(
       "a generator keeps its place and its capacity, and its expiry never moves earlier",
       keeps_generators(before, after),
@@ -236,6 +239,15 @@ fn owners_make_changes(before: State, after: State, user: Str, is_admin: Bool) -
 fn keeps_running_tests(before: State, after: State, now: Moment) -> Bool {
   after.tests.all_changes(before.tests, (_, was, new) => {
     if was is some(run) and new is none { run.phase(now) is not :running } else { true }
+  })
+}
+
+fn leaves_no_rows(before: State, after: State) -> Bool {
+  after.tests.all_changes(before.tests, (id, _, new) => {
+    new is not none
+      or (after.generators.count_under(id) == 0
+        and after.shares.count_under(id) == 0
+        and after.results.count_under(id) == 0)
   })
 }
 

@@ -126,6 +126,20 @@ test rule_broken_by_removal {
   70s      => none
 }
 
+test "a removed test leaves no rows behind" {
+  tx = saved_state.fake_tx("ann", Moment.epoch() + 70s)
+  broken = broken_rule(with_crew(), tx, state => {
+    state.remove_test("sale")
+    match each(0..3) {
+      0 => state.generators.put(("sale", 1), enrolled(1))
+      1 => state.shares.put(("sale", 0), [40, 40])
+      else => state.results.put(("sale", 0), results_from([0]))
+    }
+  })
+
+  expect broken == "a removed test leaves no rows behind"
+}
+
 test "a test runs only against an approved target" {
   rule = "a test runs only against an approved target"
   expect broken_rule(State {}, as_ann(), state => state.tests.put("sale", started_test())) == rule
