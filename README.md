@@ -9,6 +9,8 @@ An HTTP service that divides a planned load test among generator machines, moves
 
 That adds the first administrator, listens on 127.0.0.1:8080 and keeps its data in data/. To change those, set `HOST`, `PORT` and `DATA`. `HOSTS` lists the names that it answers to.
 
+Shares and results stay on disk until their test is deleted, and the store reserves up to 350 MB more there. Give the service at least 512 MiB of memory, since deleting the largest test takes over 300 MB for a moment.
+
 This plays every part in a short test, with curl and jq:
 
 ```sh

@@ -44,9 +44,11 @@ pub type State {
   pub tests: store.Table<Text, LoadTest, store.InMemory, TestIndexes> = store.Table(),
   pub generators: store.Table<InTest, Generator, store.InMemory, GeneratorIndexes> = store.Table(),
 
-  // Each interval's shares, in the order of the generators' numbers.
-  pub shares: store.Table<InTest, List<Rate>> = store.Table(),
-  pub results: store.Table<InTest, Results> = store.Table(),
+  // These have a row for each interval, and pile up as tests run. If they filled memory, no
+  // generator of any test could poll. An interval's shares are in the order of the generators'
+  // numbers.
+  pub shares: store.Table<InTest, List<Rate>, store.OnDisk> = store.Table(),
+  pub results: store.Table<InTest, Results, store.OnDisk> = store.Table(),
 }
 
 pub State is store.Tables
