@@ -120,3 +120,15 @@ test "a poll or an enrollment that races a deletion leaves no rows behind" {
     }
   })
 }
+
+test "a stop stores no reply under its idempotency key, so a used key can't block one" {
+  with_server(() => {
+    ann = sign_up("ann")
+    keyed = ann.with_header("idempotency-key", "the-same-key-every-time")
+    for _ in 0..2 {
+      sale = new_test(ann, plateau(100, 60))
+      expect keyed.post("{sale.path}/stop", "").status() == 200
+      expect ann.get(sale.path).text_at("phase") == "stopped"
+    }
+  })
+}
