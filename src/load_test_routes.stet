@@ -4,6 +4,7 @@ import error
 import json { Json }
 import server/auth
 import server/http { Request, Response, SignedIn }
+import server/rules
 import server/verbs { Verbs }
 import ./access
 import ./load_test { LoadTest, Phase }
@@ -92,8 +93,9 @@ fn start(caller: SignedIn<Text>, request: Request, id: Str) -> Response {
   })
 }
 
+// A stop is safe to repeat as it is, and each idempotency key would store another copy of the plan.
 fn stop(caller: SignedIn<Text>, request: Request, id: Str) -> Response {
-  database.write(request, caller, (state, tx) => {
+  database.write(request, rules.caller(caller).ignore_idempotency_key(), (state, tx) => {
     tx.allow_when_full()
     var run = access.visible_test(state, access.writer(tx), id)
     run.stop(tx.now)
