@@ -73,11 +73,13 @@ pub fn poll(edit state: State, seat: Seat, now: Moment) -> Instructions {
         and division.respects_crew(old state, key, rates_in(state, key), now))
   }
 
-  // It renews its own instructions, and nobody else's.
+  // It renews its own instructions, and nobody else's. Once the test is over, nothing changes.
   claim if seat.run.phase(now) is :waiting | :running {
     state.generators.differs_only_at((old state).generators, (seat.test_id, seat.number))
       and state.generators.row((seat.test_id, seat.number))
         == seat.generator.renewed(result.expires_at)
+  } else {
+    identical(state, old state)
   }
 
   Seat { test_id, run, number, .. } = seat

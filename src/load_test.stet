@@ -49,6 +49,11 @@ pub fn LoadTest.timetable(self) -> Timetable? {
 pub type Phase = waiting | running | finished | stopped
 
 pub fn LoadTest.phase(self, now: Moment) -> Phase {
+  claim (result is :running)
+    == (@stopped_at is none
+      and @starts_at is some(start)
+      and now < start + @step() * @plan.interval_count())
+
   match (@timetable(), @stopped_at) {
     (none, none) => :waiting
     (none, some(_)) => :stopped
