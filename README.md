@@ -61,7 +61,7 @@ Rates and capacities are whole actions a second, up to 10 million. A test has up
 
 1. Enroll, and then poll every `poll_after_ms`, even while the `phase` is `waiting`. Only generators that are polling get shares.
 2. A reply has `shares` for intervals that haven't begun. Keep the latest for each interval, and send its `counts` of the `actions` to the `origin`, spread evenly from `starts_at` to `ends_at`. Those are by the service's clock, which the reply gives as `now`. Send nothing in an interval for which you have no share.
-3. After each interval in which you had work, post a result, and retry until you get 204 or `already_reported`. `rate` is that of the share you followed, and `sent` is what you achieved. `response_times` has pairs of milliseconds (up to an hour) and counts, which have to add up to `sent`, so count a timeout at the time when you gave up.
+3. After each interval in which you had work, post a result, and retry after `too_early`, a 429, a 5xx or no reply, until you get 204 or `already_reported`. `rate` is that of the share you followed, and `sent` is what you achieved. `response_times` has pairs of milliseconds (up to an hour) and counts, which have to add up to `sent`, so count a timeout at the time when you gave up. A result has to fit in 1 MiB. It always does if you round times up to two significant digits, as the report will anyway, and send one pair for each.
 4. Stop sending at once if the `phase` is `stopped` or `finished`, or your key gets 401.
 
 ## The report
