@@ -89,7 +89,7 @@ Rates and capacities are whole actions a second, up to 10 million. A test has up
 - No engineer changes another's target, or defines, starts, stops or deletes another's test. An administrator can only stop it.
 
 **Proved of the functions that the routes call:**
-- *The plan.* An interval has its stage's mix, and its plateau's rate or the rate at the middle of its step of the ramp. A share's actions add up to its rate over the interval, and each is less than one away from the exact mix.
+- *The plan.* An interval has its stage's mix, and its plateau's rate or the rate at the middle of its step of the ramp. A share's actions add up to its rate over the interval, and each is less than one away from the exact mix. That's for one generator, and a crew's roundings can add up.
 - *A poll.* While the test runs, it gives the generator its stored share of every interval that its lease covers, and otherwise gives none. Each of those intervals' shares then add up to the planned rate, or to the capacity of the generators whose instructions haven't expired if that's less. A share is raised past what an overloaded generator sustains only if the plan can't be met otherwise. No other shares or generators change.
 - *A result.* It's taken exactly when its interval has ended, its rate is within the share, and it's that generator's first for the interval. It's then added once to that interval's counts, and to no other's. One that's refused changes nothing.
 - *Overload.* A generator that falls short by more than the tolerance is overloaded until it keeps up with that rate. An idle interval, one that a stop cut off, or a result that's older than the last one judged, makes no difference.
@@ -103,10 +103,10 @@ Rates and capacities are whole actions a second, up to 10 million. A test has up
 
 **Only tested:**
 - Those shared functions, which marks an untrusted interval gets, and its rates and lists of generators.
-- Reading a result's JSON into counts, and turning counts into replies. That includes a poll's origin, which fraction each percentile's name stands for, and rounding times to two digits.
-- Signing in, the generators' keys, and that each route passes on the real caller and the right test.
+- Reading a result's JSON into the counts that were sent and asked for, and turning counts into replies. That includes a poll's origin, which fraction each percentile's name stands for, and rounding times to two digits.
+- Signing in, the generators' keys, and that each route passes on the real caller, the right test and its figures.
 - That a list leaves no row out, and that no whole reply gives away another engineer's work. Timing isn't tested.
-- Keeping paths on the approved origin, and surviving crashes and races.
+- Keeping paths on the approved origin, surviving crashes and races, and storing more results than fit in memory.
 
 src/crew.tests checks the spec's promises from the outside, over generated histories with silent and slow generators, lost replies, late enrollment, results out of order, crashes and stops.
 
