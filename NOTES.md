@@ -2,16 +2,7 @@
 
 ## Open questions
 
-- **Does an overloaded generator's capacity still count?** The spec wants work shifted away from it, and also wants the planned rate met whenever capacity allows. Here it's asked for more than it managed only when the rest of the crew is full. That way one bad interval can't starve the rest of a test. But after an outage that outlasts the lease, the first generator to poll is the whole crew, and keeps what it's given for one lease, even if it's overloaded. The alternative is to give the others a poll's time to come back, and lose that much more of the test.
-- **What makes a generator silent?** Here, only that it stops polling. One that polls but doesn't report keeps its share, since it may be sending, and its intervals stay marked until the results come.
-- **May a share move early if its generator was never told of it?** Here, no. A generator that's cut off keeps the interval in which its instructions expire, and any that begins before another polls, so those fall short even if the rest have room. Moving them sooner could save them, but reads the spec's "only after its instructions expire" more loosely.
-- **Should a result that's overtaken by a later one count toward overload?** Here it's in the report, but the generator isn't judged by it, so one whose shortfall arrives late isn't relieved until it falls short again. The alternative is to judge its whole history again at each late result.
-- **How close is "delivered"?** By default every planned action has to be sent. A plan may allow up to 20% either way.
-- **Is a mix that's rounded for each generator close enough?** Here an interval is trusted if each sent what it was asked for. With six generators and three purchases planned in each interval, trusted ones had from one to six. The alternative is to round once for the crew and store each share's counts.
-- **Is an action that failed still delivered?** Here, yes, so an interval of nothing but errors is trusted, and shows them. A result can't tell the target's errors from connections that never reached it. The alternative is to report those apart, and mark them.
 - **May two tests run against one origin at once?** Here they may. It then takes both rates, and neither report says so. The alternative is to refuse the second start, or to mark the overlap.
-- **How much may one engineer store?** Here, 200 tests, at up to about 100 MB of disk each, until they delete them. A full disk halts everyone's tests. The alternative is a quota of bytes, or an expiry.
-- **Who may be an engineer?** Anyone who can reach the service may sign up. They can't direct any load until an administrator approves a target of theirs.
 
 ## What must always hold
 
@@ -26,15 +17,23 @@
 
 ## Other rules
 
+- Anyone who can reach the service may sign up as an engineer. They can't direct any load until an administrator approves a target of theirs.
 - A generator belongs to one test. A machine that serves two at once enrolls in each, and divides its own capacity. Each enrollment keeps one of the 250 places, even if its key is lost.
 - A test's first interval begins two intervals after it's started, rounded up to a whole second.
 - A stage lasts a whole number of intervals. A ramp is a staircase, and each step has the ramp's rate at its middle.
 - Shares are in proportion to capacity. For an overloaded generator, that's the rate it sustains, which rises as it keeps up with more. It recovers fully once it keeps up with the highest rate at which it fell short.
+- An overloaded generator's capacity still counts, but it's asked for more than it managed only when the rest of the crew is full. After an outage that outlasts the lease, the first generator to poll is the whole crew, and keeps what it's given for one lease, even if it's overloaded.
+- A result that's overtaken by a later one is in the report, but doesn't count toward its generator's overload.
 - A share that a live generator holds is never lowered, so relief from overload begins up to one lease later.
+- A generator is silent only if it stops polling. One that polls but doesn't report keeps its share, and its intervals stay marked until the results come.
 - An expired generator's shares move at the next poll by another, and only for intervals that haven't begun. It rejoins by polling.
+- A share never moves early, even if its generator was never told of it. A generator that's cut off keeps the interval in which its instructions expire, and any that begins before another polls, so those fall short even if the rest have room.
 - After a stop or a revocation, a generator that can't reach the service goes on until its instructions expire.
-- The mix is rounded for each generator, to within one action of exact. An action that's left out of a result counts as not sent.
+- An interval's load is delivered only if every planned action was sent, unless its plan allows a tolerance, of up to 20% either way.
+- An action that failed is still delivered, so an interval of nothing but errors is trusted, and shows them. An action that's left out of a result counts as not sent.
+- The mix is rounded for each generator, to within one action of exact. It's close enough to be trusted if each sent what it was asked for, however their roundings add up.
 - A poll and a stop ignore an `idempotency-key` header.
 - A result is taken however late it comes, so a report can change after its test has finished.
 - An approval covers one origin, for the engineer who registered it. Approving it again after a revocation doesn't restart any test.
 - An engineer has at most 1,000 targets and 200 tests. Targets and accounts can't be deleted.
+- A test keeps up to about 100 MB of disk until its owner deletes it. A full disk halts everyone's tests.

@@ -68,6 +68,8 @@ Rates and capacities are whole actions a second, up to 10 million. A test has up
 
 `intervals` has each interval's planned, assigned and achieved rates, its percentiles and its marks. `periods` joins neighboring intervals that have the same marks. `trusted` has the counts and percentiles of the unmarked intervals, in total and for each action, and `overall` has those of every interval. Response times are rounded up to two significant digits.
 
+The mix is rounded for each generator, so a rare action's count may be uneven, even 0, in a trusted interval.
+
 | Mark | Meaning |
 |-|-|
 | `not_over`, `stopped` | The interval hasn't ended, or the test was stopped before it did |
