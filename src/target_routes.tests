@@ -13,6 +13,34 @@ test "an engineer registers a target, which waits for approval" {
   })
 }
 
+test "a host that can't be one is refused like any other bad origin" {
+  with_server(() => {
+    ann = sign_up("ann")
+    body = `{"name":"shop","origin":"ORIGIN"}`
+    usual_refusal = ann.post("/targets", body.replace("ORIGIN", "ftp://staging.example"))
+    for origin in [
+      "https://*.example",
+      "https://$(reboot).example",
+      "https://a;b.example",
+      "https://a&b",
+      "https://a'b",
+    ] {
+      refusal = ann.post("/targets", body.replace("ORIGIN", origin))
+      expect refusal.status() == 400 and refusal.text_at("field") == "origin"
+      expect refusal.body == usual_refusal.body
+    }
+
+    for origin in [
+      "http://my_service:8080",
+      "https://xn--bcher-kva.example",
+      "http://10.0.0.5:8080",
+      "http://[::1]:8080",
+    ] {
+      expect ann.post("/targets", body.replace("ORIGIN", origin)).status() == 201
+    }
+  })
+}
+
 test "only an administrator approves or revokes a target" {
   with_server(() => {
     (ann, root) = (sign_up("ann"), log_in("root"))
