@@ -6,7 +6,7 @@ import ./generator { Generator }
 import ./load_test { LoadTest }
 import ./plan { Rate }
 import ./results { Results }
-import ./target { Target }
+import ./target { Target, has_plain_host }
 
 pub const admin_role = 1
 
@@ -88,6 +88,9 @@ pub State is saved_state.Stored {
     kept_targets =
       tx.keeps_rule("a target keeps its origin and its owner", keeps_targets(before, after))
     proved require kept_targets
+
+    kept_hosts = tx.keeps_rule("a new target has a plain host", adds_plain_hosts(before, after))
+    proved require kept_hosts
 
     kept_tests =
       tx.keeps_rule("what has been set in a test never changes", keeps_tests(before, after))
@@ -212,6 +215,10 @@ fn keeps_targets(before: State, after: State) -> Bool {
   after.targets.all_changes(before.targets, (_, was, new) => {
     was is none or (new?.origin == was?.origin and new?.owner == was?.owner)
   })
+}
+
+fn adds_plain_hosts(before: State, after: State) -> Bool {
+  after.targets.all_new_values(before.targets, row => row.origin, it => has_plain_host(it))
 }
 
 // The rules on shares only look at the shares that change, so they rely on this.

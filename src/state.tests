@@ -35,6 +35,17 @@ test "a target keeps its origin and its owner" {
     == "a target keeps its origin and its owner"
 }
 
+test "a new target has a plain host, but one that's already stored needn't" {
+  odd = Target { ..shop, origin: "https://*.example" }
+  expect broken_rule(State {}, as_ann(), state => state.targets.put("shop", odd))
+    == "a new target has a plain host"
+
+  var before = State {}
+  before.targets.put("shop", odd)
+  approved = Target { ..odd, approval: :approved }
+  expect broken_rule(before, as_admin(), state => state.targets.put("shop", approved)) is none
+}
+
 test "an engineer has at most 1,000 targets" {
   count = each(1_000, 1_001)
   broken = broken_rule(State {}, as_ann(), state => {

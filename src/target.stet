@@ -18,6 +18,14 @@ fn is_origin(text: Str) -> Bool {
     and parts.fragment is none
 }
 
+// Generators are sent the origin, and may be shell scripts. `url.parse` allows punctuation such as
+// `$(` in a name, but only an IPv6 address in brackets.
+pub fn has_plain_host(origin: Str) -> Bool {
+  host = url.parse(origin)?.raw_host else return false
+  host.starts_with("[")
+    or host.bytes.all(c => c.is_letter() or c.is_digit() or c is '-' | '_' | '.')
+}
+
 pub type Approval = pending | approved | revoked
 
 pub data Target { owner: Text, name: Name, origin: Origin, approval: Approval = :pending }

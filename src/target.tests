@@ -12,3 +12,18 @@ test is_origin {
   "https://staging.example@live.example"  => false
   `https://live.example\.staging.example` => false
 }
+
+test "a plain host has only letters, digits, hyphens, underscores and dots, or is an IPv6 address" {
+  for code in 0..0x300 {
+    c = "{Char.of(u32(code)) else continue}"
+    is_allowed = "abcdefghijklmnopqrstuvwxyz0123456789-_.".contains(c.lower_ascii())
+    for origin in ["https://{c}a.example", "https://a{c}b", "http://a.example{c}:8080"] {
+      expect (is_origin(origin) and has_plain_host(origin)) == is_allowed
+    }
+
+    expect has_plain_host("http://[fd00::{c}]") == "0123456789abcdef".contains(c.lower_ascii())
+    for origin in ["http://[::1]{c}a", "http://[::1%25{c}]", "http://[v1.{c}]", "http://[a{c}b]"] {
+      expect not (is_origin(origin) and has_plain_host(origin))
+    }
+  }
+}
