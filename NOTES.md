@@ -34,6 +34,7 @@
 - The mix is rounded for each generator, to within one action of exact. It's close enough to be trusted if each sent what it was asked for, however their roundings add up.
 - A poll and a stop ignore an `idempotency-key` header.
 - A result is taken however late it comes, so a report can change after its test has finished.
+- Only a new target has to have a plain host. One that's already stored with a host such as `*.example` works like any other.
 - An approval covers one origin, for the engineer who registered it. Approving it again after a revocation doesn't restart any test.
 - An engineer has at most 1,000 targets and 200 tests. Targets and accounts can't be deleted.
 - A test keeps up to about 100 MB of disk until its owner deletes it. A full disk halts everyone's tests.

@@ -55,6 +55,8 @@ curl -s 127.0.0.1:8080/tests/$id/report -H "Authorization: Bearer $ann" | jq '.p
 | Enrollment key | `POST /generators` | Enrolls in that test, and shows the generator's `key`, once |
 | Generator's key | `POST /poll`, `POST /results` | See below |
 
+An origin is like `https://host` or `http://host:8080`. A new target's host has only ASCII letters, digits, hyphens, underscores and dots, or is an IPv6 address in brackets.
+
 Rates and capacities are whole actions a second, up to 10 million. A test has up to 250 generators. Its plan has up to 20 actions, each with an optional `body`, and up to 100 stages and 3,600 intervals, all in 64 KiB. A plan may set `interval_seconds` (1 to 60, default 5), `lease_intervals`, which is how long a poll's instructions last (3 to 30, default 4), and `tolerance_percent` (0 to 20, default 0).
 
 ## What a generator does
@@ -63,6 +65,8 @@ Rates and capacities are whole actions a second, up to 10 million. A test has up
 2. A reply has `shares` for intervals that haven't begun. Keep the latest for each interval, and send its `counts` of the `actions` to the `origin`, spread evenly from `starts_at` to `ends_at`. Those are by the service's clock, which the reply gives as `now`. Send nothing in an interval for which you have no share.
 3. After each interval in which you had work, post a result, and retry after `too_early`, a 429, a 5xx or no reply, until you get 204 or `already_reported`. `rate` is that of the share you followed, and `sent` is what you achieved. `response_times` has pairs of milliseconds (up to an hour) and counts, which have to add up to `sent`, so count a timeout at the time when you gave up. A result has to fit in 1 MiB. It always does if you round times up to two significant digits, as the report will anyway, and send one pair for each.
 4. Stop sending at once if the `phase` is `stopped` or `finished`, or your key gets 401.
+
+A generator that's a shell script has to quote what it's sent. An action's name, path and body may have characters such as `$(`, and so may the host of a target that an older version saved.
 
 ## The report
 

@@ -8,6 +8,10 @@ pub type Name = Text where 1 <= it.size <= 80
 pub type Origin = Text
   where it.size <= 300 and is_origin(it), "must be like https://host or http://host:8080"
 
+// What may be registered. A stored target may have any Origin, and has to stay readable.
+pub type PlainOrigin = Origin
+  where has_plain_host(it), "must be like https://host or http://host:8080"
+
 fn is_origin(text: Str) -> Bool {
   parts = url.parse(text) else return false
   parts.raw_scheme is some("http" | "https")

@@ -8,7 +8,7 @@ import ./access
 import ./load_test { LoadTest }
 import ./paging { Page, Wanted }
 import ./state { database, State }
-import ./target { Approval, Name, Origin, Target }
+import ./target { Approval, Name, PlainOrigin, Target }
 
 pub fn add_routes(edit router: http.Router<Text>) {
   router.write("POST /targets", register)
@@ -27,7 +27,7 @@ fn view(id: Str, target: Target, people: Members) -> TargetView {
   TargetView { id, owner: owner.name, name, origin, approval }
 }
 
-data NewTarget is Json { name: Name, origin: Origin }
+data NewTarget is Json { name: Name, origin: PlainOrigin }
 
 fn register(caller: SignedIn<Text>, request: Request, new: NewTarget) -> Response {
   database.write(request, caller, (state, tx) => {
