@@ -36,7 +36,7 @@ const full_result: Str = `
 // If the tests below can't make a request to a route work, send that route one here.
 fn set_up_customer(name: Str) -> Customer {
   (owner, spare) = (sign_up(name), log_in(name))
-  sale = new_test(owner, full_plan)
+  sale = new_test(owner, full_plan, "https://{name}.example")
   generator = add_generator(sale, 10)
   _ = owner.post("{sale.path}/start", "")
   wait(2s)

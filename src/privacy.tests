@@ -6,7 +6,7 @@ import ./scenes { add_generator, log_in, new_test, plateau, send_result, sign_up
 
 with scenarios
 
-test "Bo can't tell that Ann has run a test" {
+test "Bo can't tell that Ann has run a test against another origin" {
   set_time_limit(120s)
   two_worlds.run(with_server, worlds => {
     (ann, bo) = (sign_up("ann"), sign_up("bo"))
@@ -14,7 +14,7 @@ test "Bo can't tell that Ann has run a test" {
     east = add_generator(own, 100)
     outsiders = [bo, own.enroller, east, anonymous()]
     secret = worlds.secretly(owner: ann, outsiders: outsiders, () => {
-      sale = new_test(ann, plateau(100, 60))
+      sale = new_test(ann, plateau(100, 60), "https://ann.example")
       west = add_generator(sale, 100)
       started = ann.post("{sale.path}/start", "")
       _ = west.post("/poll", "")

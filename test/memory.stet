@@ -20,21 +20,22 @@ data Report is Json { overall: Summary }
 
 data Running { engineer: web.Client, id: Text, generator: web.Client }
 
-// Signs up an engineer, and starts that many tests of theirs.
+// Signs up an engineer, and starts that many tests of theirs, each against its own origin.
 fn start_tests(name: Str, count: Size) -> List<Running> {
   login = json.object().put("name", name).put("password", "another password").finish()
   engineer = client(client(none).post_json<Session>("/join", login).token)
-  target =
-    engineer.post_json<Target>("/targets", `{"name":"shop","origin":"https://staging.example"}`)
-  _ = log_in_as_root().post("/targets/{target.id}/approve", :json(`{}`))
+  root = log_in_as_root()
 
   mix = Map.of(action_names, action => (action, 1))
   plan = json.object()
     .put("actions", action_names.map(action => Action { name: action, path: "/" }))
     .put("stages", [Stage { kind: "plateau", rate: 20, seconds: 3_600, mix }])
     .put("interval_seconds", 1)
-  body = json.object().put("name", name).put("target", target.id).object("plan", plan).finish()
-  tasks.map_index(count, _ => {
+  tasks.map_index(count, i => {
+    wanted = json.object().put("name", "shop").put("origin", "https://{name}-{i}.example").finish()
+    target = engineer.post_json<Target>("/targets", wanted)
+    _ = root.post("/targets/{target.id}/approve", :json(`{}`))
+    body = json.object().put("name", name).put("target", target.id).object("plan", plan).finish()
     defined = engineer.post_json<Defined>("/tests", body)
     _ = engineer.post("/tests/{defined.id}/start", :json(`{}`))
     enroller = client(defined.enrollment_key)
