@@ -54,7 +54,10 @@ pub fn with_key(name: Str, key: Str) -> TestClient {
 }
 
 pub fn new_test(engineer: TestClient, plan: Str, origin: Str = usual_origin) -> Handle {
-  target = approved_target(engineer, origin)
+  new_test_on(engineer, approved_target(engineer, origin), plan)
+}
+
+pub fn new_test_on(engineer: TestClient, target: Str, plan: Str) -> Handle {
   defined = define_test(engineer, target, plan)
   enroller = with_key("{engineer.name}-enroller", defined.text_at("enrollment_key"))
   Handle { engineer, path: "/tests/{defined.text_at("id")}", target, enroller }
