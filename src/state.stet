@@ -6,7 +6,7 @@ import ./generator { Generator }
 import ./load_test { LoadTest }
 import ./plan { Rate }
 import ./results { Results }
-import ./target { Target, has_plain_host }
+import ./target { Endpoint, Target, endpoint_of, has_plain_host }
 
 pub const admin_role = 1
 
@@ -20,6 +20,7 @@ pub data TestIndexes {
   owner: store.Index<Text>,
   target: store.Index<Text>,
   key_hash: store.Index<Text>,
+  runs_until: store.Index<Moment>,
 }
 
 pub TestIndexes is store.Indexes<Text, LoadTest> {
@@ -27,6 +28,7 @@ pub TestIndexes is store.Indexes<Text, LoadTest> {
     @owner.add(row.owner)
     @target.add(row.target)
     @key_hash.add_unique(row.enrollment_key_hash)
+    if row.is_armed() and row.timetable() is some(times) { @runs_until.add(times.ends_at()) }
   }
 }
 
@@ -56,6 +58,26 @@ pub State is store.Tables
 pub const database = saved_state.Database<State>.new()
 
 pub fn State.is_approved(self, target: Str) -> Bool { @targets.get(target)?.approval == :approved }
+
+// Whether any test but that one is running against the target's origin.
+pub fn State.is_busy(self, target: Str, but_for: Str, now: Moment) -> Bool {
+  claim result == any id: Text { id != but_for and @is_loading(id, target, now) }
+
+  wanted = @endpoint(target)
+  running = @tests.all_by(it => it.runs_until).after(now).keys()
+  running.any(
+    id => id != but_for and @tests.read(id, run => @endpoint(run.target) == wanted) == true
+  )
+}
+
+// Whether the test is running against the target's origin, through that target or another.
+pub spec fn State.is_loading(self, id: Str, target: Str, now: Moment) -> Bool {
+  @tests.row(id) is some(run)
+    and run.phase(now) is :running
+    and @endpoint(run.target) == @endpoint(target)
+}
+
+fn State.endpoint(self, target: Str) -> Endpoint? { endpoint_of((try @targets.get(target)).origin) }
 
 pub fn State.remove_test(edit self, id: Str) {
   @tests.remove(id)
@@ -101,6 +123,12 @@ pub State is saved_state.Stored {
       owners_make_changes(before, after, tx.user_id, is_admin: tx.role >= admin_role),
     )
     proved require kept_owners
+
+    kept_origins = tx.keeps_rule(
+      "a test doesn't start while another is running against its origin",
+      starts_alone(before, after, tx.now),
+    )
+    proved require kept_origins
 
     kept_running = tx.keeps_rule(
       "a test isn't removed while it runs",
@@ -243,6 +271,14 @@ fn owners_make_changes(before: State, after: State, user: Str, is_admin: Bool) -
       if (was else new)?.owner == user { return true }
       is_admin and was is some(run) and new == LoadTest { ..run, stopped_at: new?.stopped_at }
     })
+}
+
+// Only a start is judged, so tests that an older version let run side by side go on.
+fn starts_alone(before: State, after: State, now: Moment) -> Bool {
+  after.tests.all_changes(before.tests, (id, was, new) => {
+    run = new else return true
+    run.starts_at == was?.starts_at or not after.is_busy(run.target, but_for: id, now: now)
+  })
 }
 
 fn keeps_running_tests(before: State, after: State, now: Moment) -> Bool {

@@ -4,6 +4,7 @@ import json
 import ./plan { Plan }
 import ./results { Effort, Tally }
 import ./scenes { plateau }
+import ./target { Origin }
 
 // Returns the name or message of the rule that this edit breaks, if it breaks one.
 fn broken_rule(before: State, take tx: Tx, make_edit: fn(edit State)) -> Text? {
@@ -127,6 +128,35 @@ test "only its owner changes a target or a test, but for an administrator's appr
   }
 }
 
+// Bo starts a test. Ann's has its first interval at 10 s, and ends at 70 s.
+fn rule_broken_by_start(origin: Origin, elapsed: Duration, is_anns_stopped: Bool) -> Text? {
+  now = Moment.epoch() + elapsed
+  var before = with_started_test()
+  if is_anns_stopped { expect before.tests.update("sale", run => run.stop(now)) }
+  before.targets.put("bank", Target { owner: "bo", name: "bank", origin, approval: :approved })
+  before.tests.put("audit", LoadTest {
+    ..started_test(),
+    owner: "bo",
+    target: "bank",
+    starts_at: none,
+  })
+
+  broken_rule(before, saved_state.fake_tx("bo", now), state => {
+    expect state.tests.update("audit", run => run.start(now))
+  })
+}
+
+const busy_rule: Str = "a test doesn't start while another is running against its origin"
+
+test rule_broken_by_start {
+  "https://staging.example", 0s, false       => busy_rule
+  "https://STAGING.example.:443", 0s, false  => busy_rule
+  "https://staging.example", 69_999ms, false => busy_rule
+  "https://staging.example", 70s, false      => none
+  "https://staging.example", 20s, true       => none
+  "https://live.example", 20s, false         => none
+}
+
 fn rule_broken_by_removal(elapsed: Duration) -> Text? {
   tx = saved_state.fake_tx("ann", Moment.epoch() + elapsed)
   broken_rule(with_crew(), tx, state => state.remove_test("sale"))
@@ -162,8 +192,9 @@ test "a test runs only against an approved target" {
 
 test "an engineer has at most 200 tests" {
   count = each(200, 201)
+  waiting = LoadTest { ..started_test(), starts_at: none }
   broken = broken_rule(with_started_test(), as_ann(), state => {
-    for i in 1..count { state.tests.put("{i}", started_test()) }
+    for i in 1..count { state.tests.put("{i}", waiting) }
   })
 
   expect broken == if count == 200 { none } else { "You have too many tests." }

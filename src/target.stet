@@ -1,4 +1,5 @@
 // A system that an engineer wants to put under load.
+import addr
 import url
 
 pub type Name = Text where 1 <= it.size <= 80
@@ -28,6 +29,23 @@ pub fn has_plain_host(origin: Str) -> Bool {
   host = url.parse(origin)?.raw_host else return false
   host.starts_with("[")
     or host.bytes.all(c => c.is_letter() or c.is_digit() or c is '-' | '_' | '.')
+}
+
+// What an origin stands for, which is the same however it's spelled.
+pub data Endpoint { scheme: Text, host: Host, port: u16 }
+pub type Host = name(Text) | address(addr.Addr)
+
+pub fn endpoint_of(origin: Str) -> Endpoint? {
+  parts = try url.parse(origin)
+  scheme = try parts.raw_scheme
+  name = try parts.normalized_host()
+  host: Host = if addr.parse(name.trim_prefix("[").trim_suffix("]")) is some(address) {
+    :address(address)
+  } else {
+    :name(name)
+  }
+
+  Endpoint { scheme, host, port: parts.port else if scheme == "https" { 443 } else { 80 } }
 }
 
 pub type Approval = pending | approved | revoked

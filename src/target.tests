@@ -27,3 +27,33 @@ test "a plain host has only letters, digits, hyphens, underscores and dots, or i
     }
   }
 }
+
+test "two origins are the same exactly when their schemes, hosts and ports are" {
+  spellings: List<List<Text>> = [
+    [
+      "https://staging.example",
+      "https://STAGING.example",
+      "https://staging.example.",
+      "https://staging.example:",
+      "https://staging.example:443",
+      "https://Staging.Example.:00443",
+    ],
+    ["http://staging.example", "http://staging.example:80", "http://staging.example.:080"],
+    ["http://staging.example:443"],
+    ["https://staging.example:80"],
+    ["https://staging.example:0"],
+    ["https://staging.example:8443", "https://staging.example:08443"],
+    ["https://api.staging.example"],
+    ["https://*.example", "https://*.EXAMPLE.:443"],
+    ["http://10.0.0.5", "http://10.0.0.5:80"],
+    ["http://[fd00::7]", "http://[FD00::7]:80", "http://[fd00:0:0:0:0:0:0:0007]"],
+    ["http://[fd00::70]"],
+  ]
+  origins = spellings.flat_map(group => group.map(origin => (origin, group[0])))
+  for (origin, usual) in origins {
+    expect is_origin(origin)
+    for (other, others_usual) in origins {
+      expect (endpoint_of(origin) == endpoint_of(other)) == (usual == others_usual)
+    }
+  }
+}
