@@ -2,7 +2,7 @@
 
 ## Open questions
 
-- **May two tests run against one origin at once?** Here they may. It then takes both rates, and neither report says so. The alternative is to refuse the second start, or to mark the overlap.
+None.
 
 ## What must always hold
 
@@ -12,14 +12,16 @@
 4. Percentiles come from the combined counts, and each generator's interval is counted once.
 5. An interval in which my load wasn't delivered is never shown as trusted.
 6. Load is only directed at a target that an administrator has approved.
-7. No other engineer can see or change my targets and tests.
+7. No other engineer can see or change my targets and tests. They learn nothing of my test, except that an origin that's approved for them too is busy.
 8. My test's plan and target never change, and nor do its start and its stop once they're set.
+9. My test never starts while another is running against the same origin, even if both starts arrive together.
 
 ## Other rules
 
 - Anyone who can reach the service may sign up as an engineer. They can't direct any load until an administrator approves a target of theirs.
 - A generator belongs to one test. A machine that serves two at once enrolls in each, and divides its own capacity. Each enrollment keeps one of the 250 places, even if its key is lost.
 - A test's first interval begins two intervals after it's started, rounded up to a whole second.
+- Only a start is refused at a busy origin. Tests that stored data already has running side by side go on, and so does a finished test that's running again because the clock was set back.
 - A stage lasts a whole number of intervals. A ramp is a staircase, and each step has the ramp's rate at its middle.
 - Shares are in proportion to capacity. For an overloaded generator, that's the rate it sustains, which rises as it keeps up with more. It recovers fully once it keeps up with the highest rate at which it fell short.
 - An overloaded generator's capacity still counts, but it's asked for more than it managed only when the rest of the crew is full. After an outage that outlasts the lease, the first generator to poll is the whole crew, and keeps what it's given for one lease, even if it's overloaded.

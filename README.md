@@ -59,6 +59,14 @@ An origin is like `https://host` or `http://host:8080`. A new target's host has 
 
 Rates and capacities are whole actions a second, up to 10 million. A test has up to 250 generators. Its plan has up to 20 actions, each with an optional `body`, and up to 100 stages and 3,600 intervals, all in 64 KiB. A plan may set `interval_seconds` (1 to 60, default 5), `lease_intervals`, which is how long a poll's instructions last (3 to 30, default 4), and `tolerance_percent` (0 to 20, default 0).
 
+## One test at a time on an origin
+
+A start gets 409 `origin_busy` while another test, whoever owns it, is `running` against the same origin, even before its first interval. Every other refusal comes first, and the reply says nothing more of that test. Yours stays `waiting`, with its crew and keys. Nothing starts it for you, so try again once the other is `finished` or `stopped`.
+
+Origins are the same if their schemes, hosts and ports are. A host's case and a final dot are ignored, and so is the way that an IPv6 address is written. Ports are compared as numbers, with 80 for http and 443 for https where there's none.
+
+There are two limits. Two different names for one system aren't recognized. And a stopped test's generator that can't reach the service may send until its instructions expire, which the next test's report won't show.
+
 ## What a generator does
 
 1. Enroll, and then poll every `poll_after_ms`, even while the `phase` is `waiting`. Only generators that are polling get shares.

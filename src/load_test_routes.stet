@@ -6,7 +6,7 @@ import server/auth
 import server/http { Request, Response, SignedIn }
 import server/rules
 import server/verbs { Verbs }
-import ./access
+import ./access { Person }
 import ./load_test { LoadTest, Phase }
 import ./paging { Page, Wanted }
 import ./plan { Plan }
@@ -79,18 +79,37 @@ fn show(caller: SignedIn<Text>, id: Str) -> TestView {
 
 fn start(caller: SignedIn<Text>, request: Request, id: Str) -> Response {
   database.write(request, caller, (state, tx) => {
-    person = access.writer(tx)
-    var run = access.visible_test(state, person, id)
-    access.check_owner(person, run.owner)
-    if run.phase(tx.now) is not :waiting {
-      fail error.conflict("a test runs only once", code: "not_waiting")
-    }
-
-    check_approved(state, run.target)
+    var run = test_to_start(state, access.writer(tx), id, tx.now)
     run.start(tx.now)
     state.tests.put(id, run)
     http.json_of(200, view(id, run, tx.now))
   })
+}
+
+pub fn test_to_start(state: State, person: Person, id: Str, now: Moment) -> LoadTest {
+  claim succeeds
+    == (state.tests.row(id) is some(row)
+      and row.owner == person.id
+      and row.starts_at is none
+      and row.stopped_at is none
+      and state.targets.row(row.target)?.approval == :approved
+      and every other: Text { not state.is_loading(other, row.target, now) })
+  claim if succeeds { identical(state.tests.row(id), some(result)) }
+
+  run = access.visible_test(state, person, id)
+  access.check_owner(person, run.owner)
+  if run.phase(now) is not :waiting {
+    fail error.conflict("a test runs only once", code: "not_waiting")
+  }
+
+  check_approved(state, run.target)
+
+  // This comes last, so that only someone with an approved target there learns that it's busy.
+  if state.is_busy(run.target, but_for: id, now: now) {
+    fail error.conflict("another test is running against this origin", code: "origin_busy")
+  }
+
+  run
 }
 
 // A stop is safe to repeat as it is, and each idempotency key would store another copy of the plan.
