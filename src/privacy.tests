@@ -1,25 +1,30 @@
 import json { Json }
-import server/scenarios { TestClient, anonymous, wait }
+import server/scenarios { Reply, TestClient, anonymous, wait }
 import server/two_worlds
 import ./paging { Page }
-import ./scenes { add_generator, log_in, new_test, plateau, send_result, sign_up, with_server }
+import ./scenes {
+  add_generator, define_test, log_in, new_test, plateau, register_target, send_result, sign_up,
+  usual_origin, with_server,
+}
 
 with scenarios
 
-test "Bo can't tell that Ann has run a test against another origin" {
+test "Bo can't tell that Ann is running a test elsewhere, or has run one against his origin" {
   set_time_limit(120s)
+  origin = each("https://ann.example", usual_origin)
   two_worlds.run(with_server, worlds => {
     (ann, bo) = (sign_up("ann"), sign_up("bo"))
     own = new_test(bo, plateau(100, 60))
     east = add_generator(own, 100)
     outsiders = [bo, own.enroller, east, anonymous()]
     secret = worlds.secretly(owner: ann, outsiders: outsiders, () => {
-      sale = new_test(ann, plateau(100, 60), "https://ann.example")
+      sale = new_test(ann, plateau(100, 60), origin)
       west = add_generator(sale, 100)
       started = ann.post("{sale.path}/start", "")
       _ = west.post("/poll", "")
       wait(16s)
       expect send_result(west, 0, rate: 100, sent: 500).status() == 204
+      if origin == usual_origin { expect ann.post("{sale.path}/stop", "").status() == 200 }
       started
     })
 
@@ -29,10 +34,52 @@ test "Bo can't tell that Ann has run a test against another origin" {
     expect send_result(east, 0, rate: 100, sent: 500).status() == 204
     for outsider in outsiders {
       _ = outsider.post("/targets/{secret.text_at("target")}/revoke", "")
+      _ = outsider.delete("/tests/{secret.text_at("id")}")
     }
 
     worlds.also_get(["/tests?limit=1", "/targets?limit=1"])
   })
+}
+
+test "Bo can't tell that an origin is busy unless it's approved for him" {
+  set_time_limit(120s)
+  two_worlds.run(with_server, worlds => {
+    (ann, bo) = (sign_up("ann"), sign_up("bo"))
+    own = new_test(bo, plateau(100, 60))
+    expect log_in("root").post("/targets/{own.target}/revoke", "").status() == 200
+    _ = worlds.secretly(owner: ann, outsiders: [bo], () => start_new_test(ann, plateau(100, 600)))
+
+    _ = bo.post("{own.path}/start", "")
+    _ = define_test(bo, register_target(bo), plateau(100, 60))
+  })
+}
+
+test "Bo can't tell which test keeps his origin busy, or whose it is" {
+  set_time_limit(120s)
+  two_worlds.run(with_server, worlds => {
+    (ann, bo, cy) = (sign_up("ann"), sign_up("bo"), sign_up("cy"))
+    own = new_test(bo, plateau(100, 60))
+    east = add_generator(own, 100)
+    secret = worlds.secretly_either(
+      owner: ann,
+      outsiders: [bo, east],
+      () => start_new_test(ann, plateau(100, 600)),
+      () => start_new_test(cy, plateau(5_000, 3_600), "https://STAGING.example:443"),
+    )
+
+    expect bo.post("{own.path}/start", "").text_at("error") == "origin_busy"
+    _ = east.post("/poll", "")
+    for outsider in [bo, east] {
+      _ = send_result(outsider, 0, rate: 100, sent: 500)
+      _ = outsider.post("/targets/{secret.text_at("target")}/revoke", "")
+    }
+  })
+}
+
+fn start_new_test(engineer: TestClient, plan: Str, origin: Str = usual_origin) -> Reply {
+  started = engineer.post("{new_test(engineer, plan, origin).path}/start", "")
+  expect started.status() == 200
+  started
 }
 
 // Reads a list one row at a time, and returns each row's id and the cursor that led to it.

@@ -17,7 +17,7 @@ pub fn log_in(name: Str) -> TestClient {
     .with_login(anonymous().post("/login", "name={name}&password={name}+password", :form))
 }
 
-const usual_origin: Str = "https://staging.example"
+pub const usual_origin: Str = "https://staging.example"
 
 // Returns the new target's id.
 pub fn register_target(engineer: TestClient, origin: Str = usual_origin) -> Text {
