@@ -1,0 +1,73 @@
+// old_data/ is the data folder of a version that took any host, and let tests share an origin. Ann
+// has approved targets at https://*.example and https://staging.example. On the second, she has
+// just started two tests of 10 actions a second for a minute, each with one generator.
+import time
+import server/scenarios { checkpoint, move_clock, start, wait }
+import ./main
+import ./scenes { add_generator, new_test_on, plateau, send_result, with_key }
+
+with scenarios
+
+const old_files = embed "old_data/"
+
+// The sessions and keys in that data.
+const root_token: Str = "s_b3847bb072d323b8a41f16aca804bb16"
+const anns_token: Str = "s_6f5cbebf95629a253a97d20891848552"
+
+const generator_keys: [Str] = [
+  "dec6d46f679686ae8671c843c8e0e582", "30ab27de1b9fc6c74bf3d04605665638",
+]
+
+fn with_old_data(scene: fn()) {
+  saved_at = time.parse("2027-01-08T01:07:15Z") else panic("it isn't a time")
+  scenarios.run(main.main, autostart: false, () => {
+    for (name, bytes) in old_files { scenarios.write_file("data/{name}", bytes) }
+    move_clock(saved_at - Moment.from_ms(checkpoint().at))
+    start([])
+    scene()
+  })
+}
+
+test "a stored target whose host isn't plain works as before" {
+  with_old_data(() => {
+    (ann, root) = (with_key("ann", anns_token), with_key("root", root_token))
+    listed = ann.get("/targets")
+    expect listed.int_at("items.size") == 2
+    expect listed.text_at("items.0.origin") == "https://*.example"
+    expect listed.text_at("items.1.origin") == "https://staging.example"
+
+    target = listed.text_at("items.0.id")
+    for verb in ["revoke", "approve"] {
+      expect root.post("/targets/{target}/{verb}", "").status() == 200
+    }
+
+    sale = new_test_on(ann, target, plateau(10, 60))
+    expect ann.post("{sale.path}/start", "").status() == 200
+    expect add_generator(sale, 10).post("/poll", "").text_at("origin") == "https://*.example"
+  })
+}
+
+test "stored tests that run side by side go on, and their origin is busy until both have stopped" {
+  order = each([0, 1], [1, 0])
+  with_old_data(() => {
+    for key in generator_keys {
+      west = with_key("west", key)
+      polled = west.post("/poll", "")
+      expect polled.int_at("shares.0.rate") == 10
+      wait(5s)
+      interval = polled.int_at("shares.0.interval")
+      expect send_result(west, interval, rate: 10, sent: 10).status() == 204
+    }
+
+    ann = with_key("ann", anns_token)
+    running = ann.get("/tests")
+    next = new_test_on(ann, running.text_at("items.0.target"), plateau(10, 60))
+    for i in order {
+      expect ann.post("{next.path}/start", "").text_at("error") == "origin_busy"
+      id = running.text_at("items.{i}.id")
+      expect ann.post("/tests/{id}/stop", "").text_at("phase") == "stopped"
+    }
+
+    expect ann.post("{next.path}/start", "").status() == 200
+  })
+}

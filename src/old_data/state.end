@@ -1,0 +1,2 @@
+
+3880271088 12214 25 2 8274

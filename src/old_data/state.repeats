@@ -1,0 +1,2 @@
++yxö"KýL
+ï³ˆ./¶ý—;hm¨Op¯ŠÆ‹”}Ù
