@@ -1,6 +1,9 @@
 import tasks
-import server/scenarios { Reply, TestClient, checkpoint, wait }
-import ./scenes { Handle, plateau, send_result, start_test, with_server }
+import time
+import server/scenarios { Reply, TestClient, checkpoint, move_clock, wait }
+import ./scenes {
+  Handle, add_generator, new_test, plateau, send_result, sign_up, start_test, with_server,
+}
 
 with scenarios
 
@@ -206,5 +209,27 @@ test "an action has to be within the tolerance of the plan, and not just of what
     }
 
     expect periods_in(report_of(sale)) == ["0-0 trusted", "1-1 wrong_mix"]
+  })
+}
+
+test "the longest plan's report has every interval, and counts the last one's result" {
+  with_server(() => {
+    sale = new_test(sign_up("ann"), plateau(10, 3_600, interval_seconds: 1))
+    west = add_generator(sale, 10)
+    started = sale.engineer.post("{sale.path}/start", "")
+    starts_at = time.parse(started.text_at("starts_at")) else panic("it isn't a time")
+    move_clock(starts_at + 3_598_500ms - Moment.from_ms(checkpoint().at))
+    expect west.post("/poll", "").status() == 200
+    wait(2s)
+    expect sale.engineer.get(sale.path).text_at("phase") == "finished"
+    expect send_result(west, 3_599, rate: 10, sent: 10, ms: 40).status() == 204
+
+    reply = report_of(sale)
+    expect reply.int_at("intervals.size") == 3_600
+    expect periods_in(reply) == ["0-3598 unassigned_load too_little_load", "3599-3599 trusted"]
+    for part in ["trusted", "overall"] {
+      expect reply.int_at("{part}.total.sent") == 10
+      expect reply.int_at("{part}.total.response_ms.p50") == 40
+    }
   })
 }
