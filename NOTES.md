@@ -15,6 +15,7 @@ None.
 7. No other engineer can see or change my targets and tests. They learn nothing of my test, except that an origin that's approved for them too is busy.
 8. My test's plan and target never change, and nor do its start and its stop once they're set.
 9. My test never starts while another is running against the same origin, even if both starts arrive together.
+10. My report covers my whole plan, however long it is.
 
 ## Other rules
 

@@ -108,7 +108,7 @@ The mix is rounded for each generator, so a rare action's count may be uneven, e
 - *A result.* It's taken exactly when its interval has ended, its rate is within the share, and it's that generator's first for the interval. It's then added once to that interval's counts, and to no other's. One that's refused changes nothing.
 - *Overload.* A generator that falls short by more than the tolerance is overloaded until it keeps up with that rate. An idle interval, one that a stop cut off, or a result that's older than the last one judged, makes no difference.
 - *Trust.* An interval is trusted exactly when it has ended without being cut off by a stop, everyone with a share has reported, neither the shares nor any generator fell short by more than the tolerance, and the total sent and each action's count are within it of the plan's. An action's planned count is what the reported rates called for, plus its part of the rest of the planned load. Any other interval has a mark.
-- *The report.* `overall` is made from every interval's stored counts, each once, and `trusted` from just the unmarked ones'. `periods` covers each interval once, with that interval's marks. A percentile falls in the first bucket at which the counts reach that fraction of their total.
+- *The report.* The one that its route builds has every interval of the stored plan, and comes from that test's stored shares and results. `overall` is made from every interval's stored counts, each once, and `trusted` from just the unmarked ones'. `periods` covers each interval once, with that interval's marks. A percentile falls in the first bucket at which the counts reach that fraction of their total.
 - *Privacy.* A target or a test is found by its id exactly when the caller is its owner or an administrator, and to anyone else it looks just like one that doesn't exist. An engineer's lists have only their own rows, whatever cursor they send.
 
 **Where the proofs stop.** They take the store library at its word, and say nothing of a request that panics, which saves nothing. The proofs about approved targets and combined counts start from an empty store, so they trust rows that an older version saved. The code and the claims share the functions that give an interval's times, a test's phase and a stage's length and mix.

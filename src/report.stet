@@ -47,10 +47,7 @@ pub data Percentiles { p50: Int, p90: Int, p95: Int, p99: Int, p999: Int, max: I
 
 pub fn build(run: LoadTest, found: Survey, now: Moment) -> Report {
   proved require is_numbered(found.intervals)
-  claim identical(result.intervals, found.intervals)
-  claim identical(result.trusted, summary(run.plan, found.trusted))
-  claim identical(result.overall, summary(run.plan, found.overall))
-  claim covers(result.periods, result.intervals)
+  claim result.is_built_from(run.plan, found)
 
   Survey { intervals, trusted, overall } = found
   Report {
@@ -62,11 +59,19 @@ pub fn build(run: LoadTest, found: Survey, now: Moment) -> Report {
   }
 }
 
+pub spec fn Report.is_built_from(self, plan: Plan, found: Survey) -> Bool {
+  identical(@intervals, found.intervals)
+    and identical(@trusted, summary(plan, found.trusted))
+    and identical(@overall, summary(plan, found.overall))
+    and covers(@periods, @intervals)
+}
+
 // The tallies are in the order of the plan's actions.
 pub type Survey { intervals: List<Interval>, trusted: List<Tally>, overall: List<Tally> }
 
 pub fn survey(state: State, id: Str, run: LoadTest, times: Timetable, now: Moment) -> Survey {
-  claim result.intervals.size == max(times.count, 0) and is_numbered(result.intervals)
+  proved require identical(state.tests.row(id), some(run)) and run.timetable() == times
+  claim result.intervals.size == run.plan.interval_count() and is_numbered(result.intervals)
   claim every number, row in result.intervals {
     evidence = evidence_for(
       run,

@@ -83,6 +83,19 @@ fn record(caller: SignedIn<Text>, request: Request, new: NewResult) -> Response 
 fn show_report(caller: SignedIn<Text>, request: Request, id: Str) -> Report {
   now = Clock.now()
   database.read(request, state => {
+    // The report has every interval of the stored plan, and is built from what `survey` found for
+    // this test. A claim can't call `survey`, which reads the disk, so it looks back at the call.
+    claim if succeeds {
+      state.tests.row(id) is some(stored)
+        and result.intervals.size == stored.plan.interval_count()
+        and any report.survey(rows, test_id, _, _, at) returned found {
+          identical(rows, state)
+            and test_id == id
+            and at == now
+            and result.is_built_from(stored.plan, found)
+        }
+    }
+
     run = access.visible_test(state, access.reader(caller), id)
     times =
       run.timetable() else fail error.conflict("the test hasn't been started", code: "not_started")
