@@ -99,19 +99,22 @@ The mix is rounded for each generator, so a rare action's count may be uneven, e
 - A rate that a poll has given out stays in that generator's stored share until the test is deleted, whatever the clock does.
 - A generator's reported rate and total are never replaced or dropped while its test exists, and an interval's combined counts add up to those totals.
 - Only an administrator approves or revokes a target, and a test runs only against an approved one.
+- A test never starts while another is running against the same origin.
+- A new target has a plain host, as described under Routes.
 - A target keeps its origin and owner, and a generator its capacity. A test keeps its owner, target and plan, and its start and stop once they're set. It can't be deleted while it runs, and deleting it removes all of its rows.
 - No engineer changes another's target, or defines, starts, stops or deletes another's test. An administrator can only stop it.
 
 **Proved of the functions that the routes call:**
 - *The plan.* An interval has its stage's mix, and its plateau's rate or the rate at the middle of its step of the ramp. A share's actions add up to its rate over the interval, and each is less than one away from the exact mix. That's for one generator, and a crew's roundings can add up.
+- *A start.* It's allowed exactly when the caller owns the test, it has never been started or stopped, its target is approved, and no test is running against its origin.
 - *A poll.* While the test runs, it gives the generator its stored share of every interval that its lease covers, and otherwise gives none. Each of those intervals' shares then add up to the planned rate, or to the capacity of the generators whose instructions haven't expired if that's less. A share is raised past what an overloaded generator sustains only if the plan can't be met otherwise. No other shares or generators change.
 - *A result.* It's taken exactly when its interval has ended, its rate is within the share, and it's that generator's first for the interval. It's then added once to that interval's counts, and to no other's. One that's refused changes nothing.
 - *Overload.* A generator that falls short by more than the tolerance is overloaded until it keeps up with that rate. An idle interval, one that a stop cut off, or a result that's older than the last one judged, makes no difference.
 - *Trust.* An interval is trusted exactly when it has ended without being cut off by a stop, everyone with a share has reported, neither the shares nor any generator fell short by more than the tolerance, and the total sent and each action's count are within it of the plan's. An action's planned count is what the reported rates called for, plus its part of the rest of the planned load. Any other interval has a mark.
 - *The report.* The one that its route builds has every interval of the stored plan, and comes from that test's stored shares and results. `overall` is made from every interval's stored counts, each once, and `trusted` from just the unmarked ones'. `periods` covers each interval once, with that interval's marks. A percentile falls in the first bucket at which the counts reach that fraction of their total.
-- *Privacy.* A target or a test is found by its id exactly when the caller is its owner or an administrator, and to anyone else it looks just like one that doesn't exist. An engineer's lists have only their own rows, whatever cursor they send.
+- *Privacy.* A target or a test is found by its id exactly when the caller is its owner or an administrator, and to anyone else it looks just like one that doesn't exist. An engineer's lists have only their own rows, whatever cursor they send. Whether and how a start is refused depends on other tests only by whether the origin is busy, and then only for the test's owner, while its target is approved.
 
-**Where the proofs stop.** They take the store library at its word, and say nothing of a request that panics, which saves nothing. The proofs about approved targets and combined counts start from an empty store, so they trust rows that an older version saved. The code and the claims share the functions that give an interval's times, a test's phase and a stage's length and mix.
+**Where the proofs stop.** They take the store library at its word, and say nothing of a request that panics, which saves nothing. The proofs about approved targets and combined counts start from an empty store, so they trust rows that an older version saved. The code and the claims share the functions that give an interval's times, a test's phase and a stage's length and mix, and those that say whether two origins are the same and whether a host is plain.
 
 **Only checked at run time:** the limits of 1,000 targets, 200 tests and 250 generators, that a plan is sound, and that a result's own counts add up.
 
@@ -120,6 +123,7 @@ The mix is rounded for each generator, so a rare action's count may be uneven, e
 - Reading a result's JSON into the counts that were sent and asked for, and turning counts into replies. That includes a poll's origin, which fraction each percentile's name stands for, and rounding times to two digits.
 - Signing in, the generators' keys, and that each route passes on the real caller, the right test and its figures.
 - That a list leaves no row out, and that no whole reply gives away another engineer's work. Timing isn't tested.
+- Which error a refused start gets, and opening an older version's data.
 - Keeping paths on the approved origin, surviving crashes and races, and storing more results than fit in memory.
 
 src/crew.tests checks the spec's promises from the outside, over generated histories with silent and slow generators, lost replies, late enrollment, results out of order, crashes and stops.
