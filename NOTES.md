@@ -16,6 +16,10 @@ None.
 8. My test's plan and target never change, and nor do its start and its stop once they're set.
 9. My test never starts while another is running against the same origin, even if both starts arrive together.
 10. My report covers my whole plan, however long it is.
+11. An objective is never shown as passed unless enough of its stage was trusted, and it was met both in those intervals and over the whole stage.
+12. My stages' counts add up to my report's, with each interval in exactly one stage.
+13. My test is aborted exactly when its abort rule is met while it runs, even across a crash, and then it stays aborted.
+14. An abort is the only change that a generator can cause to a test, and only to its own.
 
 ## Other rules
 
@@ -36,7 +40,9 @@ None.
 - An action that failed is still delivered, so an interval of nothing but errors is trusted, and shows them. An action that's left out of a result counts as not sent.
 - The mix is rounded for each generator, to within one action of exact. It's close enough to be trusted if each sent what it was asked for, however their roundings add up.
 - A poll and a stop ignore an `idempotency-key` header.
-- A result is taken however late it comes, so a report can change after its test has finished.
+- A result is taken however late it comes, so a report and its outcomes can change after its test has finished.
+- For the abort rule, an interval's planned actions are its planned rate times its length, whatever was assigned or sent. So one error makes an interval with a rate of 0 failing.
+- Failing intervals that met the abort rule only after a test had finished don't abort it if the clock is then set back, unless a result makes the next one to them fail too.
 - Only a new target has to have a plain host. One that's already stored with a host such as `*.example` works like any other.
 - An approval covers one origin, for the engineer who registered it. Approving it again after a revocation doesn't restart any test.
 - An engineer has at most 1,000 targets and 200 tests. Targets and accounts can't be deleted.
