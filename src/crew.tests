@@ -2,7 +2,7 @@
 // only what the generators were told and what they did.
 import json { Json }
 import server/scenarios { TestClient, checkpoint, kill, start, wait }
-import ./report { Interval, Report, Statistics, Summary }
+import ./report { Interval, Report, StageReport, Statistics, Summary }
 import ./scenes { Handle, add_generator, new_test, sign_up, with_server }
 
 with scenarios
@@ -248,6 +248,20 @@ fn check_report(combined: Report, crew: [Machine], tolerance: Int, ended_at_stop
     crew,
     combined.intervals.filter(row => row.trusted).map(row => row.interval),
   )
+
+  expect combined.stages.size == 2
+  check_stage(combined.stages[0], combined.intervals[..ramp_intervals], crew)
+  check_stage(combined.stages[1], combined.intervals[ramp_intervals..], crew)
+}
+
+fn check_stage(shown: StageReport, rows: [Interval], crew: [Machine]) {
+  all = rows.map(row => row.interval)
+  trusted = rows.filter(row => row.trusted).map(row => row.interval)
+  expect rows.all(row => row.stage == shown.stage)
+  expect shown.first_interval == all.first() and shown.last_interval == all.last()
+  expect shown.trusted_intervals == trusted.size
+  check_summary(shown.overall, crew, all)
+  check_summary(shown.trusted, crew, trusted)
 }
 
 data Listed { sustained_rate: Int? }

@@ -108,7 +108,21 @@ pub fn Plan.interval_count(self) -> Int {
   @stages.sum(stage => stage.seconds() / @interval_seconds)
 }
 
-spec fn Plan.intervals_in(self, stages: [Stage]) -> Int {
+// The intervals from `first` up to `end`, which isn't one of them.
+pub data Span { first: Size, end: Size } where first <= end
+
+pub fn Span.size(self) -> Size { @end - @first }
+
+pub fn Plan.span_of(self, stage: Size) -> Span {
+  require stage < @stages.size
+  claim result.first == @intervals_in(@stages[..stage])
+  claim result.end == @intervals_in(@stages[..stage + 1])
+
+  first = @stages[..stage].sum(earlier => earlier.seconds() / @interval_seconds)
+  Span { first, end: first + @stages[stage].seconds() / @interval_seconds }
+}
+
+pub spec fn Plan.intervals_in(self, stages: [Stage]) -> Int {
   stages.sum(stage => stage.seconds() / @interval_seconds)
 }
 

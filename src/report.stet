@@ -3,7 +3,7 @@
 import json { Json }
 import ./histogram { Histogram }
 import ./load_test { LoadTest, Phase, Timetable }
-import ./plan { Plan, Rate }
+import ./plan { Plan, Rate, Span }
 import ./results { Results, Tally }
 import ./state { State }
 import ./verdict { Evidence, Mark, Progress }
@@ -13,7 +13,17 @@ pub data Report is Json {
   periods: List<Period>,
   trusted: Summary,  // of the trusted intervals alone
   overall: Summary,
+  stages: List<StageReport>,
   intervals: List<Interval>,
+}
+
+pub data StageReport {
+  stage: Int,
+  first_interval: Int,
+  last_interval: Int,
+  trusted_intervals: Int,
+  trusted: Summary,
+  overall: Summary,
 }
 
 // A run of intervals that have the same marks.
@@ -46,56 +56,112 @@ pub data Statistics { sent: Int, errors: Int, response_ms: Percentiles? }
 pub data Percentiles { p50: Int, p90: Int, p95: Int, p99: Int, p999: Int, max: Int }
 
 pub fn build(run: LoadTest, found: Survey, now: Moment) -> Report {
-  proved require is_numbered(found.intervals)
+  proved require is_numbered(found.whole.intervals, from: 0)
   claim result.is_built_from(run.plan, found)
 
-  Survey { intervals, trusted, overall } = found
+  Part { intervals, trusted, overall } = found.whole
   Report {
     phase: run.phase(now),
     periods: periods(intervals),
     trusted: summary(run.plan, trusted),
     overall: summary(run.plan, overall),
+    stages: List.filled_by(
+      found.stages.size,
+      stage => stage_report(run.plan, stage, found.stages[stage]),
+    ),
     intervals,
   }
 }
 
 pub spec fn Report.is_built_from(self, plan: Plan, found: Survey) -> Bool {
-  identical(@intervals, found.intervals)
-    and identical(@trusted, summary(plan, found.trusted))
-    and identical(@overall, summary(plan, found.overall))
+  identical(@intervals, found.whole.intervals)
+    and identical(@trusted, summary(plan, found.whole.trusted))
+    and identical(@overall, summary(plan, found.whole.overall))
     and covers(@periods, @intervals)
+    and @stages.size == found.stages.size
+    and every stage, part in found.stages {
+      identical(@stages[stage], stage_report(plan, stage, part))
+    }
 }
 
-// The tallies are in the order of the plan's actions.
-pub type Survey { intervals: List<Interval>, trusted: List<Tally>, overall: List<Tally> }
+fn stage_report(plan: Plan, stage: Size, part: Part) -> StageReport {
+  span = plan.span_of(stage)
+  StageReport {
+    stage,
+    first_interval: span.first,
+    last_interval: span.end - 1,
+    trusted_intervals: part.intervals.count(row => row.trusted),
+    trusted: summary(plan, part.trusted),
+    overall: summary(plan, part.overall),
+  }
+}
+
+// Some intervals, and their combined counts. The tallies are in the order of the plan's actions.
+type Part { intervals: List<Interval>, trusted: List<Tally>, overall: List<Tally> }
+
+pub type Survey { whole: Part, stages: List<Part> }
 
 pub fn survey(state: State, id: Str, run: LoadTest, times: Timetable, now: Moment) -> Survey {
   proved require identical(state.tests.row(id), some(run)) and run.timetable() == times
-  claim result.intervals.size == run.plan.interval_count() and is_numbered(result.intervals)
-  claim every number, row in result.intervals {
-    evidence = evidence_for(
-      run,
-      times,
-      number,
-      now,
-      state.shares.row((id, number)),
-      state.results.row((id, number)),
-    )
-    row.trusted == verdict.was_delivered(run.plan, evidence)
-      and identical(row, describe(run.plan, times, number, evidence))
+  claim result.whole.intervals.size == run.plan.interval_count()
+    and is_numbered(result.whole.intervals, from: 0)
+  claim every row in result.whole.intervals { row.is_read_from(state, id, run, times, now) }
+  claim result.whole.adds_up(state, id, run.plan)
+
+  // Each stage has its own intervals, and their counts alone.
+  claim result.stages.size == run.plan.stages.size
+  claim every stage, part in result.stages {
+    part.is_stage(stage, result.whole.intervals, run.plan) and part.adds_up(state, id, run.plan)
   }
 
-  // `overall` has each interval's stored counts once, and `trusted` has just the unmarked ones'.
-  claim result.overall.size == result.trusted.size == run.plan.actions.size
-  claim is_total(result.overall, state, id, result.intervals, with_marked: true)
-  claim is_total(result.trusted, state, id, result.intervals, with_marked: false)
+  // Between them, the stages have all of the counts, and none twice.
+  claim is_sum_of(result.whole.trusted, result.whole.overall, result.stages)
 
   plan = run.plan
   var trusted = List.filled(plan.actions.size, Tally {})
   var overall = List.filled(plan.actions.size, Tally {})
   var intervals = List<Interval>()
-  for number in 0..times.count {
-    invariant intervals.size == number and is_numbered(intervals)
+  var stages = List<Part>()
+  for stage in 0..plan.stages.size {
+    invariant stages.size == stage and intervals.size == plan.intervals_in(plan.stages[..stage])
+    invariant is_numbered(intervals, from: 0)
+    invariant every row in intervals { row.is_read_from(state, id, run, times, now) }
+    invariant overall.size == trusted.size == plan.actions.size
+    invariant is_total(overall, state, id, intervals, with_marked: true)
+    invariant is_total(trusted, state, id, intervals, with_marked: false)
+    invariant every done, part in stages { part.is_stage(done, intervals, plan) }
+    invariant every part in stages { part.adds_up(state, id, plan) }
+    invariant is_sum_of(trusted, overall, stages)
+
+    next = survey_span(state, id, run, times, plan.span_of(stage), now)
+    results.merge_each(edit overall, next.overall)
+    results.merge_each(edit trusted, next.trusted)
+    intervals.extend(next.intervals)
+    stages.push(next)
+  }
+
+  Survey { whole: Part { intervals, trusted, overall }, stages }
+}
+
+fn survey_span(
+  state: State,
+  id: Str,
+  run: LoadTest,
+  times: Timetable,
+  span: Span,
+  now: Moment,
+) -> Part {
+  claim result.intervals.size == span.size() and is_numbered(result.intervals, from: span.first)
+  claim every row in result.intervals { row.is_read_from(state, id, run, times, now) }
+  claim result.adds_up(state, id, run.plan)
+
+  plan = run.plan
+  var trusted = List.filled(plan.actions.size, Tally {})
+  var overall = List.filled(plan.actions.size, Tally {})
+  var intervals = List<Interval>()
+  for number in span.first..span.end {
+    invariant intervals.size == number - span.first and is_numbered(intervals, from: span.first)
+    invariant every row in intervals { row.is_read_from(state, id, run, times, now) }
     invariant overall.size == trusted.size == plan.actions.size
     invariant is_total(overall, state, id, intervals, with_marked: true)
     invariant is_total(trusted, state, id, intervals, with_marked: false)
@@ -114,7 +180,7 @@ pub fn survey(state: State, id: Str, run: LoadTest, times: Timetable, now: Momen
     intervals.push(interval)
   }
 
-  Survey { intervals, trusted, overall }
+  Part { intervals, trusted, overall }
 }
 
 fn evidence_for(
@@ -175,7 +241,7 @@ fn describe(plan: Plan, times: Timetable, number: Size, evidence: Evidence) -> I
 }
 
 fn periods(intervals: [Interval]) -> List<Period> {
-  proved require is_numbered(intervals)
+  proved require is_numbered(intervals, from: 0)
   claim covers(result, intervals)
 
   var found = List<Period>()
@@ -245,6 +311,10 @@ spec fn Figure.of(self, tally: Tally) -> Int {
   }
 }
 
+spec fn Figure.among(self, tallies: [Tally], action: Int) -> Int {
+  if tallies.get(action) is some(tally) { @of(tally) } else { 0 }
+}
+
 spec fn Figure.stored(self, state: State, id: Str, interval: Int, action: Int) -> Int {
   if state.results.row((id, interval)) is some(row) and row.tallies.get(action) is some(tally) {
     @of(tally)
@@ -273,9 +343,45 @@ spec fn is_total(
   }
 }
 
-spec fn is_numbered(intervals: [Interval]) -> Bool {
-  every number, row in intervals {
-    row.interval == number and row.trusted == row.marks.is_empty()
+// `overall` has each interval's stored counts once, and `trusted` has just the unmarked ones'.
+spec fn Part.adds_up(self, state: State, id: Str, plan: Plan) -> Bool {
+  @overall.size == @trusted.size == plan.actions.size
+    and is_total(@overall, state, id, @intervals, with_marked: true)
+    and is_total(@trusted, state, id, @intervals, with_marked: false)
+}
+
+spec fn Part.is_stage(self, stage: Int, all: [Interval], plan: Plan) -> Bool {
+  first = plan.intervals_in(plan.stages[..stage])
+  end = plan.intervals_in(plan.stages[..stage + 1])
+  0 <= first <= end <= all.size and identical(@intervals, all[first..end])
+}
+
+spec fn is_sum_of(trusted: [Tally], overall: [Tally], parts: [Part]) -> Bool {
+  every figure: Figure {
+    every action: Int {
+      figure.among(trusted, action) == parts.sum(part => figure.among(part.trusted, action))
+        and figure.among(overall, action) == parts.sum(part => figure.among(part.overall, action))
+    }
+  }
+}
+
+spec fn Interval.is_read_from(
+  self,
+  state: State,
+  id: Str,
+  run: LoadTest,
+  times: Timetable,
+  now: Moment,
+) -> Bool {
+  key = (id, @interval)
+  evidence = evidence_for(run, times, @interval, now, state.shares.row(key), state.results.row(key))
+  @trusted == verdict.was_delivered(run.plan, evidence)
+    and identical(self, describe(run.plan, times, @interval, evidence))
+}
+
+spec fn is_numbered(intervals: [Interval], from: Int) -> Bool {
+  every at, row in intervals {
+    row.interval == from + at and row.trusted == row.marks.is_empty()
   }
 }
 

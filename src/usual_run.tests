@@ -1,0 +1,72 @@
+// The usual run has two plateaus, of 100 and then 200 actions a second. Each has ten intervals of a
+// second, and a mix of 9 `browse` to 1 `buy`. Every response takes 40 ms, and none is an error.
+import json { Json }
+import server/scenarios { Reply, TestClient, checkpoint, wait }
+import ./report { Report }
+import ./scenes { Handle, start_test }
+
+pub fn usual_plan() -> Text {
+  rest = `"type": "plateau", "seconds": 10, "mix": {"browse": 9, "buy": 1}`
+  """
+    \{"interval_seconds": 1,
+     "actions": [\{"name": "browse", "path": "/"}, \{"name": "buy", "path": "/buy"}],
+     "stages": [
+       \{"rate": 100, {rest}},
+       \{"rate": 200, {rest}}]}
+    """
+}
+
+pub data ActionResult { sent: Int, errors: Int = 0, response_times: List<(Int, Int)> }
+pub data Actions { browse: ActionResult, buy: ActionResult }
+pub data Result is Json { interval: Int, rate: Int, actions: Actions }
+
+// That many actions, in the usual mix.
+pub fn responses(sent: Int, ms: Int = 40) -> Actions {
+  (browsed, bought) = (sent - sent / 10, sent / 10)
+  Actions {
+    browse: ActionResult { sent: browsed, response_times: [(ms, browsed)] },
+    buy: ActionResult { sent: bought, response_times: [(ms, bought)] },
+  }
+}
+
+pub fn usual_result(interval: Int, ms: Int = 40) -> Result {
+  rate = if interval < 10 { 100 } else { 200 }
+  Result { interval, rate, actions: responses(rate, ms) }
+}
+
+// A started test. `interval` is the one that the clock is in.
+pub data Run { handle: Handle, crew: List<TestClient>, starts_at: Moment, interval: Int = -2 }
+
+pub fn start_run(plan: Str, crew_size: Size = 1) -> Run {
+  (handle, crew) = start_test(plan, List.filled(crew_size, 1_000))
+  starts_at = json.decode<Moment>(handle.engineer.get(handle.path).json_at("starts_at"))
+  Run { handle, crew, starts_at }
+}
+
+// Waits until that interval has begun, with the crew polling on the way.
+pub fn Run.wait_for(edit self, interval: Int) {
+  while @interval < interval {
+    @interval += 1
+    wait(@starts_at + 1s * @interval + 100ms - Moment.from_ms(checkpoint().at))
+    for client in @crew { expect client.post("/poll", "").status() == 200 }
+  }
+}
+
+// Goes on into interval `until`, with the first generator reporting each interval during the next.
+pub fn Run.play(edit self, until: Int, result_for: fn(Int) -> Result) {
+  while @interval < until {
+    @wait_for(@interval + 1)
+    if @interval > 0 { expect @send(result_for(@interval - 1)).status() == 204 }
+  }
+}
+
+pub fn Run.send(self, body: Result, generator: Size = 0) -> Reply {
+  @crew[generator].post("/results", json.encode(body))
+}
+
+pub fn Run.stop(self) {
+  expect @handle.engineer.post("{@handle.path}/stop", "").status() == 200
+}
+
+pub fn Run.report_reply(self) -> Reply { @handle.engineer.get("{@handle.path}/report") }
+pub fn Run.report(self) -> Report { json.decode<Report>(@report_reply().body) }
