@@ -1,6 +1,7 @@
 // old_data/ is the data folder of a version that took any host, and let tests share an origin. Ann
 // has approved targets at https://*.example and https://staging.example. On the second, she has
 // just started two tests of 10 actions a second for a minute, each with one generator.
+import json
 import time
 import server/scenarios { checkpoint, move_clock, start, wait }
 import ./main
@@ -18,10 +19,12 @@ const generator_keys: [Str] = [
   "dec6d46f679686ae8671c843c8e0e582", "30ab27de1b9fc6c74bf3d04605665638",
 ]
 
-fn with_old_data(scene: fn()) {
-  saved_at = time.parse("2027-01-08T01:07:15Z") else panic("it isn't a time")
+fn with_old_data(scene: fn()) { with_saved_files(old_files, "2027-01-08T01:07:15Z", scene) }
+
+fn with_saved_files(files: [(Str, [u8])], when: Str, scene: fn()) {
+  saved_at = time.parse(when) else panic("it isn't a time")
   scenarios.run(main.main, autostart: false, () => {
-    for (name, bytes) in old_files { scenarios.write_file("data/{name}", bytes) }
+    for (name, bytes) in files { scenarios.write_file("data/{name}", bytes) }
     move_clock(saved_at - Moment.from_ms(checkpoint().at))
     start([])
     scene()
@@ -69,5 +72,26 @@ test "stored tests that run side by side go on, and their origin is busy until b
     }
 
     expect ann.post("{next.path}/start", "").status() == 200
+  })
+}
+
+// old_run/ is the data folder of a version whose reports had no stages. Ann has finished the usual
+// run, and old_report.json is what that version reported.
+const old_run_files = embed "old_run/"
+const old_report: [u8] = embed "old_report.json"
+const old_run_token: Str = "s_41d44c282f26cf9b37b5c8cc57e66093"
+
+test "a stored run's report gains its stages, and is otherwise as it was" {
+  with_saved_files(old_run_files, "2027-01-08T01:33:47Z", () => {
+    ann = with_key("ann", old_run_token)
+    reply = ann.get("/tests/{ann.get("/tests").text_at("items.0.id")}/report")
+    expect reply.int_at("stages.size") == 2
+    expect reply.int_at("stages.0.trusted.total.sent") == 1_000
+    expect reply.int_at("stages.1.trusted.total.sent") == 2_000
+
+    earlier = json.parse(old_report)
+    for name in ["phase", "periods", "trusted", "overall", "intervals"] {
+      expect reply.json_at(name) == earlier.at(name).json()
+    }
   })
 }

@@ -1,0 +1,2 @@
+
+3536485372 21209 52 2 8274
