@@ -32,6 +32,16 @@ fn longest_in(bucket: Int) -> Int {
   }
 }
 
+// Whether the time has at most two significant digits.
+pub fn is_round(ms: Milliseconds) -> Bool {
+  // Rounding a response's time never takes it from one side of a round time to the other.
+  claim if result {
+    every time: Milliseconds { (time <= ms) == (longest_in(bucket_of(time)) <= ms) }
+  }
+
+  longest_in(bucket_of(ms)) == ms
+}
+
 // `counts` is indexed by bucket, and stops at the last one that's used.
 pub data Histogram { counts: List<Size> = [] }
 

@@ -35,3 +35,8 @@ test "merged percentiles match a sorted list of every response" (
   rank = (all.size * per_mille).ceil_div(1_000)
   expect merged.percentile(per_mille) == all.get(rank - 1).map(ms => up_to_two_digits(ms))
 }
+
+test "a time is round exactly when it has at most two significant digits" (ms: Milliseconds) {
+  expect is_round(ms) == (up_to_two_digits(ms) == ms)
+  expect is_round(up_to_two_digits(ms))
+}

@@ -13,8 +13,10 @@ const full_plan: Str = `
       {"name": "buy", "method": "POST", "path": "/buy", "body": "item=1"}
     ],
     "stages": [
-      {"type": "plateau", "rate": 2, "seconds": 2, "mix": {"browse": 1, "buy": 1}},
-      {"type": "ramp", "from": 2, "to": 20, "seconds": 3000, "mix": {"browse": 3, "buy": 1}}
+      {"type": "plateau", "rate": 2, "seconds": 2, "mix": {"browse": 1, "buy": 1},
+       "objectives": [{"metric": "p95", "at_most": 300, "action": "buy"}]},
+      {"type": "ramp", "from": 2, "to": 20, "seconds": 3000, "mix": {"browse": 3, "buy": 1},
+       "objectives": [{"metric": "errors_per_million", "at_most": 1000}]}
     ],
     "interval_seconds": 1,
     "lease_intervals": 3,

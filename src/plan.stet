@@ -3,6 +3,7 @@
 import json { Json }
 import url
 import ./apportion
+import ./objective { Objective }
 
 pub const max_intervals = 3_600
 const max_actions = 20
@@ -37,9 +38,10 @@ pub data Action is Json {
 pub type Weight = Int where 1 <= it <= 1_000_000
 pub type Mix = Map<Text, Weight> where it.size >= 1, "must name an action"
 pub type Seconds = Int where 1 <= it <= 60 * max_intervals
+pub type Objectives = List<Objective> where it.size <= 50
 
-pub data Ramp { from: Rate, to: Rate, seconds: Seconds, mix: Mix }
-pub data Plateau { rate: Rate, seconds: Seconds, mix: Mix }
+pub data Ramp { from: Rate, to: Rate, seconds: Seconds, mix: Mix, objectives: Objectives = [] }
+pub data Plateau { rate: Rate, seconds: Seconds, mix: Mix, objectives: Objectives = [] }
 pub type Stage = ramp(Ramp) | plateau(Plateau)
 pub Stage is Json { tag = :member("type") }
 
@@ -54,6 +56,13 @@ fn Stage.mix(self) -> read Mix {
   match self {
     :ramp(ramp) => ramp.mix
     :plateau(plateau) => plateau.mix
+  }
+}
+
+pub fn Stage.objectives(self) -> read Objectives {
+  match self {
+    :ramp(ramp) => ramp.objectives
+    :plateau(plateau) => plateau.objectives
   }
 }
 
@@ -89,6 +98,8 @@ pub table Flaw     | message: Literal {
   unknown_action   | "a mix names an action that isn't in the plan"
   partial_interval | "each stage has to last a whole number of intervals"
   too_long         | "a plan has at most 3,600 intervals"
+  unmixed_action   | "an objective names an action that isn't in its stage's mix"
+  unsound_bound    | "an objective's at_most is up to 1,000,000 errors, or a time of two significant digits"
 }
 
 pub fn Plan.flaw(self) -> Flaw? {
@@ -97,6 +108,10 @@ pub fn Plan.flaw(self) -> Flaw? {
   for stage in @stages {
     if stage.mix().any((name, _) => not names.has(name)) { return :unknown_action }
     if stage.seconds() % @interval_seconds != 0 { return :partial_interval }
+    for wanted in stage.objectives() {
+      if wanted.action is some(name) and not stage.mix().has(name) { return :unmixed_action }
+      if not wanted.has_sound_bound() { return :unsound_bound }
+    }
   }
 
   if @interval_count() > max_intervals { :too_long } else { none }

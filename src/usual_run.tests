@@ -5,14 +5,20 @@ import server/scenarios { Reply, TestClient, checkpoint, wait }
 import ./report { Report }
 import ./scenes { Handle, start_test }
 
-pub fn usual_plan() -> Text {
+pub fn objective(metric: Str, at_most: Int, action: Str? = none) -> Text {
+  wanted = json.object().put("metric", metric).put("at_most", at_most)
+  if action is some(name) { wanted.put("action", name).finish() } else { wanted.finish() }
+}
+
+// `first` and `second` are the stages' objectives.
+pub fn usual_plan(first: [Text] = [], second: [Text] = []) -> Text {
   rest = `"type": "plateau", "seconds": 10, "mix": {"browse": 9, "buy": 1}`
   """
     \{"interval_seconds": 1,
      "actions": [\{"name": "browse", "path": "/"}, \{"name": "buy", "path": "/buy"}],
      "stages": [
-       \{"rate": 100, {rest}},
-       \{"rate": 200, {rest}}]}
+       \{"rate": 100, "objectives": [{first.join(", ")}], {rest}},
+       \{"rate": 200, "objectives": [{second.join(", ")}], {rest}}]}
     """
 }
 
