@@ -4,7 +4,7 @@ import ./scenes {
   approved_target, define_test, log_in, plateau, register_target, add_generator, new_test,
   send_result, sign_up, start_test, with_key, with_server,
 }
-import ./usual_run { objective, usual_plan }
+import ./usual_run { at_most, usual_plan, with_setting }
 
 with scenarios
 
@@ -29,26 +29,29 @@ test "a plan's objectives have to be within their limits" {
   with_server(() => {
     ann = sign_up("ann")
     target = approved_target(ann)
-    quick_purchases = usual_plan([objective("p95", 300, "buy")])
+    quick_purchases = usual_plan([at_most("p95", 300, "buy")])
     for plan in [
-      usual_plan([objective("p95", 255)]),
-      usual_plan(second: [objective("p95", 300), objective("max", 101)]),
-      usual_plan([objective("p95", -1)]),
-      usual_plan([objective("p95", 3_700_000)]),
-      usual_plan([objective("p75", 300)]),
-      usual_plan([objective("errors_per_million", 1_000_001)]),
-      usual_plan(List.filled(51, objective("p95", 300))),
+      usual_plan([at_most("p95", 255)]),
+      usual_plan(second: [at_most("p95", 300), at_most("max", 101)]),
+      usual_plan([at_most("p95", -1)]),
+      usual_plan([at_most("p95", 3_700_000)]),
+      usual_plan([at_most("p75", 300)]),
+      usual_plan([at_most("errors_per_million", 1_000_001)]),
+      usual_plan(List.filled(51, at_most("p95", 300))),
       quick_purchases.replace(`, "buy": 1`, ""),
       quick_purchases.replace("300", "2.5"),
+      with_setting(usual_plan(), "min_trusted_percent", "0"),
+      with_setting(usual_plan(), "min_trusted_percent", "101"),
     ] {
       expect define_test(ann, target, plan).status() == 400
     }
 
     for plan in [
-      usual_plan([0, 99, 250, 1_500, 3_600_000].map(ms => objective("p95", ms))),
-      usual_plan([0, 1_111, 1_000_000].map(errors => objective("errors_per_million", errors))),
-      usual_plan(List.filled(50, objective("p95", 300))),
+      usual_plan([0, 99, 250, 1_500, 3_600_000].map(ms => at_most("p95", ms))),
+      usual_plan([0, 1_111, 1_000_000].map(errors => at_most("errors_per_million", errors))),
+      usual_plan(List.filled(50, at_most("p95", 300))),
       quick_purchases,
+      with_setting(usual_plan(), "min_trusted_percent", "1"),
     ] {
       expect define_test(ann, target, plan).status() == 201
     }

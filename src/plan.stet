@@ -84,6 +84,7 @@ pub type IntervalSeconds = Int where 1 <= it <= 60
 // With fewer than 3, a generator that polls once an interval could be left with a gap.
 pub type LeaseIntervals = Int where 3 <= it <= 30
 pub type Tolerance = Int where 0 <= it <= 20
+pub type TrustedPercent = Int where 1 <= it <= 100
 
 pub data Plan is Json {
   actions: Actions,
@@ -91,6 +92,7 @@ pub data Plan is Json {
   interval_seconds: IntervalSeconds = 5,
   lease_intervals: LeaseIntervals = 4,  // how long one poll's instructions last
   tolerance_percent: Tolerance = 0,
+  min_trusted_percent: TrustedPercent = 90,  // of a stage's intervals, to judge its objectives
 }
 
 pub table Flaw     | message: Literal {

@@ -3,6 +3,7 @@
 import json { Json }
 import ./histogram { Histogram }
 import ./load_test { LoadTest, Phase, Timetable }
+import ./objective { Coverage, Metric, Objective, Outcome }
 import ./plan { Plan, Rate, Span }
 import ./results { Results, Tally }
 import ./state { State }
@@ -24,6 +25,15 @@ pub data StageReport {
   trusted_intervals: Int,
   trusted: Summary,
   overall: Summary,
+  objectives: List<ObjectiveReport>,
+}
+
+pub data ObjectiveReport {
+  metric: Metric,
+  at_most: Int,
+  action: Text?,
+  measured: Int?,
+  outcome: Outcome,
 }
 
 // A run of intervals that have the same marks.
@@ -55,44 +65,86 @@ pub data Summary { total: Statistics, actions: Map<Text, Statistics> }
 pub data Statistics { sent: Int, errors: Int, response_ms: Percentiles? }
 pub data Percentiles { p50: Int, p90: Int, p95: Int, p99: Int, p999: Int, max: Int }
 
-pub fn build(run: LoadTest, found: Survey, now: Moment) -> Report {
+pub fn build(run: LoadTest, times: Timetable, found: Survey, now: Moment) -> Report {
   proved require is_numbered(found.whole.intervals, from: 0)
-  claim result.is_built_from(run.plan, found)
+  claim result.is_built_from(run, times, found, now)
 
   Part { intervals, trusted, overall } = found.whole
+  stages =
+    List.filled_by(found.stages.size, at => stage_report(run, times, at, found.stages[at], now))
   Report {
     phase: run.phase(now),
     periods: periods(intervals),
     trusted: summary(run.plan, trusted),
     overall: summary(run.plan, overall),
-    stages: List.filled_by(
-      found.stages.size,
-      stage => stage_report(run.plan, stage, found.stages[stage]),
-    ),
+    stages,
     intervals,
   }
 }
 
-pub spec fn Report.is_built_from(self, plan: Plan, found: Survey) -> Bool {
+pub spec fn Report.is_built_from(
+  self,
+  run: LoadTest,
+  times: Timetable,
+  found: Survey,
+  now: Moment,
+) -> Bool {
+  plan = run.plan
   identical(@intervals, found.whole.intervals)
     and identical(@trusted, summary(plan, found.whole.trusted))
     and identical(@overall, summary(plan, found.whole.overall))
     and covers(@periods, @intervals)
     and @stages.size == found.stages.size
     and every stage, part in found.stages {
-      identical(@stages[stage], stage_report(plan, stage, part))
+      identical(@stages[stage], stage_report(run, times, stage, part, now))
     }
 }
 
-fn stage_report(plan: Plan, stage: Size, part: Part) -> StageReport {
+fn stage_report(
+  run: LoadTest,
+  times: Timetable,
+  stage: Size,
+  part: Part,
+  now: Moment,
+) -> StageReport {
+  plan = run.plan
   span = plan.span_of(stage)
+  (trusted, overall) = (summary(plan, part.trusted), summary(plan, part.overall))
+  coverage = Coverage {
+    is_pending: run.phase(now) is :running and now < times.start_of(span.end),
+    planned_intervals: span.size(),
+    trusted_intervals: part.intervals.count(row => row.trusted),
+  }
+
+  objectives = plan.stages[stage].objectives().map(wanted => {
+    Objective { metric, at_most, action } = wanted
+    measured = trusted.measure(wanted)
+    outcome = wanted.outcome(plan, coverage, measured, overall.measure(wanted))
+    ObjectiveReport { metric, at_most, action, measured, outcome }
+  })
+
   StageReport {
     stage,
     first_interval: span.first,
     last_interval: span.end - 1,
-    trusted_intervals: part.intervals.count(row => row.trusted),
-    trusted: summary(plan, part.trusted),
-    overall: summary(plan, part.overall),
+    trusted_intervals: coverage.trusted_intervals,
+    trusted,
+    overall,
+    objectives,
+  }
+}
+
+// Returns none if nothing was sent that the objective is about.
+fn Summary.measure(self, wanted: Objective) -> Int? {
+  figures = if wanted.action is some(name) { @actions[name] } else { @total }
+  match wanted.metric {
+    :p50 => figures.response_ms?.p50
+    :p90 => figures.response_ms?.p90
+    :p95 => figures.response_ms?.p95
+    :p99 => figures.response_ms?.p99
+    :p999 => figures.response_ms?.p999
+    :max => figures.response_ms?.max
+    :errors_per_million => figures.errors.mul_div(1_000_000, figures.sent, :ceiling)
   }
 }
 

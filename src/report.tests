@@ -233,3 +233,24 @@ test "the longest plan's report has every interval, and counts the last one's re
     }
   })
 }
+
+fn measure_of(metric: Metric, sent: Int, errors: Int) -> Int? {
+  response_ms = Percentiles { p50: 1, p90: 2, p95: 3, p99: 4, p999: 5, max: 6 }
+  figures = Summary { total: Statistics { sent, errors, response_ms }, actions: Map() }
+  figures.measure(Objective { metric, at_most: 0 })
+}
+
+// The most that a whole crew can report, for every action and interval.
+const most_sent = 1_000_000_000 * 250 * 20 * 3_600
+
+test measure_of {
+  :p50, 9, 0                                => 1
+  :p90, 9, 0                                => 2
+  :p95, 9, 0                                => 3
+  :p99, 9, 0                                => 4
+  :p999, 9, 0                               => 5
+  :max, 9, 0                                => 6
+  :errors_per_million, 9, 0                 => 0
+  :errors_per_million, most_sent, 1         => 1
+  :errors_per_million, most_sent, most_sent => 1_000_000
+}

@@ -88,17 +88,18 @@ fn show_report(caller: SignedIn<Text>, request: Request, id: Str) -> Report {
     claim if succeeds {
       state.tests.row(id) is some(stored)
         and result.intervals.size == stored.plan.interval_count()
-        and any report.survey(rows, test_id, _, _, at) returned found {
+        and any report.survey(rows, test_id, _, times, at) returned found {
           identical(rows, state)
             and test_id == id
             and at == now
-            and result.is_built_from(stored.plan, found)
+            and stored.timetable() == times
+            and result.is_built_from(stored, times, found, now)
         }
     }
 
     run = access.visible_test(state, access.reader(caller), id)
     times =
       run.timetable() else fail error.conflict("the test hasn't been started", code: "not_started")
-    report.build(run, report.survey(state, id, run, times, now), now)
+    report.build(run, times, report.survey(state, id, run, times, now), now)
   })
 }

@@ -1,8 +1,11 @@
-// The report gives each stage its own figures.
+// The report gives each stage its own figures, and judges its objectives by them.
 import server/scenarios
+import ./objective { Outcome }
 import ./report { Report }
 import ./scenes { with_server }
-import ./usual_run { Result, start_run, usual_plan, usual_result }
+import ./usual_run {
+  Result, Run, at_most, responses, start_run, usual_plan, usual_result, with_setting,
+}
 
 with scenarios
 
@@ -29,5 +32,118 @@ test "a quick plateau and a slow peak each have their own figures" {
     var run = start_run(usual_plan())
     run.play(until: 20, with_slow_peak)
     check_slow_peak(run.report())
+    for stage in 0..2 {
+      expect run.report_reply().json_at("stages.{stage}.objectives") == "[]"
+    }
+  })
+}
+
+// What each of the stage's objectives measures, and its outcome.
+fn judged(run: Run, stage: Size) -> List<(Int?, Outcome)> {
+  run.report().stages[stage].objectives.map(shown => (shown.measured, shown.outcome))
+}
+
+test "an objective is pending until its stage ends, and is judged by that stage alone" {
+  with_server(() => {
+    var run = start_run(usual_plan([at_most("p95", 300)], [at_most("p95", 300)]))
+    expect judged(run, 0) == [(none, :pending)]
+    run.play(until: 9, with_slow_peak)
+    expect judged(run, 0) == [(40, :pending)]
+    run.play(until: 10, with_slow_peak)
+    expect judged(run, 0) == [(40, :passed)]
+
+    run.play(until: 15, with_slow_peak)
+    expect judged(run, 0) == [(40, :passed)] and judged(run, 1) == [(900, :pending)]
+    expect run.report().stages[1].trusted_intervals == 5
+
+    run.play(until: 20, with_slow_peak)
+    check_slow_peak(run.report())
+    expect judged(run, 0) == [(40, :passed)] and judged(run, 1) == [(900, :failed)]
+  })
+}
+
+fn with_one_slow_and_one_error(interval: Int) -> Result {
+  var sent = usual_result(interval)
+  if interval < 10 { sent.actions.buy.response_times = [(250, 10)] }
+  if interval == 3 { sent.actions.buy.response_times = [(250, 9), (251, 1)] }
+  if interval == 7 { sent.actions.browse.errors = 1 }
+  sent
+}
+
+test "an objective is about its own action, and a millisecond or an error can decide it" {
+  with_server(() => {
+    var run = start_run(usual_plan([
+      at_most("p99", 250, "buy"),
+      at_most("max", 250, "buy"),
+      at_most("errors_per_million", 1_111, "browse"),
+      at_most("errors_per_million", 1_000),
+    ]))
+
+    for until in [15, 20] {
+      run.play(until, with_one_slow_and_one_error)
+      expect judged(run, 0) == [(250, :passed), (260, :failed), (1_112, :failed), (1_000, :passed)]
+    }
+
+    reply = run.report_reply()
+    expect reply.text_at("phase") == "finished"
+    expect reply.json_at("stages.0.objectives.0")
+      == `{"metric":"p99","at_most":250,"action":"buy","measured":250,"outcome":"passed"}`
+  })
+}
+
+test "an objective is inconclusive until late results have made enough of its stage trusted" {
+  (ms, verdict) = each((40, Outcome.passed), (900, Outcome.failed))
+  needs_all = each(false, true)
+  with_server(() => {
+    plan = usual_plan([at_most("p95", 300)])
+    var run =
+      start_run(if needs_all { with_setting(plan, "min_trusted_percent", "100") } else { plan })
+    run.play(until: 3, interval => usual_result(interval, ms))
+    run.wait_for(5)
+    run.play(until: 20, interval => usual_result(interval, ms))
+    expect run.report().stages[0].trusted_intervals == 8
+
+    for late in 3..if needs_all { 5 } else { 4 } {
+      expect judged(run, 0) == [(ms, :inconclusive)]
+      expect run.send(usual_result(late, ms)).status() == 204
+    }
+
+    expect judged(run, 0) == [(ms, verdict)]
+  })
+}
+
+test "an objective that's met only by leaving out the marked intervals is inconclusive" {
+  with_server(() => {
+    var run = start_run(usual_plan(second: [at_most("p90", 300), at_most("p95", 300)]))
+    run.play(until: 19, interval => usual_result(interval))
+    run.play(until: 20, interval => Result { interval, rate: 200, actions: responses(100, 5_000) })
+
+    peak = run.report().stages[1]
+    expect peak.trusted_intervals == 9
+    expect peak.trusted.total.sent == 1_800 and peak.overall.total.sent == 1_900
+    expect peak.overall.total.response_ms.map(ms => (ms.p90, ms.p95)) == (40, 5_000)
+    expect judged(run, 1) == [(40, :passed), (40, :inconclusive)]
+  })
+}
+
+test "after a stop, a stage is judged by how much of its planned length was trusted" {
+  with_server(() => {
+    var run = start_run(usual_plan([at_most("p95", 300)], [at_most("p95", 300)]))
+    run.play(until: 12, with_slow_peak)
+    run.stop()
+    expect judged(run, 0) == [(40, :passed)] and judged(run, 1) == [(900, :inconclusive)]
+  })
+}
+
+test "an objective is inconclusive if nothing was sent" {
+  with_server(() => {
+    var run =
+      start_run(usual_plan([at_most("errors_per_million", 0)]).replace(`"rate": 100`, `"rate": 0`))
+    run.wait_for(10)
+    run.play(until: 20, interval => usual_result(interval))
+    reply = run.report_reply()
+    expect reply.int_at("stages.0.trusted_intervals") == 10
+    expect reply.json_at("stages.0.objectives")
+      == `[{"metric":"errors_per_million","at_most":0,"outcome":"inconclusive"}]`
   })
 }

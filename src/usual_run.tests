@@ -5,8 +5,9 @@ import server/scenarios { Reply, TestClient, checkpoint, wait }
 import ./report { Report }
 import ./scenes { Handle, start_test }
 
-pub fn objective(metric: Str, at_most: Int, action: Str? = none) -> Text {
-  wanted = json.object().put("metric", metric).put("at_most", at_most)
+// An objective, as JSON.
+pub fn at_most(metric: Str, bound: Int, action: Str? = none) -> Text {
+  wanted = json.object().put("metric", metric).put("at_most", bound)
   if action is some(name) { wanted.put("action", name).finish() } else { wanted.finish() }
 }
 
@@ -20,6 +21,10 @@ pub fn usual_plan(first: [Text] = [], second: [Text] = []) -> Text {
        \{"rate": 100, "objectives": [{first.join(", ")}], {rest}},
        \{"rate": 200, "objectives": [{second.join(", ")}], {rest}}]}
     """
+}
+
+pub fn with_setting(plan: Str, name: Str, value: Str) -> Text {
+  "\{\"{name}\": {value}, {plan.trim_prefix(`{`)}"
 }
 
 pub data ActionResult { sent: Int, errors: Int = 0, response_times: List<(Int, Int)> }
