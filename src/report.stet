@@ -11,6 +11,7 @@ import ./verdict { Evidence, Mark, Progress }
 
 pub data Report is Json {
   phase: Phase,
+  outcome: Outcome?,
   periods: List<Period>,
   trusted: Summary,  // of the trusted intervals alone
   overall: Summary,
@@ -74,6 +75,7 @@ pub fn build(run: LoadTest, times: Timetable, found: Survey, now: Moment) -> Rep
     List.filled_by(found.stages.size, at => stage_report(run, times, at, found.stages[at], now))
   Report {
     phase: run.phase(now),
+    outcome: outcome_of(run.phase(now), stages),
     periods: periods(intervals),
     trusted: summary(run.plan, trusted),
     overall: summary(run.plan, overall),
@@ -90,7 +92,9 @@ pub spec fn Report.is_built_from(
   now: Moment,
 ) -> Bool {
   plan = run.plan
-  identical(@intervals, found.whole.intervals)
+  @phase == run.phase(now)
+    and @outcome == outcome_of(@phase, @stages)
+    and identical(@intervals, found.whole.intervals)
     and identical(@trusted, summary(plan, found.whole.trusted))
     and identical(@overall, summary(plan, found.whole.overall))
     and covers(@periods, @intervals)
@@ -98,6 +102,25 @@ pub spec fn Report.is_built_from(
     and every stage, part in found.stages {
       identical(@stages[stage], stage_report(run, times, stage, part, now))
     }
+}
+
+fn outcome_of(phase: Phase, stages: [StageReport]) -> Outcome? {
+  // A script that sees `passed` can ship: the test ran to its end, and no objective says otherwise.
+  claim if result is some(:passed) {
+    phase is not :running | :stopped and every stage in stages {
+      every shown in stage.objectives { shown.outcome is not :failed | :inconclusive }
+    }
+  }
+
+  if stages.any(stage => stage.has(:failed)) { return :failed }
+  if stages.all(stage => stage.objectives.is_empty()) { return none }
+  if phase is :running { return :pending }
+  if phase is :stopped or stages.any(stage => stage.has(:inconclusive)) { return :inconclusive }
+  :passed
+}
+
+fn StageReport.has(self, outcome: Outcome) -> Bool {
+  @objectives.any(shown => shown.outcome == outcome)
 }
 
 fn stage_report(

@@ -32,6 +32,7 @@ test "a quick plateau and a slow peak each have their own figures" {
     var run = start_run(usual_plan())
     run.play(until: 20, with_slow_peak)
     check_slow_peak(run.report())
+    expect not run.report_reply().contains("outcome")
     for stage in 0..2 {
       expect run.report_reply().json_at("stages.{stage}.objectives") == "[]"
     }
@@ -55,10 +56,12 @@ test "an objective is pending until its stage ends, and is judged by that stage 
     run.play(until: 15, with_slow_peak)
     expect judged(run, 0) == [(40, :passed)] and judged(run, 1) == [(900, :pending)]
     expect run.report().stages[1].trusted_intervals == 5
+    expect run.report().outcome == :pending
 
     run.play(until: 20, with_slow_peak)
     check_slow_peak(run.report())
     expect judged(run, 0) == [(40, :passed)] and judged(run, 1) == [(900, :failed)]
+    expect run.report().outcome == :failed
   })
 }
 
@@ -82,6 +85,7 @@ test "an objective is about its own action, and a millisecond or an error can de
     for until in [15, 20] {
       run.play(until, with_one_slow_and_one_error)
       expect judged(run, 0) == [(250, :passed), (260, :failed), (1_112, :failed), (1_000, :passed)]
+      expect run.report().outcome == :failed
     }
 
     reply = run.report_reply()
@@ -104,11 +108,11 @@ test "an objective is inconclusive until late results have made enough of its st
     expect run.report().stages[0].trusted_intervals == 8
 
     for late in 3..if needs_all { 5 } else { 4 } {
-      expect judged(run, 0) == [(ms, :inconclusive)]
+      expect judged(run, 0) == [(ms, :inconclusive)] and run.report().outcome == :inconclusive
       expect run.send(usual_result(late, ms)).status() == 204
     }
 
-    expect judged(run, 0) == [(ms, verdict)]
+    expect judged(run, 0) == [(ms, verdict)] and run.report().outcome == verdict
   })
 }
 
@@ -123,6 +127,7 @@ test "an objective that's met only by leaving out the marked intervals is inconc
     expect peak.trusted.total.sent == 1_800 and peak.overall.total.sent == 1_900
     expect peak.overall.total.response_ms.map(ms => (ms.p90, ms.p95)) == (40, 5_000)
     expect judged(run, 1) == [(40, :passed), (40, :inconclusive)]
+    expect run.report().outcome == :inconclusive
   })
 }
 
@@ -145,5 +150,16 @@ test "an objective is inconclusive if nothing was sent" {
     expect reply.int_at("stages.0.trusted_intervals") == 10
     expect reply.json_at("stages.0.objectives")
       == `[{"metric":"errors_per_million","at_most":0,"outcome":"inconclusive"}]`
+    expect reply.text_at("outcome") == "inconclusive"
+  })
+}
+
+test "a test that met its objectives passes only if it ran to its end" {
+  (stopped_in, verdict) = each((12, Outcome.inconclusive), (20, Outcome.passed))
+  with_server(() => {
+    var run = start_run(usual_plan([at_most("p95", 300)]))
+    run.play(until: stopped_in, interval => usual_result(interval))
+    run.stop()
+    expect judged(run, 0) == [(40, :passed)] and run.report().outcome == verdict
   })
 }
