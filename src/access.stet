@@ -10,7 +10,7 @@ import server/store
 import ./conductor { Seat }
 import ./load_test { LoadTest }
 import ./paging { Wanted }
-import ./state { State, admin_role, database }
+import ./state { InTest, State, admin_role, database }
 import ./target { Target }
 
 // People sign in with a session. A test's enrollment key and a generator's own key each work only
@@ -43,10 +43,18 @@ pub fn test_to_enroll_in(state: State, caller: SignedIn<Text>) -> (Text, LoadTes
   (id, error.found(state.tests.get(id)))
 }
 
-pub fn own_seat(state: State, caller: SignedIn<Text>) -> Seat {
-  ["generator", test_id, digits] =
-    caller.id.split(':').list() else panic("the route takes only generators' keys")
-  number = digits.to_int() else panic("sign_in wrote a number")
+// The test and the number of the generator that has signed in as this user, if it is one.
+pub fn generator_key(user: Str) -> InTest? {
+  ["generator", test_id, digits] = user.split(':').list() else return none
+  (test_id, try digits.to_int())
+}
+
+pub fn own_seat(state: State, user: Str) -> Seat {
+  claim if succeeds {
+    result.is_stored_in(state) and generator_key(user) == (result.test_id, result.number)
+  }
+
+  (test_id, number) = generator_key(user) else panic("the route takes only generators' keys")
   run = error.found(state.tests.get(test_id))
   Seat { test_id, run, number, generator: error.found(state.generators.get((test_id, number))) }
 }

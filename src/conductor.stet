@@ -1,4 +1,5 @@
 // What a generator's calls do to the stored data.
+import ./abort
 import ./division { rates_in }
 import ./generator { Generator }
 import ./load_test { LoadTest }
@@ -106,6 +107,7 @@ pub fn poll(edit state: State, seat: Seat, now: Moment) -> Instructions {
 pub type Refusal = too_early | not_assigned | already_reported
 
 // A result is taken however late it comes, since the load that it describes did reach the target.
+// Returns whether it has aborted the test.
 pub fn record(
   edit state: State,
   seat: Seat,
@@ -113,7 +115,7 @@ pub fn record(
   rate: Rate,
   tallies: [Tally],
   now: Moment,
-) {
+) -> Bool {
   proved require seat.is_stored_in(state)
   spec key = (seat.test_id, Int(interval))
   spec earlier = (old state).results.row(key) else Results(seat.run.plan.actions.size)
@@ -154,6 +156,25 @@ pub fn record(
       and (combined.adds_up() or not earlier.adds_up())
   }
 
+  // The result that first meets the abort rule stops its own test if that's running, and no other
+  // change is made to any test.
+  spec is_running = seat.run.phase(now) is :running
+  claim if succeeds and is_running and abort.is_met(state, seat.test_id, seat.run.plan) {
+    result or abort.is_met(old state, seat.test_id, seat.run.plan)
+  }
+
+  claim if succeeds and result {
+    is_running
+      and abort.is_met(state, seat.test_id, seat.run.plan)
+      and state.tests.differs_only_at((old state).tests, seat.test_id)
+      and identical(
+        state.tests.row(seat.test_id),
+        some(LoadTest { ..seat.run, stopped_at: now, is_aborted: true }),
+      )
+  } else {
+    identical(state.tests, (old state).tests)
+  }
+
   Seat { test_id, run, number, .. } = seat
   times = run.timetable() else fail Refusal.too_early
   if now < times.end_of(interval) { fail Refusal.too_early }
@@ -162,10 +183,16 @@ pub fn record(
   if rate > (rates.get(number) else 0) { fail Refusal.not_assigned }
 
   var combined = state.results.get((test_id, interval)) else Results(run.plan.actions.size)
+  earlier_errors = combined.errors()
   if not combined.add(number, rate, tallies) { fail Refusal.already_reported }
   state.results.put((test_id, interval), combined)
 
-  if run.stopped_at is some(stop) and stop < times.end_of(interval) { return }
+  if run.stopped_at is some(stop) and stop < times.end_of(interval) { return false }
   effort = combined.efforts.get(number) else panic("it has just been added")
   state.generators.put((test_id, number), seat.generator.judged(run.plan, interval, effort))
+
+  if run.phase(now) is not :running { return false }
+  if not abort.is_set_off(state, test_id, run.plan, interval, earlier_errors) { return false }
+  state.tests.put(test_id, run.aborted(now))
+  true
 }

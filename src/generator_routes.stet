@@ -119,7 +119,7 @@ data PollReply is Json {
 // A repeated idempotency key would get stale instructions, and renew nothing.
 fn poll(caller: SignedIn<Text>, request: Request) -> Response {
   database.write(request, rules.caller(caller).ignore_idempotency_key(), (state, tx) => {
-    seat = access.own_seat(state, caller)
+    seat = access.own_seat(state, tx.user_id)
     target = state.targets.get(seat.run.target) else panic("targets are never removed")
     instructions = conductor.poll(edit state, seat, tx.now)
     reply = PollReply {

@@ -10,6 +10,7 @@ pub data LoadTest {
   enrollment_key_hash: Text,
   starts_at: Moment? = none,
   stopped_at: Moment? = none,
+  is_aborted: Bool = false,
 }
 
 // When each interval of a started test begins and ends.
@@ -70,6 +71,10 @@ pub fn LoadTest.phase(self, now: Moment) -> Phase {
 pub fn LoadTest.start(edit self, now: Moment) { @starts_at = (now + @step() * 2).round_up(1s) }
 
 pub fn LoadTest.stop(edit self, now: Moment) { @stopped_at = @stopped_at else now }
+
+pub fn LoadTest.aborted(self, now: Moment) -> LoadTest {
+  LoadTest { ..self, stopped_at: now, is_aborted: true }
+}
 
 // Whether it was started and never stopped. That includes a finished test, which would be running
 // again if the clock were set back.

@@ -27,6 +27,7 @@ data TestView is Json {
   name: Text,
   target: Text,
   phase: Phase,
+  aborted: Bool,
   starts_at: Moment?,
   ends_at: Moment?,
   plan: Plan,
@@ -35,7 +36,16 @@ data TestView is Json {
 fn view(id: Str, run: LoadTest, now: Moment) -> TestView {
   LoadTest { name, target, starts_at, plan, .. } = run
   ends_at = run.timetable().map(times => times.ends_at())
-  TestView { id, name, target, phase: run.phase(now), starts_at, ends_at, plan }
+  TestView {
+    id,
+    name,
+    target,
+    phase: run.phase(now),
+    aborted: run.is_aborted,
+    starts_at,
+    ends_at,
+    plan,
+  }
 }
 
 fn check_approved(state: State, target: Str) {

@@ -25,7 +25,7 @@ test "a test needs a sound plan, and an approved target of the engineer's own" {
   })
 }
 
-test "a plan's objectives have to be within their limits" {
+test "a plan's objectives and abort rule have to be within their limits" {
   with_server(() => {
     ann = sign_up("ann")
     target = approved_target(ann)
@@ -42,6 +42,11 @@ test "a plan's objectives have to be within their limits" {
       quick_purchases.replace("300", "2.5"),
       with_setting(usual_plan(), "min_trusted_percent", "0"),
       with_setting(usual_plan(), "min_trusted_percent", "101"),
+      with_setting(usual_plan(), "abort", `{"error_percent": 100, "intervals": 3}`),
+      with_setting(usual_plan(), "abort", `{"error_percent": 50, "intervals": 0}`),
+      with_setting(usual_plan(), "abort", `{"error_percent": 50, "intervals": 61}`),
+      with_setting(usual_plan(), "abort", `{"error_percent": 50}`),
+      with_setting(usual_plan(), "abort", `{"intervals": 3}`),
     ] {
       expect define_test(ann, target, plan).status() == 400
     }
@@ -52,6 +57,8 @@ test "a plan's objectives have to be within their limits" {
       usual_plan(List.filled(50, at_most("p95", 300))),
       quick_purchases,
       with_setting(usual_plan(), "min_trusted_percent", "1"),
+      with_setting(usual_plan(), "abort", `{"error_percent": 0, "intervals": 1}`),
+      with_setting(usual_plan(), "abort", `{"error_percent": 99, "intervals": 60}`),
     ] {
       expect define_test(ann, target, plan).status() == 201
     }

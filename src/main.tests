@@ -21,7 +21,8 @@ const full_plan: Str = `
     "interval_seconds": 1,
     "lease_intervals": 3,
     "tolerance_percent": 5,
-    "min_trusted_percent": 50
+    "min_trusted_percent": 50,
+    "abort": {"error_percent": 10, "intervals": 2}
   }
   `
 

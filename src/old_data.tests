@@ -88,7 +88,7 @@ test "a stored run's report gains its stages, and is otherwise as it was" {
     expect reply.int_at("stages.size") == 2
     expect reply.int_at("stages.0.trusted.total.sent") == 1_000
     expect reply.int_at("stages.1.trusted.total.sent") == 2_000
-    expect not reply.contains("outcome")
+    expect not reply.contains("outcome") and reply.json_at("aborted") == "false"
 
     earlier = json.parse(old_report)
     for name in ["phase", "periods", "trusted", "overall", "intervals"] {

@@ -86,6 +86,13 @@ pub type LeaseIntervals = Int where 3 <= it <= 30
 pub type Tolerance = Int where 0 <= it <= 20
 pub type TrustedPercent = Int where 1 <= it <= 100
 
+pub type ErrorPercent = Int where 0 <= it <= 99
+pub type AbortIntervals = Int where 1 <= it <= 60
+
+// A test is aborted once that many intervals in a row have errors of over that much of their
+// planned actions.
+pub data AbortRule { error_percent: ErrorPercent, intervals: AbortIntervals }
+
 pub data Plan is Json {
   actions: Actions,
   stages: Stages,
@@ -93,6 +100,7 @@ pub data Plan is Json {
   lease_intervals: LeaseIntervals = 4,  // how long one poll's instructions last
   tolerance_percent: Tolerance = 0,
   min_trusted_percent: TrustedPercent = 90,  // of a stage's intervals, to judge its objectives
+  abort: AbortRule? = none,
 }
 
 pub table Flaw     | message: Literal {

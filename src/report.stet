@@ -11,6 +11,7 @@ import ./verdict { Evidence, Mark, Progress }
 
 pub data Report is Json {
   phase: Phase,
+  aborted: Bool,
   outcome: Outcome?,
   periods: List<Period>,
   trusted: Summary,  // of the trusted intervals alone
@@ -75,7 +76,8 @@ pub fn build(run: LoadTest, times: Timetable, found: Survey, now: Moment) -> Rep
     List.filled_by(found.stages.size, at => stage_report(run, times, at, found.stages[at], now))
   Report {
     phase: run.phase(now),
-    outcome: outcome_of(run.phase(now), stages),
+    aborted: run.is_aborted,
+    outcome: outcome_of(run.phase(now), run.is_aborted, stages),
     periods: periods(intervals),
     trusted: summary(run.plan, trusted),
     overall: summary(run.plan, overall),
@@ -93,7 +95,8 @@ pub spec fn Report.is_built_from(
 ) -> Bool {
   plan = run.plan
   @phase == run.phase(now)
-    and @outcome == outcome_of(@phase, @stages)
+    and @aborted == run.is_aborted
+    and @outcome == outcome_of(@phase, @aborted, @stages)
     and identical(@intervals, found.whole.intervals)
     and identical(@trusted, summary(plan, found.whole.trusted))
     and identical(@overall, summary(plan, found.whole.overall))
@@ -104,15 +107,15 @@ pub spec fn Report.is_built_from(
     }
 }
 
-fn outcome_of(phase: Phase, stages: [StageReport]) -> Outcome? {
+fn outcome_of(phase: Phase, is_aborted: Bool, stages: [StageReport]) -> Outcome? {
   // A script that sees `passed` can ship: the test ran to its end, and no objective says otherwise.
   claim if result is some(:passed) {
-    phase is not :running | :stopped and every stage in stages {
+    phase is not :running | :stopped and not is_aborted and every stage in stages {
       every shown in stage.objectives { shown.outcome is not :failed | :inconclusive }
     }
   }
 
-  if stages.any(stage => stage.has(:failed)) { return :failed }
+  if is_aborted or stages.any(stage => stage.has(:failed)) { return :failed }
   if stages.all(stage => stage.objectives.is_empty()) { return none }
   if phase is :running { return :pending }
   if phase is :stopped or stages.any(stage => stage.has(:inconclusive)) { return :inconclusive }

@@ -69,13 +69,21 @@ table error_for(refusal: Refusal) -> error.Error {
 
 fn record(caller: SignedIn<Text>, request: Request, new: NewResult) -> Response {
   // A plan never changes, so this can be done without holding up other writers.
-  tallies = tallies_of(access.own_seat(database.state(), caller), new)
+  tallies = tallies_of(access.own_seat(database.state(), caller.id), new)
   database.write(request, caller, (state, tx) => {
-    seat = access.own_seat(state, caller)
-    conductor.record(edit state, seat, new.interval, new.rate, tallies, tx.now) catch refusal {
+    seat = access.own_seat(state, tx.user_id)
+    has_aborted = conductor.record(
+      edit state,
+      seat,
+      new.interval,
+      new.rate,
+      tallies,
+      tx.now,
+    ) catch refusal {
       fail error_for(refusal)
     }
 
+    if has_aborted { tx.allow_when_full() }  // like any other stop
     http.empty(204)
   })
 }

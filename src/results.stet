@@ -56,6 +56,8 @@ pub spec fn Results.adds_up(self) -> Bool {
   sent_in(@tallies) == @efforts.values().sum(effort => effort.sent)
 }
 
+pub fn Results.errors(self) -> Int { @tallies.sum(tally => tally.errors) }
+
 pub fn Results.new(action_count: Size) -> Results {
   claim result.adds_up()
 

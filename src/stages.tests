@@ -25,6 +25,7 @@ fn check_slow_peak(shown: Report) {
   }
 
   expect shown.trusted.total.sent == 3_000 and shown.trusted.total.response_ms?.p90 == 900
+  expect not shown.aborted
 }
 
 test "a quick plateau and a slow peak each have their own figures" {
@@ -161,5 +162,6 @@ test "a test that met its objectives passes only if it ran to its end" {
     run.play(until: stopped_in, interval => usual_result(interval))
     run.stop()
     expect judged(run, 0) == [(40, :passed)] and run.report().outcome == verdict
+    expect not run.report().aborted
   })
 }

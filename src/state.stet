@@ -2,6 +2,7 @@
 import error
 import server/saved_state { Tx }
 import server/store
+import ./access
 import ./generator { Generator }
 import ./load_test { LoadTest }
 import ./plan { Rate }
@@ -119,10 +120,16 @@ pub State is saved_state.Stored {
     proved require kept_tests
 
     kept_owners = tx.keeps_rule(
-      "only its owner changes a target or a test, but for an administrator's approval or stop",
+      "only its owner changes a target or a test, but for an approval, a stop or an abort",
       owners_make_changes(before, after, tx.user_id, is_admin: tx.role >= admin_role),
     )
     proved require kept_owners
+
+    kept_aborts = tx.keeps_rule(
+      "only its own generator aborts a test, which stops it while it runs, and for good",
+      crews_make_aborts(before, after, tx.user_id, tx.now),
+    )
+    proved require kept_aborts
 
     kept_origins = tx.keeps_rule(
       "a test doesn't start while another is running against its origin",
@@ -269,8 +276,22 @@ fn owners_make_changes(before: State, after: State, user: Str, is_admin: Bool) -
   )
     and after.tests.all_changes(before.tests, (_, was, new) => {
       if (was else new)?.owner == user { return true }
-      is_admin and was is some(run) and new == LoadTest { ..run, stopped_at: new?.stopped_at }
+      (some(earlier), some(run)) = (was, new) else return false
+      if run.is_aborted != earlier.is_aborted { return true }  // `crews_make_aborts` judges this.
+      is_admin and run == LoadTest { ..earlier, stopped_at: run.stopped_at }
     })
+}
+
+fn crews_make_aborts(before: State, after: State, user: Str, now: Moment) -> Bool {
+  after.tests.all_changes(before.tests, (id, was, new) => {
+    run = new else return true
+    earlier = was else return not run.is_aborted
+    if run.is_aborted == earlier.is_aborted { return true }
+    access.generator_key(user) is some((own_test, _))
+      and own_test == id
+      and earlier.phase(now) is :running
+      and run == LoadTest { ..earlier, stopped_at: now, is_aborted: true }
+  })
 }
 
 // Only a start is judged, so tests that an older version let run side by side go on.

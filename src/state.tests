@@ -105,8 +105,8 @@ test "what has been set in a test never changes" {
   expect rule_broken_by_edit(LoadTest { ..stopped, starts_at: none }, stopped) == rule
 }
 
-test "only its owner changes a target or a test, but for an administrator's approval or stop" {
-  rule = "only its owner changes a target or a test, but for an administrator's approval or stop"
+test "only its owner changes a target or a test, but for an approval, a stop or an abort" {
+  rule = "only its owner changes a target or a test, but for an approval, a stop or an abort"
   waiting = LoadTest { ..started_test(), starts_at: none }
   var before = with_started_test()
   before.tests.put("sale", waiting)
@@ -126,6 +126,34 @@ test "only its owner changes a target or a test, but for an administrator's appr
       == rule
     expect broken_rule(before, as_bo(role), state => state.remove_test("sale")) == rule
   }
+}
+
+// The test runs until 70 s.
+fn rule_broken_by_user(user: Str, now: Moment, earlier: LoadTest, later: LoadTest) -> Text? {
+  var before = with_started_test()
+  before.tests.put("sale", earlier)
+  broken_rule(before, saved_state.fake_tx(user, now), state => state.tests.put("sale", later))
+}
+
+test "only its own generator aborts a test, which stops it while it runs, and for good" {
+  rule = "only its own generator aborts a test, which stops it while it runs, and for good"
+  (west, now, end) = ("generator:sale:0", Moment.epoch() + 20s, Moment.epoch() + 70s)
+  started = started_test()
+  (stopped, aborted) = (LoadTest { ..started, stopped_at: now }, started.aborted(now))
+  expect rule_broken_by_user(west, now, started, aborted) is none
+  for user in ["ann", "bo", "generator:audit:0", "enrollment:sale"] {
+    expect rule_broken_by_user(user, now, started, aborted) == rule
+  }
+
+  for changed in [LoadTest { ..aborted, name: "mine" }, LoadTest { ..aborted, stopped_at: none }] {
+    expect rule_broken_by_user(west, now, started, changed) == rule
+  }
+
+  expect rule_broken_by_user(west, now, stopped, aborted) == rule
+  expect rule_broken_by_user(west, end, started, started.aborted(end)) == rule
+  expect rule_broken_by_user("ann", now, aborted, stopped) == rule
+  expect rule_broken_by_user(west, now, started, stopped)
+    == "only its owner changes a target or a test, but for an approval, a stop or an abort"
 }
 
 // Bo starts a test. Ann's has its first interval at 10 s, and ends at 70 s.

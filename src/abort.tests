@@ -1,0 +1,160 @@
+import tasks
+import server/scenarios { Reply, kill, move_clock, set_disk_fault, start, wait }
+import ./scenes { new_test_on, plateau, with_server }
+import ./usual_run { Result, Run, responses, start_run, usual_plan, usual_result, with_setting }
+
+with scenarios
+
+const plan_with_abort = with_setting(usual_plan(), "abort", `{"error_percent": 50, "intervals": 3}`)
+
+// The last of the errors is a `buy`.
+fn with_errors(take sent: Result, errors: Int) -> Result {
+  sent.actions.browse.errors = (errors - 1).clamp(0, sent.actions.browse.sent)
+  sent.actions.buy.errors = errors - sent.actions.browse.errors
+  sent
+}
+
+// The test's phase and whether it was aborted, on which its report has to agree.
+fn status_of(run: Run) -> (Text, Bool) {
+  shown = run.handle.engineer.get(run.handle.path)
+  combined = run.report()
+  expect shown.text_at("phase") == combined.phase.name
+  expect shown.json_at("aborted") == "{combined.aborted}"
+  (combined.phase.name, combined.aborted)
+}
+
+// Plays until the result for interval 10 has come, with that many errors.
+fn play_bad_patch(last_errors: Int) -> Run {
+  errors = [0, 0, 0, 0, 0, 51, 51, 50, 51, 51, last_errors]
+  var run = start_run(plan_with_abort)
+  for until in [10, 11] {
+    expect status_of(run) == ("running", false)
+    run.play(until, interval => with_errors(usual_result(interval), errors[interval]))
+  }
+
+  run
+}
+
+test "three failing intervals in a row stop the test for good, as its owner would" {
+  with_server(() => {
+    run = play_bad_patch(101)
+    expect status_of(run) == ("stopped", true)
+    polled = run.crew[0].post("/poll", "")
+    expect polled.text_at("phase") == "stopped" and polled.int_at("shares.size") == 0
+    next = new_test_on(run.handle.engineer, run.handle.target, plan_with_abort)
+    expect next.engineer.post("{next.path}/start", "").status() == 200
+
+    run.stop()
+    expect status_of(run) == ("stopped", true)
+    kill()
+    start([])
+    expect status_of(run) == ("stopped", true)
+
+    combined = run.report()
+    expect combined.outcome == :failed and combined.overall.total.errors == 355
+    expect combined.periods.map(it => (it.first_interval, it.last_interval, it.marks))
+      == [(0, 10, []), (11, 19, [:stopped])]
+  })
+}
+
+test "an interval with just the allowed errors isn't failing" {
+  with_server(() => {
+    var run = play_bad_patch(100)
+    run.play(until: 20, interval => usual_result(interval))
+    expect status_of(run) == ("finished", false) and run.report().outcome is none
+  })
+}
+
+// In interval 5, West has reported 50 errors in each of the first three, and East nothing.
+fn start_on_the_brink() -> Run {
+  var run = start_run(plan_with_abort, crew_size: 2)
+  run.play(
+    until: 3,
+    interval => with_errors(Result { interval, rate: 50, actions: responses(50) }, 50),
+  )
+  run.wait_for(5)
+  run
+}
+
+fn send_easts_error(run: Run, interval: Int) -> Reply {
+  run.send(with_errors(Result { interval, rate: 50, actions: responses(10) }, 1), generator: 1)
+}
+
+test "a crew's errors add up, in any order, though their intervals aren't trusted" {
+  order = each([2, 0, 1], [2, 1, 0], [1, 0, 2])
+  with_server(() => {
+    run = start_on_the_brink()
+    for interval in order {
+      expect status_of(run) == ("running", false)
+      expect send_easts_error(run, interval).status() == 204
+    }
+
+    expect status_of(run) == ("stopped", true)
+    expect run.report().stages[0].trusted_intervals == 0
+  })
+}
+
+test "a test that has finished or been stopped is never aborted" {
+  phase = each("finished", "stopped")
+  with_server(() => {
+    var run = start_on_the_brink()
+    if phase == "stopped" { run.stop() } else { run.wait_for(20) }
+    for interval in [2, 0, 1] { expect send_easts_error(run, interval).status() == 204 }
+    expect status_of(run) == (phase, false)
+  })
+}
+
+test "whatever fails as results arrive together, the test is aborted exactly if all were kept" {
+  set_time_limit(120s)
+  with_server(() => {
+    // Intervals are a minute long, so that no fault outlasts the test.
+    plan = plateau(2, 60 * 3_600, interval_seconds: 60)
+    run = start_run(with_setting(plan, "abort", `{"error_percent": 50, "intervals": 2}`))
+    _ = run.crew[0].post("/poll", "")
+    move_clock(5m)
+    replies = simulate(() => tasks.map_index(2, interval => send_browse_errors(run, interval, 61)))
+
+    kept = run.report().intervals[..2].map(row => row.total.errors == 61)
+    for interval, reply in replies {
+      if reply.end is :status(204) { expect kept[interval] }
+    }
+
+    expect status_of(run)
+      == if kept == [true, true] { ("stopped", true) } else { ("running", false) }
+  })
+}
+
+fn send_browse_errors(run: Run, interval: Int, errors: Int) -> Reply {
+  body = """
+    \{"interval": {interval}, "rate": 0, "actions":
+      \{"browse": \{"sent": {errors}, "errors": {errors}, "response_times": [[40, {errors}]]}}}
+    """
+  run.crew[0].post("/results", body)
+}
+
+test "errors are weighed against the whole of an interval's planned actions, even if that's none" {
+  (rate, errors, is_aborted) = each((2, 5, false), (2, 6, true), (0, 0, false), (0, 1, true))
+  with_server(() => {
+    run = start_run(
+      with_setting(plateau(rate, 60), "abort", `{"error_percent": 50, "intervals": 1}`)
+    )
+    wait(16s)
+    expect send_browse_errors(run, 0, errors).status() == 204
+    expect status_of(run).1 == is_aborted
+  })
+}
+
+test "a result that couldn't be saved aborts nothing until it's sent again" {
+  with_server(() => {
+    run = start_on_the_brink()
+    for interval in 0..2 { expect send_easts_error(run, interval).status() == 204 }
+    set_disk_fault(:full)
+    expect send_easts_error(run, 2).status() == 507
+    expect status_of(run) == ("running", false)
+
+    set_disk_fault(:ok)
+    wait(2s)
+    expect send_easts_error(run, 2).status() == 204
+    expect status_of(run) == ("stopped", true)
+  })
+}
