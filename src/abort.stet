@@ -7,8 +7,7 @@ import ./state { State }
 pub fn is_set_off(state: State, id: Str, plan: Plan, interval: Size, earlier_errors: Int) -> Bool {
   claim result
     == (plan.abort is some(rule)
-      and earlier_errors * 100
-        <= plan.load_at(interval).rate * plan.interval_seconds * rule.error_percent
+      and not is_over_the_limit(plan, interval, earlier_errors)
       and any first: Int {
         first <= interval < first + rule.intervals
           and all_fail(state, id, plan, first, first + rule.intervals)
@@ -60,9 +59,15 @@ spec fn all_fail(state: State, id: Str, plan: Plan, first: Int, end: Int) -> Boo
 }
 
 spec fn fails_at(state: State, id: Str, plan: Plan, interval: Int) -> Bool {
-  0 <= interval < plan.intervals_in(plan.stages)
-    and plan.abort is some(rule)
+  // A proof's values have no limits, so these first have to fit in a key.
+  id.size <= Size.max_items()
+    and 0 <= interval <= Int.max_value()
     and state.results.row((id, interval)) is some(row)
-    and row.tallies.sum(tally => tally.errors) * 100
-      > plan.load_at(interval).rate * plan.interval_seconds * rule.error_percent
+    and is_over_the_limit(plan, interval, row.tallies.sum(tally => tally.errors))
+}
+
+spec fn is_over_the_limit(plan: Plan, interval: Int, errors: Int) -> Bool {
+  plan.abort is some(rule)
+    and plan.rate_in(plan.stages, interval) is some(rate)
+    and errors * 100 > rate * plan.interval_seconds * rule.error_percent
 }

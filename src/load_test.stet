@@ -11,7 +11,7 @@ pub data LoadTest {
   starts_at: Moment? = none,
   stopped_at: Moment? = none,
   is_aborted: Bool = false,
-}
+} where not is_aborted or stopped_at is not none
 
 // When each interval of a started test begins and ends.
 pub data Timetable { starts_at: Moment, step: Duration, count: Int }

@@ -38,7 +38,7 @@ pub fn Objective.outcome(
       and max(value, whole) <= @at_most)
 
   if stage.is_pending { return :pending }
-  (some(in_trusted), some(in_all)) = (measured, overall) else return :inconclusive
+  in_trusted = measured else return :inconclusive
   if stage.trusted_intervals * 100 < stage.planned_intervals * plan.min_trusted_percent {
     return :inconclusive
   }
@@ -46,5 +46,5 @@ pub fn Objective.outcome(
   if in_trusted > @at_most { return :failed }
 
   // A struggling system holds generators up, so its worst intervals are often the marked ones.
-  if in_all > @at_most { :inconclusive } else { :passed }
+  if overall is some(in_all) and in_all <= @at_most { :passed } else { :inconclusive }
 }

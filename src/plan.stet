@@ -151,6 +151,21 @@ pub spec fn Plan.intervals_in(self, stages: [Stage]) -> Int {
   stages.sum(stage => stage.seconds() / @interval_seconds)
 }
 
+// The rate of an interval, or none if these stages have no such interval. It's for rules about
+// every interval, which can't call `load_at` since that may panic.
+pub spec fn Plan.rate_in(self, stages: [Stage], interval: Int) -> Int? {
+  claim if result is some(rate) { rate >= 0 }
+
+  stage = stages.first() else return none
+  steps = stage.seconds() / @interval_seconds
+  if interval < 0 { return none }
+  if interval >= steps { return @rate_in(stages[1..], interval - steps) }
+  match stage {
+    :ramp(ramp) => ramp.rate_at(interval, steps)
+    :plateau(plateau) => plateau.rate
+  }
+}
+
 // What one interval calls for. `weights` has an entry for each of the plan's actions.
 pub data Load { stage: Int, rate: Rate, weights: List<Size> }
 
@@ -167,12 +182,14 @@ pub fn Plan.load_at(self, interval: Size) -> Load {
     :plateau(plateau) => result.rate == plateau.rate
   }
 
+  claim @rate_in(@stages, interval) == result.rate
   claim result.weights.size == @actions.size
     and every i, action in @actions { result.weights[i] == (found.mix().get(action.name) else 0) }
 
   var step = Int(interval)
   for at, stage in @stages {
     invariant step >= 0 and step == interval - @intervals_in(@stages[..at])
+    invariant @rate_in(@stages, interval) == @rate_in(@stages[at..], step)
 
     steps = stage.seconds() / @interval_seconds
     if step < steps {

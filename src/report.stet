@@ -68,8 +68,15 @@ pub data Statistics { sent: Int, errors: Int, response_ms: Percentiles? }
 pub data Percentiles { p50: Int, p90: Int, p95: Int, p99: Int, p999: Int, max: Int }
 
 pub fn build(run: LoadTest, times: Timetable, found: Survey, now: Moment) -> Report {
-  proved require is_numbered(found.whole.intervals, from: 0)
+  proved require is_numbered(found.whole.intervals, from: 0) and run.timetable() == times
   claim result.is_built_from(run, times, found, now)
+
+  // A report passes only if its test ran to its end, and every objective passed.
+  claim if result.outcome is some(:passed) {
+    result.phase is :finished and not run.is_aborted and every stage in result.stages {
+      every shown in stage.objectives { shown.outcome is :passed }
+    }
+  }
 
   Part { intervals, trusted, overall } = found.whole
   stages =
@@ -108,13 +115,6 @@ pub spec fn Report.is_built_from(
 }
 
 fn outcome_of(phase: Phase, is_aborted: Bool, stages: [StageReport]) -> Outcome? {
-  // A script that sees `passed` can ship: the test ran to its end, and no objective says otherwise.
-  claim if result is some(:passed) {
-    phase is not :running | :stopped and not is_aborted and every stage in stages {
-      every shown in stage.objectives { shown.outcome is not :failed | :inconclusive }
-    }
-  }
-
   if is_aborted or stages.any(stage => stage.has(:failed)) { return :failed }
   if stages.all(stage => stage.objectives.is_empty()) { return none }
   if phase is :running { return :pending }
@@ -133,6 +133,27 @@ fn stage_report(
   part: Part,
   now: Moment,
 ) -> StageReport {
+  spec first = run.plan.intervals_in(run.plan.stages[..stage])
+  spec end = run.plan.intervals_in(run.plan.stages[..stage + 1])
+  claim result.stage == stage and result.first_interval == first and result.last_interval == end - 1
+  claim result.trusted_intervals == part.intervals.count(row => row.trusted)
+  claim identical(result.trusted, summary(run.plan, part.trusted))
+  claim identical(result.overall, summary(run.plan, part.overall))
+
+  // Nothing passes on too few intervals, or against either of the figures shown beside it.
+  claim result.objectives.size == run.plan.stages[stage].objectives().size
+  claim every i, wanted in run.plan.stages[stage].objectives() {
+    if result.objectives[i].outcome is :passed {
+      result.trusted_intervals * 100 >= (end - first) * run.plan.min_trusted_percent
+        and result.trusted.measure(wanted) is some(in_trusted)
+        and result.overall.measure(wanted) is some(in_all)
+        and max(in_trusted, in_all) <= wanted.at_most
+    }
+  }
+
+  claim run.phase(now) is :running
+    or every shown in result.objectives { shown.outcome is not :pending }
+
   plan = run.plan
   span = plan.span_of(stage)
   (trusted, overall) = (summary(plan, part.trusted), summary(plan, part.overall))

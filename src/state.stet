@@ -2,6 +2,7 @@
 import error
 import server/saved_state { Tx }
 import server/store
+import ./abort
 import ./access
 import ./generator { Generator }
 import ./load_test { LoadTest }
@@ -186,6 +187,7 @@ pub State is saved_state.Stored {
       proved require if before.is_all_approved() { after.is_all_approved() and is_approved }
       proved require if before.all_adds_up() { after.all_adds_up() and is_counted_once }
       proved require honors_instructions(before, after)
+      proved require aborts_by_its_rule(before, after, tx.now)
     }
 
     // Routes leave it to these two to refuse a request.
@@ -236,6 +238,22 @@ spec fn honors_instructions(before: State, after: State) -> Bool {
   every told: Instruction {
     if before.has_reserved(told) and after.tests.row(told.test_id) is not none {
       after.has_reserved(told)
+    }
+  }
+}
+
+// A running test is aborted by the very change that meets its abort rule, so no crash can come
+// between the two. No test is aborted unless its rule is met.
+spec fn aborts_by_its_rule(before: State, after: State, now: Moment) -> Bool {
+  every id: Text {
+    if before.tests.row(id) is some(earlier)
+        and after.tests.row(id) is some(run)
+        and not earlier.is_aborted {
+      if run.is_aborted {
+        abort.is_met(after, id, earlier.plan)
+      } else if earlier.phase(now) is :running and abort.is_met(after, id, earlier.plan) {
+        abort.is_met(before, id, earlier.plan)
+      }
     }
   }
 }

@@ -145,7 +145,7 @@ test "only its own generator aborts a test, which stops it while it runs, and fo
     expect rule_broken_by_user(user, now, started, aborted) == rule
   }
 
-  for changed in [LoadTest { ..aborted, name: "mine" }, LoadTest { ..aborted, stopped_at: none }] {
+  for changed in [LoadTest { ..aborted, name: "mine" }, LoadTest { ..aborted, stopped_at: end }] {
     expect rule_broken_by_user(west, now, started, changed) == rule
   }
 
