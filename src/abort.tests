@@ -158,3 +158,16 @@ test "a result that couldn't be saved aborts nothing until it's sent again" {
     expect status_of(run) == ("stopped", true)
   })
 }
+
+test "setting the clock back doesn't abort a finished test, but a further failing interval does" {
+  with_server(() => {
+    run = start_run(with_setting(plateau(2, 600), "abort", `{"error_percent": 50, "intervals": 2}`))
+    wait(612s)
+    for interval in 0..2 { expect send_browse_errors(run, interval, 6).status() == 204 }
+    move_clock(-2m)  // The store's time doesn't follow a step back of under a minute.
+    expect send_browse_errors(run, 5, 0).status() == 204
+    expect status_of(run) == ("running", false)
+    expect send_browse_errors(run, 2, 6).status() == 204
+    expect status_of(run) == ("stopped", true)
+  })
+}

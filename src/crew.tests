@@ -2,7 +2,7 @@
 // only what the generators were told and what they did.
 import json { Json }
 import server/scenarios { TestClient, checkpoint, kill, start, wait }
-import ./report { Interval, Report, StageReport, Statistics, Summary }
+import ./report { Interval, ObjectiveReport, Report, StageReport, Statistics, Summary }
 import ./scenes { Handle, add_generator, new_test, sign_up, with_server }
 
 with scenarios
@@ -11,11 +11,19 @@ const plan_text: Str = `
   {
     "actions": [{"name": "browse", "path": "/"}, {"name": "buy", "path": "/buy"}],
     "stages": [
-      {"type": "ramp", "from": 0, "to": 120, "seconds": 6, "mix": {"browse": 1}},
-      {"type": "plateau", "rate": 61, "seconds": 6, "mix": {"buy": 1, "browse": 3}}
+      {"type": "ramp", "from": 0, "to": 120, "seconds": 6, "mix": {"browse": 1},
+       "objectives": [
+         {"metric": "p50", "at_most": 1500},
+         {"metric": "max", "at_most": 2500},
+         {"metric": "errors_per_million", "at_most": 125000}]},
+      {"type": "plateau", "rate": 61, "seconds": 6, "mix": {"buy": 1, "browse": 3},
+       "objectives": [
+         {"metric": "p50", "at_most": 4000, "action": "buy"},
+         {"metric": "errors_per_million", "at_most": 110000, "action": "browse"}]}
     ],
     "interval_seconds": 1,
     "lease_intervals": 3,
+    "min_trusted_percent": 50,
     "tolerance_percent": TOLERANCE
   }
   `
@@ -159,14 +167,18 @@ fn results_in(crew: [Machine], intervals: [Int], names: [Text]) -> List<ActionRe
   found
 }
 
-// Compares the figures with a sorted list of every response.
-fn check_figures(figures: Statistics, reported: [ActionResult]) {
+fn sorted_responses(reported: [ActionResult]) -> List<Int> {
   var responses = List<Int>()
   for action in reported {
     for (ms, count) in action.response_times { responses.grow_by(count, ms) }
   }
 
-  responses.sort()
+  responses.sorted()
+}
+
+// Compares the figures with a sorted list of every response.
+fn check_figures(figures: Statistics, reported: [ActionResult]) {
+  responses = sorted_responses(reported)
   expect figures.sent == responses.size
   expect figures.errors == reported.sum(action => action.errors)
   expect (figures.response_ms is none) == responses.is_empty()
@@ -262,6 +274,31 @@ fn check_stage(shown: StageReport, rows: [Interval], crew: [Machine]) {
   expect shown.trusted_intervals == trusted.size
   check_summary(shown.overall, crew, all)
   check_summary(shown.trusted, crew, trusted)
+
+  for wanted in shown.objectives {
+    measured = measure(wanted, crew, trusted)
+    expect wanted.measured == measured
+    expect wanted.outcome == match (measured, measure(wanted, crew, all)) {
+      _ if trusted.size * 2 < all.size => :inconclusive
+      (some(in_trusted), _) if in_trusted > wanted.at_most => :failed
+      (some(_), some(in_all)) if in_all <= wanted.at_most => :passed
+      else => :inconclusive
+    }
+  }
+}
+
+fn measure(wanted: ObjectiveReport, crew: [Machine], intervals: [Int]) -> Int? {
+  names = action_names.filter(name => wanted.action is none or wanted.action == name)
+  reported = results_in(crew, intervals, names)
+  responses = sorted_responses(reported)
+  if responses.is_empty() { return none }
+  match wanted.metric {
+    :p50 => responses[(responses.size - 1) / 2]
+    :max => responses[responses.size - 1]
+    :errors_per_million =>
+      (reported.sum(action => action.errors) * 1_000_000).ceil_div(responses.size)
+    else => panic("the plan has no such objective")
+  }
 }
 
 data Listed { sustained_rate: Int? }

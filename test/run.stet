@@ -15,12 +15,23 @@ data Share { interval: Int, ends_at: Moment, rate: Int, counts: Map<Text, Int> }
 data Polled is Json { shares: List<Share> }
 data Statistics { sent: Int }
 data Summary { total: Statistics }
-data Report is Json { trusted: Summary }
+data Judged { measured: Int? }
+data StageReport { trusted: Summary, objectives: List<Judged> }
+data Report is Json { trusted: Summary, stages: List<StageReport>, aborted: Bool, outcome: Text }
 
 data Action is Json { name: Text, path: Text }
-data Stage { kind: Text, rate: Int, seconds: Int, mix: Map<Text, Int> }
+data Objective { metric: Text, at_most: Int }
+
+data Stage {
+  kind: Text,
+  rate: Int,
+  seconds: Int,
+  mix: Map<Text, Int>,
+  objectives: List<Objective> = [],
+}
+
 Stage is Json { kind as "type" }
-data ActionResult is Json { sent: Int, response_times: List<(Int, Int)> }
+data ActionResult is Json { sent: Int, errors: Int, response_times: List<(Int, Int)> }
 
 fn define_largest_test(root: web.Client) -> Defined {
   target = root.post_json<Target>("/targets", `{"name":"shop","origin":"https://staging.example"}`)
@@ -28,22 +39,30 @@ fn define_largest_test(root: web.Client) -> Defined {
 
   mix = Map.of(action_names, name => (name, 1))
   stage = Stage { kind: "plateau", rate: planned_rate, seconds: 36 * interval_seconds, mix }
+  var stages = List.filled(100, stage)
+
+  // That's about as many objectives as fit in 64 KiB.
+  for edit judged in stages[..20] {
+    judged.objectives = List.filled(50, Objective { metric: "max", at_most: 9 })
+  }
+
   plan = json.object()
     .put("actions", action_names.map(name => Action { name, path: "/{name}" }))
-    .put("stages", List.filled(100, stage))
+    .put("stages", stages)
+    .object("abort", json.object().put("error_percent", 99).put("intervals", 1))
     .put("interval_seconds", interval_seconds)
     .put("lease_intervals", 30)
   body = json.object().put("name", "largest").put("target", target.id).object("plan", plan)
   root.post_json<Defined>("/tests", body.finish())
 }
 
-// Sends a result whose response times run from 0 to an hour.
+// Sends a result of nothing but errors, whose response times run from 0 to an hour.
 fn report(generator: web.Client, share: Share) {
   var actions = Map<Text, ActionResult>()
   for name, sent in share.counts {
     var response_times = List.filled_by(486, i => (i * i * 15, 1))
     response_times.push((3_600_000, sent - 486))
-    actions[name] = ActionResult { sent, response_times }
+    actions[name] = ActionResult { sent, errors: sent, response_times }
   }
 
   body =
@@ -82,8 +101,14 @@ fn main() {
   // The results are really on the disk.
   _ = exec.stop(server, :kill, 0s)
   server = start()
-  trusted = root.get_json<Report>("/tests/{defined.id}/report").trusted
+  Report { trusted, stages, aborted, outcome } = root.get_json<Report>("/tests/{defined.id}/report")
   if trusted.total.sent != planned_rate * interval_seconds { panic("the interval isn't trusted") }
+  if stages.sum(stage => stage.trusted.total.sent) != trusted.total.sent {
+    panic("the stages don't add up")
+  }
+
+  if stages[0].objectives[49].measured != 3_600_000 { panic("the objective wasn't measured") }
+  if not aborted or outcome != "failed" { panic("the test wasn't aborted") }
 
   // On Windows, :term is a kill.
   stopped = exec.stop(server, :term, 10s)
