@@ -2,7 +2,7 @@
 
 ## Open questions
 
-None.
+- Should a test's definition be allowed more than 64 KiB? Its objectives count toward that limit, which is unchanged, so about 1,000 to 1,500 fit in one plan, and not 50 in each of 100 stages. A larger one gets 413.
 
 ## What must always hold
 
@@ -42,7 +42,7 @@ None.
 - A poll and a stop ignore an `idempotency-key` header.
 - A result is taken however late it comes, so a report and its outcomes can change after its test has finished.
 - For the abort rule, an interval's planned actions are its planned rate times its length, whatever was assigned or sent. So one error makes an interval with a rate of 0 failing.
-- Failing intervals that met the abort rule only after a test had finished don't abort it if the clock is then set back, unless a result makes the next one to them fail too.
+- If late results meet a finished test's abort rule, setting the clock back doesn't abort it. That takes a result that makes another interval fail, as one of enough in a row.
 - Only a new target has to have a plain host. One that's already stored with a host such as `*.example` works like any other.
 - An approval covers one origin, for the engineer who registered it. Approving it again after a revocation doesn't restart any test.
 - An engineer has at most 1,000 targets and 200 tests. Targets and accounts can't be deleted.

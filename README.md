@@ -1,6 +1,6 @@
 # Load Test Crew Conductor
 
-An HTTP service that divides a planned load test among generator machines, moves work off those that falter, and reports which periods of the results can be trusted. It sends no load itself: a generator is any program that follows the protocol below.
+An HTTP service that divides a planned load test among generator machines, moves work off those that falter, and reports which periods of the results can be trusted, and whether each stage met its objectives. It sends no load itself: a generator is any program that follows the protocol below.
 
 ## Running it
 
@@ -57,7 +57,7 @@ curl -s 127.0.0.1:8080/tests/$id/report -H "Authorization: Bearer $ann" | jq '.p
 
 An origin is like `https://host` or `http://host:8080`. A new target's host has only ASCII letters, digits, hyphens, underscores and dots, or is an IPv6 address in brackets.
 
-Rates and capacities are whole actions a second, up to 10 million. A test has up to 250 generators. Its plan has up to 20 actions, each with an optional `body`, and up to 100 stages and 3,600 intervals, all in 64 KiB. A plan may set `interval_seconds` (1 to 60, default 5), `lease_intervals`, which is how long a poll's instructions last (3 to 30, default 4), and `tolerance_percent` (0 to 20, default 0).
+Rates and capacities are whole actions a second, up to 10 million. A test has up to 250 generators. Its plan has up to 20 actions, each with an optional `body`, and up to 100 stages and 3,600 intervals. All of it, including any objectives, has to fit in 64 KiB. A plan may set `interval_seconds` (1 to 60, default 5), `lease_intervals`, which is how long a poll's instructions last (3 to 30, default 4), and `tolerance_percent` (0 to 20, default 0).
 
 ## One test at a time on an origin
 
@@ -91,9 +91,48 @@ The mix is rounded for each generator, so a rare action's count may be uneven, e
 | `too_little_load`, `too_much_load` | The total that was reported as sent isn't what was planned |
 | `wrong_mix` | The total is right, but some action's count isn't |
 
+`stages` has each stage in order, with its `first_interval`, `last_interval` and count of `trusted_intervals`, and a `trusted` and an `overall` from its own intervals alone.
+
+## Objectives
+
+A stage may have up to 50 `objectives`, such as `{"metric": "p95", "at_most": 300, "action": "buy"}`. The `action` has to be in the stage's mix, and without one the objective is about all actions together. For `p50`, `p90`, `p95`, `p99`, `p999` and `max`, `at_most` is 0 to 3,600,000 ms, with at most two significant digits. For `errors_per_million`, which is rounded up, it's 0 to 1,000,000.
+
+Each stage of the report lists its `objectives`. `measured` is the metric over the stage's trusted intervals, and is absent if they sent nothing that it's about. The `outcome` is the first that applies:
+
+1. `pending`: the test is running, and the stage hasn't ended.
+2. `inconclusive`: there's no `measured`, or fewer of the stage's planned intervals are trusted than the plan's `min_trusted_percent` (1 to 100, default 90).
+3. `failed`: `measured` is over `at_most`.
+4. `inconclusive`: the metric over all of the stage's intervals is over `at_most`.
+5. `passed`.
+
+The report's own `outcome` is also the first that applies:
+
+1. `failed`: the test was aborted, or an objective failed.
+2. Absent: the plan has no objectives.
+3. `pending`: the test is running.
+4. `inconclusive`: the test's phase is `stopped`, or an objective is inconclusive.
+5. `passed`.
+
+**Late results still count, and can change an outcome,** even one that has passed or failed. The last interval's results always come after the test has finished. So a script should wait for the end, and then give missing results some time. This goes on from the example above, and succeeds only if the test passed:
+
+```sh
+report() { curl -sf 127.0.0.1:8080/tests/$id/report -H "Authorization: Bearer $ann" | jq -r "$1"; }
+while [ "$(report .phase)" = running ]; do sleep 5; done
+for try in $(seq 30); do
+  [ "$(report 'any(.periods[].marks[]; . == "missing_result")')" = false ] && break
+  sleep 2
+done
+report '.stages[] | {stage, objectives}'
+[ "$(report .outcome)" = passed ]
+```
+
+## Aborting
+
+A plan may have an `abort`, such as `{"error_percent": 50, "intervals": 3}`. An interval is failing once its reported errors are more than `error_percent` (0 to 99) of its planned actions, whether or not it's trusted. When a result leaves that many `intervals` (1 to 60) in a row failing while the test runs, the test stops, just as if its owner had stopped it. They may span stages, and be reported in any order. That result is counted and gets 204, and from then on the test and its report show `aborted` as true. A finished or stopped test is never aborted.
+
 ## What's proved, and what isn't
 
-**Proved for every route,** including any that's added later. These are in src/state.stet, and all but the third are also checked at each write.
+**Proved for every route,** including any that's added later. These are in src/state.stet, and all but the third and the last are also checked at each write.
 - An interval's stored shares never add up to more than the planned rate, and none is over its generator's capacity.
 - Shares change only while their test runs, before their interval begins. One is lowered only after its generator's expiry, and an expiry never moves earlier.
 - A rate that a poll has given out stays in that generator's stored share until the test is deleted, whatever the clock does.
@@ -103,6 +142,8 @@ The mix is rounded for each generator, so a rare action's count may be uneven, e
 - A new target has a plain host, as described under Routes.
 - A target keeps its origin and owner, and a generator its capacity. A test keeps its owner, target and plan, and its start and stop once they're set. It can't be deleted while it runs, and deleting it removes all of its rows.
 - No engineer changes another's target, or defines, starts, stops or deletes another's test. An administrator can only stop it.
+- Only a test's own generator aborts it, and only while it runs. That stops it at that moment, changes nothing else in it, and is never undone. Nobody but its owner or an administrator makes any other change to a test.
+- A running test is aborted by the same write that first makes its stored results meet its abort rule, and no test is aborted unless they meet it.
 
 **Proved of the functions that the routes call:**
 - *The plan.* An interval has its stage's mix, and its plateau's rate or the rate at the middle of its step of the ramp. A share's actions add up to its rate over the interval, and each is less than one away from the exact mix. That's for one generator, and a crew's roundings can add up.
@@ -112,15 +153,18 @@ The mix is rounded for each generator, so a rare action's count may be uneven, e
 - *Overload.* A generator that falls short by more than the tolerance is overloaded until it keeps up with that rate. An idle interval, one that a stop cut off, or a result that's older than the last one judged, makes no difference.
 - *Trust.* An interval is trusted exactly when it has ended without being cut off by a stop, everyone with a share has reported, neither the shares nor any generator fell short by more than the tolerance, and the total sent and each action's count are within it of the plan's. An action's planned count is what the reported rates called for, plus its part of the rest of the planned load. Any other interval has a mark.
 - *The report.* The one that its route builds has every interval of the stored plan, and comes from that test's stored shares and results. `overall` is made from every interval's stored counts, each once, and `trusted` from just the unmarked ones'. `periods` covers each interval once, with that interval's marks. A percentile falls in the first bucket at which the counts reach that fraction of their total.
+- *Stages.* The report has every stage, and each interval is in exactly one. A stage's figures are made from its own intervals' counts in the same way, and the stages' counts add up to the report's.
+- *Outcomes.* An objective passes only if enough of its stage's planned intervals are trusted, and it's met in both the stage's `trusted` and its `overall`. Picking its metric out of those is only tested. A report passes only if its test finished, wasn't aborted, and passed every objective.
 - *Privacy.* A target or a test is found by its id exactly when the caller is its owner or an administrator, and to anyone else it looks just like one that doesn't exist. An engineer's lists have only their own rows, whatever cursor they send. Whether and how a start is refused depends on other tests only by whether the origin is busy, and then only for the test's owner, while its target is approved.
 
-**Where the proofs stop.** They take the store library at its word, and say nothing of a request that panics, which saves nothing. The proofs about approved targets and combined counts start from an empty store, so they trust rows that an older version saved. The code and the claims share the functions that give an interval's times, a test's phase and a stage's length and mix, and those that say whether two origins are the same and whether a host is plain.
+**Where the proofs stop.** They take the store library at its word, and say nothing of a request that panics, which saves nothing. The proofs about approved targets and combined counts start from an empty store, so they trust rows that an older version saved. The code and the claims share the functions that give an interval's times, a test's phase and a stage's length, mix and objectives, and those that say which generator a caller is, whether two origins are the same and whether a host is plain.
 
 **Only checked at run time:** the limits of 1,000 targets, 200 tests and 250 generators, that a plan is sound, and that a result's own counts add up.
 
 **Only tested:**
 - Those shared functions, which marks an untrusted interval gets, and its rates and lists of generators.
 - Reading a result's JSON into the counts that were sent and asked for, and turning counts into replies. That includes a poll's origin, which fraction each percentile's name stands for, and rounding times to two digits.
+- When an objective or a report that doesn't pass is `pending`, `failed` or `inconclusive`, that one passes whenever it should, and the `measured` that's shown.
 - Signing in, the generators' keys, and that each route passes on the real caller, the right test and its figures.
 - That a list leaves no row out, and that no whole reply gives away another engineer's work. Timing isn't tested.
 - Which error a refused start gets, and opening an older version's data.

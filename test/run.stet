@@ -41,7 +41,7 @@ fn define_largest_test(root: web.Client) -> Defined {
   stage = Stage { kind: "plateau", rate: planned_rate, seconds: 36 * interval_seconds, mix }
   var stages = List.filled(100, stage)
 
-  // That's about as many objectives as fit in 64 KiB.
+  // Fifty objectives in every stage wouldn't fit in 64 KiB.
   for edit judged in stages[..20] {
     judged.objectives = List.filled(50, Objective { metric: "max", at_most: 9 })
   }
