@@ -26,7 +26,8 @@ defined=$(post $ann /tests '{"name": "sale", "target": "'$target'", "plan": {
   "actions": [{"name": "browse", "path": "/"}, {"name": "buy", "method": "POST", "path": "/buy"}],
   "stages": [
     {"type": "ramp", "from": 0, "to": 80, "seconds": 4, "mix": {"browse": 1}},
-    {"type": "plateau", "rate": 80, "seconds": 60, "mix": {"browse": 3, "buy": 1}}]}}')
+    {"type": "plateau", "rate": 80, "seconds": 60, "mix": {"browse": 3, "buy": 1},
+     "objectives": [{"metric": "p95", "at_most": 300}]}]}}')
 id=$(echo "$defined" | jq -r .id)
 west=$(post $(echo "$defined" | jq -r .enrollment_key) /generators '{"name": "west", "capacity": 500}' | jq -r .key)
 
