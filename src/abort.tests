@@ -108,7 +108,7 @@ test "whatever fails as results arrive together, the test is aborted exactly if 
   set_time_limit(120s)
   with_server(() => {
     // Intervals are a minute long, so that no fault outlasts the test.
-    plan = plateau(2, 60 * 3_600, interval_seconds: 60)
+    plan = plateau(2, 3_600, interval_seconds: 60)
     run = start_run(with_setting(plan, "abort", `{"error_percent": 50, "intervals": 2}`))
     _ = run.crew[0].post("/poll", "")
     move_clock(5m)
