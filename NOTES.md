@@ -2,13 +2,13 @@
 
 ## Open questions
 
-- Should a test's definition be allowed more than 64 KiB? Its objectives count toward that limit, which is unchanged, so about 1,000 to 1,500 fit in one plan, and not 50 in each of 100 stages. A larger one gets 413.
+- Is one lease quick enough for a dismissal? A dismissed generator may never hear of it, so rules 1 and 3 keep the shares that it already had from the others until its instructions expire. If it quits, those intervals fall short: at most `lease_intervals` of them, after the one in which it's dismissed. To do better, generators would have to confirm that they've stopped.
 
 ## What must always hold
 
 1. My system is never asked to take more than the rate that I planned.
-2. If my generators can carry the planned rate, their shares add up to exactly that, and none is asked for more than its capacity.
-3. A silent generator's share goes to the others only after its instructions have expired.
+2. If my generators can carry the planned rate, their shares add up to exactly that, and none is asked for more than its capacity. A dismissed one counts only for the shares that it still has.
+3. A silent or dismissed generator's share goes to the others only after its instructions have expired.
 4. Percentiles come from the combined counts, and each generator's interval is counted once.
 5. An interval in which my load wasn't delivered is never shown as trusted.
 6. Load is only directed at a target that an administrator has approved.
@@ -20,6 +20,9 @@
 12. My stages' counts add up to my report's, with each interval in exactly one stage.
 13. My test is aborted exactly when its abort rule is met while it runs, even across a crash, and then it stays aborted.
 14. An abort is the only change that a generator can cause to a test, and only to its own.
+15. A generator that I've dismissed is never given more work, even after a restart.
+16. Nobody else can dismiss my generators.
+17. Dismissing a generator never takes a result out of my report.
 
 ## Other rules
 
@@ -32,10 +35,13 @@
 - An overloaded generator's capacity still counts, but it's asked for more than it managed only when the rest of the crew is full. After an outage that outlasts the lease, the first generator to poll is the whole crew, and keeps what it's given for one lease, even if it's overloaded.
 - A result that's overtaken by a later one is in the report, but doesn't count toward its generator's overload.
 - A share that a live generator holds is never lowered, so relief from overload begins up to one lease later.
-- A generator is silent only if it stops polling. One that polls but doesn't report keeps its share, and its intervals stay marked until the results come.
-- An expired generator's shares move at the next poll by another, and only for intervals that haven't begun. It rejoins by polling.
+- A generator is silent only if it stops polling. One that polls but doesn't report keeps its share unless it's dismissed, and its intervals stay marked until the results come.
+- An expired generator's shares move at the next poll by another, and only for intervals that haven't begun. It rejoins by polling, unless it's been dismissed.
 - A share never moves early, even if its generator was never told of it. A generator that's cut off keeps the interval in which its instructions expire, and any that begins before another polls, so those fall short even if the rest have room.
-- After a stop or a revocation, a generator that can't reach the service goes on until its instructions expire.
+- A dismissed generator's polls renew nothing, and get `stopped` even after its test has finished.
+- A dismissed generator's errors still count toward the abort rule.
+- Once a test is over, even a repeated dismissal gets `test_over`.
+- After a stop, a revocation or its dismissal, a generator that can't reach the service goes on until its instructions expire.
 - An interval's load is delivered only if every planned action was sent, unless its plan allows a tolerance, of up to 20% either way.
 - An action that failed is still delivered, so an interval of nothing but errors is trusted, and shows them. An action that's left out of a result counts as not sent.
 - The mix is rounded for each generator, to within one action of exact. It's close enough to be trusted if each sent what it was asked for, however their roundings add up.
