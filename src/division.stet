@@ -1,7 +1,7 @@
 // Divides intervals among a test's stored generators, and stores the shares.
 import ./generator { Generator }
 import ./plan { Plan, Rate }
-import ./shares { Member }
+import ./shares { Member, Standing }
 import ./state { InTest, State, keeps_live_shares }
 
 pub fn divide_again(edit state: State, test_id: Str, plan: Plan, intervals: [Size], now: Moment) {
@@ -82,8 +82,18 @@ fn members(crew: [Generator], rates: [Rate], now: Moment) -> List<Member> {
     share: rates.get(number) else 0,
     capacity: crew[number].capacity,
     sustained: crew[number].sustained_rate(),
-    is_live: crew[number].is_live(now),
+    standing: standing_of(crew[number], now),
   })
+}
+
+fn standing_of(generator: Generator, now: Moment) -> Standing {
+  if not generator.is_live(now) {
+    :expired
+  } else if generator.is_dismissed {
+    :leaving
+  } else {
+    :active
+  }
 }
 
 pub spec fn rates_in(state: State, key: InTest) -> [Rate] { state.shares.row(key) else [] }
@@ -101,9 +111,10 @@ pub spec fn is_fair(
   needs_no_strain =
     planned <= numbers.sum(i => comfortable_rate(crew[i], earlier.get(i) else 0, now))
   rates.size == crew.size
-    and rates.sum() == min(planned, crew.sum(member => usable_capacity(member, now)))
+    and rates.sum()
+      == min(planned, numbers.sum(i => usable_capacity(crew[i], earlier.get(i) else 0, now)))
     and every i, member in crew {
-      rates[i] <= usable_capacity(member, now)
+      rates[i] <= usable_capacity(member, earlier.get(i) else 0, now)
         and (has_expired(member, now) or rates[i] >= (earlier.get(i) else 0))
         and (not needs_no_strain
           or rates[i] <= comfortable_rate(member, earlier.get(i) else 0, now))
@@ -112,13 +123,15 @@ pub spec fn is_fair(
 
 spec fn has_expired(member: Generator, now: Moment) -> Bool { (member.expires_at else now) <= now }
 
-spec fn usable_capacity(member: Generator, now: Moment) -> Int {
-  if has_expired(member, now) { 0 } else { member.capacity }
+spec fn usable_capacity(member: Generator, held: Int, now: Moment) -> Int {
+  if has_expired(member, now) { 0 } else if member.is_dismissed { held } else { member.capacity }
 }
 
 spec fn comfortable_rate(member: Generator, held: Int, now: Moment) -> Int {
   if has_expired(member, now) {
     0
+  } else if member.is_dismissed {
+    held
   } else {
     max(held, member.overload?.sustained else member.capacity)
   }

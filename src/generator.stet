@@ -19,6 +19,7 @@ pub data Generator {
   expires_at: Moment? = none,
   overload: Overload? = none,
   last_judged_interval: Size? = none,
+  is_dismissed: Bool = false,
 }
 
 pub fn Generator.is_live(self, now: Moment) -> Bool { @expires_at is some(end) and now < end }

@@ -2,35 +2,60 @@
 import ./apportion
 import ./plan { Rate }
 
-// One generator, as it stands for one interval. It's live until its instructions expire.
-// `sustained` is less than its capacity if it's overloaded.
-pub data Member { share: Rate, capacity: Rate, sustained: Rate, is_live: Bool }
+// A generator is active until it's dismissed or its instructions expire. One that's been dismissed
+// is leaving until they do.
+pub type Standing = active | leaving | expired
+
+// One generator, as it stands for one interval. `sustained` is less than its capacity if it's
+// overloaded.
+pub data Member { share: Rate, capacity: Rate, sustained: Rate, standing: Standing }
   where share <= capacity and sustained <= capacity
 
-// Returns each member's new share. A live member's share is never lowered, since it may already be
-// following that instruction and never hear a later one.
+// The most that it may have, if an active member may have `wanted`.
+fn Member.limit(self, wanted: Rate) -> Rate {
+  match @standing {
+    :active => wanted
+    :leaving => @share
+    :expired => 0
+  }
+}
+
+// Returns each member's new share. One is lowered only once its member has expired, since until
+// then it may be following that instruction and never hear a later one.
 pub fn divide(planned: Rate, crew: [Member]) -> List<Rate> {
   require crew.sum(member => member.share) <= planned
   claim result.size == crew.size
 
   // The shares add up to the planned rate if capacity allows, and never to more.
   claim result.sum() <= planned
-  claim result.sum()
-    == min(planned, crew.sum(member => if member.is_live { member.capacity } else { 0 }))
+  claim result.sum() == min(planned, crew.sum(member => match member.standing {
+    :active => member.capacity
+    :leaving => member.share
+    :expired => 0
+  }))
+
   claim every i, member in crew {
-    if member.is_live { member.share <= result[i] <= member.capacity } else { result[i] == 0 }
+    match member.standing {
+      :active => member.share <= result[i] <= member.capacity
+      :leaving => result[i] == member.share
+      :expired => result[i] == 0
+    }
   }
 
   // No share is raised past what its member sustains, unless there's no other way to meet the plan.
-  claim if planned
-      <= crew.sum(member => if member.is_live { max(member.share, member.sustained) } else { 0 }) {
+  spec without_strain = crew.sum(member => match member.standing {
+    :active => max(member.share, member.sustained)
+    :leaving => member.share
+    :expired => 0
+  })
+
+  claim if planned <= without_strain {
     every i, member in crew { result[i] <= max(member.share, member.sustained) }
   }
 
-  kept = crew.map(member => Rate(if member.is_live { member.share } else { 0 }))
-  comfortable =
-    crew.map(member => Rate(if member.is_live { max(member.share, member.sustained) } else { 0 }))
-  capacities = crew.map(member => Rate(if member.is_live { member.capacity } else { 0 }))
+  kept = crew.map(member => member.limit(member.share))
+  comfortable = crew.map(member => member.limit(max(member.share, member.sustained)))
+  capacities = crew.map(member => member.limit(member.capacity))
   top_up(planned, top_up(planned, kept, comfortable), capacities)
 }
 

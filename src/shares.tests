@@ -1,9 +1,13 @@
 fn live(capacity: Rate, share: Rate = 0) -> Member {
-  Member { share, capacity, sustained: capacity, is_live: true }
+  Member { share, capacity, sustained: capacity, standing: :active }
 }
 
 fn expired(capacity: Rate, share: Rate) -> Member {
-  Member { ..live(capacity, share), is_live: false }
+  Member { ..live(capacity, share), standing: :expired }
+}
+
+fn leaving(capacity: Rate, share: Rate) -> Member {
+  Member { ..live(capacity, share), standing: :leaving }
 }
 
 fn overloaded(capacity: Rate, sustained: Rate) -> Member { Member { ..live(capacity), sustained } }
@@ -21,4 +25,10 @@ test divide {
   100, [live(180), overloaded(180, 20)]         => [90, 10]
   100, [live(70), overloaded(180, 20)]          => [70, 30]
   100, [overloaded(100, 0), overloaded(100, 0)] => [50, 50]
+  100, [live(100), leaving(100, 0)]             => [100, 0]
+  100, [live(100, 50), leaving(100, 50)]        => [50, 50]
+  100, [live(100, 30), leaving(100, 30), expired(100, 40)] => [70, 30, 0]
+  100, [live(60), leaving(100, 10)]             => [60, 10]
+  100, [overloaded(180, 20), leaving(100, 0)]   => [100, 0]
+  100, [leaving(100, 0)]                        => [0]
 }
