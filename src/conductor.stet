@@ -2,7 +2,7 @@
 import ./abort
 import ./division { rates_in }
 import ./generator { Generator }
-import ./load_test { LoadTest }
+import ./load_test { LoadTest, Phase }
 import ./plan { Rate }
 import ./results { Results, Tally }
 import ./state { InTest, Instruction, State }
@@ -13,6 +13,11 @@ pub data Seat { test_id: Text, run: LoadTest, number: Size, generator: Generator
 pub spec fn Seat.is_stored_in(self, state: State) -> Bool {
   identical(state.tests.row(@test_id), some(@run))
     and identical(state.generators.row((@test_id, @number)), some(@generator))
+}
+
+// A dismissed generator is told that the test has stopped, so that it quits.
+pub fn Seat.phase(self, now: Moment) -> Phase {
+  if @generator.is_dismissed { :stopped } else { @run.phase(now) }
 }
 
 pub data Share { interval: Size, starts_at: Moment, ends_at: Moment, rate: Rate }
@@ -51,8 +56,10 @@ pub fn poll(edit state: State, seat: Seat, now: Moment) -> Instructions {
       )
   }
 
-  // While the test runs, it's told of every interval that its lease covers, and otherwise of none.
-  claim if seat.run.stopped_at is none
+  // While the test runs, it's told of every interval that its lease covers, unless it's been
+  // dismissed. Otherwise it's told of none.
+  claim if not seat.generator.is_dismissed
+      and seat.run.stopped_at is none
       and seat.run.timetable() is some(times)
       and now < times.ends_at() {
     result.expires_at == now + times.step * seat.run.plan.lease_intervals
@@ -74,8 +81,9 @@ pub fn poll(edit state: State, seat: Seat, now: Moment) -> Instructions {
         and division.respects_crew(old state, key, rates_in(state, key), now))
   }
 
-  // It renews its own instructions, and nobody else's. Once the test is over, nothing changes.
-  claim if seat.run.phase(now) is :waiting | :running {
+  // It renews its own instructions, and nobody else's. Once it's been dismissed or the test is
+  // over, nothing changes.
+  claim if not seat.generator.is_dismissed and seat.run.phase(now) is :waiting | :running {
     state.generators.differs_only_at((old state).generators, (seat.test_id, seat.number))
       and state.generators.row((seat.test_id, seat.number))
         == seat.generator.renewed(result.expires_at)
@@ -84,7 +92,7 @@ pub fn poll(edit state: State, seat: Seat, now: Moment) -> Instructions {
   }
 
   Seat { test_id, run, number, .. } = seat
-  if run.phase(now) is :finished | :stopped { return Instructions { expires_at: now } }
+  if seat.phase(now) is :finished | :stopped { return Instructions { expires_at: now } }
 
   expires_at = now + run.step() * run.plan.lease_intervals
   state.generators.put((test_id, number), seat.generator.renewed(expires_at))

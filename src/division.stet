@@ -2,7 +2,7 @@
 import ./generator { Generator }
 import ./plan { Plan, Rate }
 import ./shares { Member, Standing }
-import ./state { InTest, State, keeps_live_shares }
+import ./state { InTest, State, keeps_live_shares, spares_the_dismissed }
 
 pub fn divide_again(edit state: State, test_id: Str, plan: Plan, intervals: [Size], now: Moment) {
   proved require every j, interval in intervals {
@@ -141,5 +141,7 @@ spec fn comfortable_rate(member: Generator, held: Int, now: Moment) -> Int {
 pub spec fn respects_crew(before: State, key: InTest, rates: [Rate], now: Moment) -> Bool {
   (every number, rate in rates {
     rate <= (before.generators.row((key.0, number))?.capacity else 0)
-  }) and keeps_live_shares(before, key.0, rates_in(before, key), rates, now)
+  })
+    and keeps_live_shares(before, key.0, rates_in(before, key), rates, now)
+    and spares_the_dismissed(before, key.0, rates_in(before, key), rates)
 }

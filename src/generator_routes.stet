@@ -123,7 +123,7 @@ fn poll(caller: SignedIn<Text>, request: Request) -> Response {
     target = state.targets.get(seat.run.target) else panic("targets are never removed")
     instructions = conductor.poll(edit state, seat, tx.now)
     reply = PollReply {
-      phase: seat.run.phase(tx.now),
+      phase: seat.phase(tx.now),
       now: tx.now,
       poll_after_ms: (seat.run.step() / 2).ms(),
       expires_at: instructions.expires_at,

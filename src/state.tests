@@ -259,6 +259,55 @@ test "a generator keeps its place and its capacity, and its expiry never moves e
   expect rule_broken_by_generator(none) == rule
 }
 
+fn dismissed(number: Int) -> Generator { Generator { ..enrolled(number), is_dismissed: true } }
+
+fn with_one_dismissed() -> State {
+  var state = with_crew()
+  state.generators.put(("sale", 1), dismissed(1))
+  state
+}
+
+test "only its test's owner dismisses a generator, before the test is over, and for good" {
+  rule = "only its test's owner dismisses a generator, before the test is over, and for good"
+  expect rule_broken_by_generator(dismissed(1)) is none
+  expect rule_broken_by_generator(Generator { ..dismissed(1), name: "east" }) == rule
+  for tx in take [
+    as_bo(),
+    as_admin(),
+    saved_state.fake_tx("generator:sale:1", Moment.epoch()),
+    saved_state.fake_tx("ann", Moment.epoch() + 70s),
+  ] {
+    expect broken_rule(with_crew(), tx, state => state.generators.put(("sale", 1), dismissed(1)))
+      == rule
+  }
+
+  expect broken_rule(
+    with_crew(),
+    as_ann(),
+    state => state.generators.put(("sale", 2), dismissed(2)),
+  ) == rule
+  expect broken_rule(with_one_dismissed(), as_ann(), state => {
+    state.generators.put(("sale", 1), enrolled(1))
+  }) == rule
+}
+
+test "a dismissed generator's instructions aren't renewed, and its shares never rise" {
+  rule = "a dismissed generator's instructions aren't renewed, and its shares never rise"
+  before = with_one_dismissed()
+  renewed = dismissed(1).renewed(Moment.epoch() + 6s)
+  expect broken_rule(before, as_ann(), state => state.generators.put(("sale", 1), renewed)) == rule
+  expect broken_rule(before, as_ann(), state => state.shares.put(("sale", 0), [40, 41])) == rule
+  expect broken_rule(before, as_ann(), state => state.shares.put(("sale", 1), [99, 1])) == rule
+  expect broken_rule(before, as_ann(), state => state.shares.put(("sale", 0), [60, 40])) is none
+  expect broken_rule(before, as_ann(), state => state.shares.put(("sale", 1), [100, 0])) is none
+}
+
+test "a dismissal doesn't free a share before the instructions expire" {
+  expect broken_rule(with_one_dismissed(), as_ann(), state => state.shares.put(("sale", 0), [
+    100, 0,
+  ])) == "a share is lowered only after its generator's instructions expire"
+}
+
 fn rule_broken_by_shares(rates: List<Rate>, elapsed: Duration) -> Text? {
   tx = saved_state.fake_tx("west", Moment.epoch() + elapsed)
   broken_rule(with_crew(), tx, state => state.shares.put(("sale", 0), rates))
