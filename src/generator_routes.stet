@@ -1,4 +1,4 @@
-// The routes that generators call, and the list of them that engineers see.
+// The routes that generators call, and those by which engineers list and dismiss them.
 import codec
 import error
 import json { Json }
@@ -6,16 +6,17 @@ import server/auth
 import server/http { Request, Response, SignedIn }
 import server/rules
 import server/verbs { Verbs }
-import ./access
+import ./access { Person }
 import ./conductor { Seat, Share }
 import ./generator { Capacity, Generator, max_generators }
-import ./load_test { Phase }
+import ./load_test { LoadTest, Phase }
 import ./plan { Action }
-import ./state { database }
+import ./state { State, database }
 import ./target { Name }
 
 pub fn add_routes(edit router: http.Router<Text>) {
   router.read("GET /tests/:id/generators", list)
+  router.write("POST /tests/:id/generators/:number/dismiss", dismiss)
   router.with(http.Options { caller_kinds: ["enrollment"] }, group => {
     group.write("POST /generators", enroll)
   })
@@ -25,7 +26,7 @@ pub fn add_routes(edit router: http.Router<Text>) {
   })
 }
 
-type Condition = ready | overloaded | silent
+type Condition = ready | overloaded | silent | dismissed
 
 data GeneratorView is Json {
   number: Int,
@@ -38,7 +39,9 @@ data GeneratorView is Json {
 
 fn view(number: Int, generator: Generator, now: Moment) -> GeneratorView {
   Generator { name, capacity, expires_at, overload, .. } = generator
-  condition: Condition = if not generator.is_live(now) {
+  condition: Condition = if generator.is_dismissed {
+    :dismissed
+  } else if not generator.is_live(now) {
     :silent
   } else if overload is none {
     :ready
@@ -67,14 +70,61 @@ fn list(caller: SignedIn<Text>, request: Request, id: Str) -> Crew {
   })
 }
 
+fn check_not_over(run: LoadTest, now: Moment) {
+  if run.phase(now) is :finished | :stopped {
+    fail error.conflict("the test is over", code: "test_over")
+  }
+}
+
+// `number` is a Str, so that `not_owner` comes before the 404 even if it isn't a number.
+fn dismiss(caller: SignedIn<Text>, request: Request, id: Str, number: Str) -> Response {
+  database.write(request, caller, (state, tx) => {
+    shown = dismiss_from_crew(edit state, access.writer(tx), id, number.to_int(), tx.now)
+    http.json_of(200, shown)
+  })
+}
+
+fn dismiss_from_crew(
+  edit state: State,
+  person: Person,
+  id: Str,
+  wanted: Int?,
+  now: Moment,
+) -> GeneratorView {
+  claim succeeds
+    == ((old state).tests.row(id) is some(run)
+      and run.owner == person.id
+      and run.phase(now) is :waiting | :running
+      and wanted is some(number)
+      and (old state).generators.row((id, number)) is not none)
+  claim if succeeds {
+    wanted == result.number
+      and result.condition is :dismissed
+      and state.generators.differs_only_at((old state).generators, (id, result.number))
+      and (old state).generators.row((id, result.number)) is some(earlier)
+      and state.generators.row((id, result.number)) == Generator { ..earlier, is_dismissed: true }
+  }
+
+  // The test goes on, and nothing that its report is made from changes.
+  claim identical(state.tests, (old state).tests)
+    and identical(state.shares, (old state).shares)
+    and identical(state.results, (old state).results)
+
+  run = access.visible_test(state, person, id)
+  access.check_owner(person, run.owner)
+  number = error.found(wanted)
+  dismissed = Generator { ..error.found(state.generators.get((id, number))), is_dismissed: true }
+  check_not_over(run, now)
+  state.generators.put((id, number), dismissed)
+  view(number, dismissed, now)
+}
+
 data Enrollment is Json { name: Name, capacity: Capacity }
 
 fn enroll(caller: SignedIn<Text>, request: Request, new: Enrollment) -> Response {
   database.write(request, caller, (state, tx) => {
     (id, run) = access.test_to_enroll_in(state, caller)
-    if run.phase(tx.now) is :finished | :stopped {
-      fail error.conflict("the test is over", code: "test_over")
-    }
+    check_not_over(run, tx.now)
 
     number = state.generators.count_under(id)
     if number >= max_generators {

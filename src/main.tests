@@ -42,6 +42,8 @@ fn set_up_customer(name: Str) -> Customer {
   (owner, spare) = (sign_up(name), log_in(name))
   sale = new_test(owner, full_plan, "https://{name}.example")
   generator = add_generator(sale, 10)
+  _ = add_generator(sale, 10)
+  expect sale.dismiss(1).status() == 200
   _ = owner.post("{sale.path}/start", "")
   wait(2s)
   _ = generator.post("/poll", "")

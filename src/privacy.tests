@@ -34,6 +34,7 @@ test "Bo can't tell that Ann is running a test elsewhere, or has run one against
     expect send_result(east, 0, rate: 100, sent: 500).status() == 204
     for outsider in outsiders {
       _ = outsider.post("/targets/{secret.text_at("target")}/revoke", "")
+      _ = outsider.post("/tests/{secret.text_at("id")}/generators/0/dismiss", "")
       _ = outsider.delete("/tests/{secret.text_at("id")}")
     }
 
@@ -47,9 +48,11 @@ test "Bo can't tell that an origin is busy unless it's approved for him" {
     (ann, bo) = (sign_up("ann"), sign_up("bo"))
     own = new_test(bo, plateau(100, 60))
     expect log_in("root").post("/targets/{own.target}/revoke", "").status() == 200
-    _ = worlds.secretly(owner: ann, outsiders: [bo], () => start_new_test(ann, plateau(100, 600)))
+    secret =
+      worlds.secretly(owner: ann, outsiders: [bo], () => start_new_test(ann, plateau(100, 600)))
 
     _ = bo.post("{own.path}/start", "")
+    _ = bo.post("/tests/{secret.text_at("id")}/generators/0/dismiss", "")
     _ = define_test(bo, register_target(bo), plateau(100, 60))
   })
 }
@@ -71,6 +74,7 @@ test "Bo can't tell which test keeps his origin busy, or whose it is" {
     _ = east.post("/poll", "")
     for outsider in [bo, east] {
       _ = send_result(outsider, 0, rate: 100, sent: 500)
+      _ = outsider.post("/tests/{secret.text_at("id")}/generators/0/dismiss", "")
       _ = outsider.post("/targets/{secret.text_at("target")}/revoke", "")
     }
   })

@@ -69,6 +69,16 @@ pub fn add_generator(handle: Handle, capacity: Int) -> TestClient {
   with_key(name, handle.enroller.post("/generators", body).text_at("key"))
 }
 
+pub fn Handle.dismiss(self, number: Int) -> Reply {
+  @engineer.post("{@path}/generators/{number}/dismiss", "")
+}
+
+// Each generator's condition, as the list shows it.
+pub fn Handle.conditions(self) -> List<Text> {
+  listed = @engineer.get("{@path}/generators")
+  List.filled_by(listed.int_at("generators.size"), i => listed.text_at("generators.{i}.condition"))
+}
+
 // Starts a test of Ann's, with a generator of each capacity standing by.
 pub fn start_test(plan: Str, capacities: [Int]) -> (Handle, List<TestClient>) {
   handle = new_test(sign_up("ann"), plan)
