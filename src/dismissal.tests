@@ -15,7 +15,7 @@ const north = 2
 
 // `told` has the latest rate that it was given for each interval, and `phase` is from its last
 // poll.
-data Machine {
+pub data Machine {
   client: TestClient,
   told: Map<Int, Int> = Map(),
   phase: Text = "",
@@ -34,9 +34,9 @@ fn Machine.poll(edit self) {
 }
 
 // `interval` is the one that the clock is in, once the test has been started.
-data Crew { sale: Handle, machines: List<Machine>, interval: Int = -3 }
+pub data Crew { sale: Handle, machines: List<Machine>, interval: Int = -3 }
 
-fn standing_by(sale: Handle, clients: [TestClient]) -> Crew {
+pub fn standing_by(sale: Handle, clients: [TestClient]) -> Crew {
   var crew = Crew { sale, machines: clients.map(client => Machine { client }) }
   for edit machine in crew.machines { machine.poll() }
   crew
@@ -81,7 +81,7 @@ fn Crew.periods(self) -> List<(Int, Int, List<Mark>)> {
   @report().periods.map(it => (it.first_interval, it.last_interval, it.marks))
 }
 
-fn run_without_west(take crew: Crew) {
+pub fn run_without_west(take crew: Crew) {
   dismissed = crew.sale.dismiss(west)
   crew.start()
   expect dismissed.status() == 200

@@ -4,8 +4,9 @@
 import json
 import time
 import server/scenarios { checkpoint, move_clock, start, wait }
+import ./dismissal { run_without_west, standing_by }
 import ./main
-import ./scenes { add_generator, new_test_on, plateau, send_result, with_key }
+import ./scenes { Handle, add_generator, new_test_on, plateau, send_result, with_key }
 
 with scenarios
 
@@ -94,5 +95,32 @@ test "a stored run's report gains its stages, and is otherwise as it was" {
     for name in ["phase", "periods", "trusted", "overall", "intervals"] {
       expect reply.json_at(name) == earlier.at(name).json()
     }
+  })
+}
+
+// old_crew/ is the data folder of a version that couldn't dismiss. Ann has a test of 120 actions a
+// second waiting, and West, East and North have just polled.
+const old_crew_files = embed "old_crew/"
+const old_crew_token: Str = "s_0e30fe48cbdb61e13955963b33af768a"
+const old_enrollment_key: Str = "fd087d992b03377b0094057d097acb66"
+
+const old_crew_keys: [Str] = [
+  "3132bc96f8a8c543dadbffcb59006d7f", "3743c3731136333b32508cb75b11a713",
+  "4333033f2f1637bd884465bfdf5c2873",
+]
+
+test "a stored crew opens with nobody dismissed, and can then do without one" {
+  with_saved_files(old_crew_files, "2027-01-08T02:26:51Z", () => {
+    ann = with_key("ann", old_crew_token)
+    listed = ann.get("/tests")
+    sale = Handle {
+      engineer: ann,
+      path: "/tests/{listed.text_at("items.0.id")}",
+      target: listed.text_at("items.0.target"),
+      enroller: with_key("enroller", old_enrollment_key),
+    }
+
+    expect sale.conditions() == ["ready", "ready", "ready"]
+    run_without_west(standing_by(sale, old_crew_keys.map(key => with_key("generator", key))))
   })
 }

@@ -1,0 +1,2 @@
+
+2034986701 12459 24 2 9012

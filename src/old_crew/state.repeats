@@ -1,0 +1,1 @@
+˝ıå⁄rùÅxZ÷p+íÉ∏Ía√¸èh0i§ƒ>Å‚|…πÄv
