@@ -65,10 +65,16 @@ data Machine {
   is_silent: Bool = false,
   loses_replies: Bool = false,
   holds_results: Bool = false,
+  is_dismissed: Bool = false,
 }
 
 fn Machine.poll(edit self) -> Polled {
   polled = json.decode<Polled>(@client.post("/poll", "").body)
+  if @is_dismissed {
+    expect polled.phase == "stopped" and polled.shares.is_empty()
+    return polled
+  }
+
   @expires_at = polled.expires_at
   for share in polled.shares {
     expect polled.now < share.starts_at and share.ends_at <= polled.expires_at
@@ -87,6 +93,8 @@ fn Machine.poll(edit self) -> Polled {
 
   polled
 }
+
+fn Machine.takes_work(self) -> Bool { not @is_silent and not @is_dismissed }
 
 // Reports each interval that has ended since the last time, and then repeats itself.
 fn Machine.report(edit self, ended: Int, is_newest_first: Bool) {
@@ -133,7 +141,9 @@ fn poll_all(edit crew: List<Machine>, is_stopped: Bool) {
   for _ in 0..2 {
     replies.clear()
     for edit machine in crew {
-      if not machine.is_silent { replies.push(machine.poll()) }
+      if machine.is_silent { continue }
+      reply = machine.poll()
+      if machine.takes_work() { replies.push(reply) }
     }
   }
 
@@ -146,8 +156,8 @@ fn poll_all(edit crew: List<Machine>, is_stopped: Bool) {
   }
 
   first = replies.first() else return
-  if crew.any(machine => machine.is_silent and first.now < machine.expires_at) { return }
-  capacity = crew.sum(machine => if machine.is_silent { 0 } else { machine.capacity })
+  if crew.any(machine => not machine.takes_work() and first.now < machine.expires_at) { return }
+  capacity = crew.sum(machine => if machine.takes_work() { machine.capacity } else { 0 })
   for share in first.shares {
     // A pass takes time, so an interval may begin before everyone has been asked about it.
     if replies.any(reply => reply.now >= share.starts_at) { continue }
@@ -211,8 +221,8 @@ fn check_interval(row: Interval, crew: [Machine], tolerance: Int, is_cut_off: Bo
   for number, machine in crew {
     expect row.overloaded_generators.has(number) == machine.fell_short(interval, tolerance)
 
-    // Load that was assigned but never offered belongs to some silent machine, and we can't tell
-    // which.
+    // Load that was assigned but never offered belongs to some silent or dismissed machine, and we
+    // can't tell which.
     if machine.offered[interval] > 0 or offered == row.assigned_rate {
       expect row.missing_generators.has(number)
         == (machine.offered[interval] > 0 and not machine.reported.has(interval))
@@ -301,7 +311,7 @@ fn measure(wanted: ObjectiveReport, crew: [Machine], intervals: [Int]) -> Int? {
   }
 }
 
-data Listed { sustained_rate: Int? }
+data Listed { sustained_rate: Int?, condition: Text }
 data Roster is Json { generators: List<Listed> }
 
 // The intervals that ran to their end, and whose results weren't overtaken by a later one's.
@@ -331,9 +341,19 @@ fn check_overloads(roster: Roster, crew: [Machine], tolerance: Int, ended_at_sto
   }
 }
 
+fn is_over(sale: Handle) -> Bool {
+  sale.engineer.get(sale.path).text_at("phase") is "stopped" | "finished"
+}
+
+fn dismiss(sale: Handle, edit crew: List<Machine>, number: Int) {
+  if is_over(sale) { return }
+  expect sale.dismiss(number).status() == 200
+  crew[number].is_dismissed = true
+}
+
 fn enroll_next(sale: Handle, edit crew: List<Machine>) {
   capacity = capacities.get(crew.size) else return
-  if sale.engineer.get(sale.path).text_at("phase") is "stopped" | "finished" { return }
+  if is_over(sale) { return }
   crew.push(Machine { client: add_generator(sale, capacity), capacity, ms: response_ms[crew.size] })
 }
 
@@ -353,11 +373,13 @@ fn Machine.apply(edit self, change: Change) {
 // What happens at the start of one second.
 data Second { number: Number, change: Change?, event: Event }
 type SecondsLeft = Int where 1 <= it <= 14
+data Dismissal { number: Number, seconds_left: SecondsLeft }
 
 data History {
   seconds: [Second; 14],
   latecomers: Number,
   stop_with: SecondsLeft?,
+  dismissals: [Dismissal?; 2],
   is_tolerant: Bool,
   is_newest_first: Bool,
 }
@@ -385,6 +407,12 @@ test "the promises hold whichever generators falter, and whenever" (history: His
         }
       }
 
+      for planned in history.dismissals {
+        if planned is some(dismissal) and dismissal.seconds_left == history.seconds.size - at {
+          dismiss(sale, edit crew, dismissal.number % crew.size)
+        }
+      }
+
       if history.stop_with == history.seconds.size - at {
         // This keeps the stop clear of an interval's end, so we know which one it fell in.
         wait(server_time().round_up(1s) + 100ms - server_time())
@@ -405,11 +433,9 @@ test "the promises hold whichever generators falter, and whenever" (history: His
     wait(5s)
     combined = json.decode<Report>(sale.engineer.get("{sale.path}/report").body)
     check_report(combined, crew, tolerance, ended_at_stop)
-    check_overloads(
-      json.decode<Roster>(sale.engineer.get("{sale.path}/generators").body),
-      crew,
-      tolerance,
-      ended_at_stop,
-    )
+    roster = json.decode<Roster>(sale.engineer.get("{sale.path}/generators").body)
+    check_overloads(roster, crew, tolerance, ended_at_stop)
+    expect roster.generators.map(row => row.condition == "dismissed")
+      == crew.map(machine => machine.is_dismissed)
   })
 }

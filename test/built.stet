@@ -8,7 +8,7 @@ import web
 pub data Session is Json { token: Text }
 pub data Target is Json { id: Text }
 pub data Defined is Json { id: Text, enrollment_key: Text }
-pub data Enrolled is Json { key: Text }
+pub data Enrolled is Json { number: Int, key: Text }
 
 // Starts the server with that much memory, and waits until it says that it's ready.
 pub fn start(memory: Str = "2G") -> exec.Child {

@@ -12,7 +12,7 @@ const interval_seconds = 4
 const action_names: List<Text> = List.filled_by(20, i => "action-{i}")
 
 data Share { interval: Int, ends_at: Moment, rate: Int, counts: Map<Text, Int> }
-data Polled is Json { shares: List<Share> }
+data Polled is Json { phase: Text, shares: List<Share> }
 data Statistics { sent: Int }
 data Summary { total: Statistics }
 data Judged { measured: Int? }
@@ -80,20 +80,31 @@ fn main() {
   var server = start()
   root = log_in_as_root()
   defined = define_largest_test(root)
-  crew = tasks.map_index(crew_size, _ => {
+  enrollments = tasks.map_index(crew_size, _ => {
     enrolled = client(defined.enrollment_key).post_json<Enrolled>(
       "/generators",
       `{"name":"west","capacity":10000000}`,
     )
-    generator = client(enrolled.key)
-    _ = generator.post_json<Polled>("/poll", `{}`)
-    generator
+    _ = client(enrolled.key).post_json<Polled>("/poll", `{}`)
+    enrolled
   })
+
+  crew = enrollments.sorted_by(enrolled => enrolled.number).map(enrolled => client(enrolled.key))
 
   _ = root.post("/tests/{defined.id}/start", :json(`{}`))
   polls = tasks.map_index(crew_size, i => crew[i].post_json<Polled>("/poll", `{}`))
   shares = first_common_shares(polls)
   if shares.sum(share => share.rate) != planned_rate { panic("the shares don't add up") }
+
+  // Every other generator is dismissed, and its result still counts.
+  _ = tasks.map_index(crew_size / 2, i => {
+    root.post("/tests/{defined.id}/generators/{i * 2}/dismiss", :json(`{}`))
+  })
+
+  for number, generator in crew {
+    phase = generator.post_json<Polled>("/poll", `{}`).phase
+    if (phase == "stopped") != (number % 2 == 0) { panic("the wrong generators were dismissed") }
+  }
 
   _ = tasks.sleep(shares[0].ends_at - Clock.now() + 100ms)
   _ = tasks.map_index(crew_size, i => report(crew[i], shares[i]))
