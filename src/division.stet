@@ -68,7 +68,15 @@ fn divided(planned: Rate, crew: [Generator], earlier: [Rate], now: Moment) -> Li
   require holders_have_polled(crew, earlier)
   claim is_fair(result, planned, crew, earlier, now)
 
-  shares.divide(planned, members(crew, earlier, now))
+  listed = members(crew, earlier, now)
+  prove range_list(0, crew.size).sum(i => usable_capacity(crew[i], earlier.get(i) else 0, now))
+    == listed.sum(member => match member.standing {
+      :active => member.capacity
+      :leaving => member.share
+      :expired => 0
+    })
+
+  shares.divide(planned, listed)
 }
 
 fn holders_have_polled(crew: [Generator], rates: [Rate]) -> Bool {
