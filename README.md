@@ -51,7 +51,8 @@ curl -s 127.0.0.1:8080/tests/$id/report -H "Authorization: Bearer $ann" | jq '.p
 | Owner | `POST /tests/:id/start`, `DELETE /tests/:id` | A test runs once, and can't be deleted while it runs |
 | Owner or administrator | `POST /tests/:id/stop` | Ends it for good |
 | Owner or administrator | `GET /targets`, `/targets/:id`, `/tests`, `/tests/:id` | A list takes `limit`, and as `from` the last page's `next` |
-| Owner or administrator | `GET /tests/:id/generators` | Shows each as `ready`, `overloaded` or `silent` |
+| Owner or administrator | `GET /tests/:id/generators` | Shows each as `ready`, `overloaded`, `silent` or `dismissed` |
+| Owner | `POST /tests/:id/generators/:number/dismiss` | Takes it out of the crew for good |
 | Owner or administrator | `GET /tests/:id/report` | The combined report, during the test or after it |
 | Enrollment key | `POST /generators` | Enrolls in that test, and shows the generator's `key`, once |
 | Generator's key | `POST /poll`, `POST /results` | See below |
@@ -76,6 +77,20 @@ There are two limits. Two different names for one system aren't recognized. And 
 4. Stop sending at once if the `phase` is `stopped` or `finished`, or your key gets 401.
 
 A generator that's a shell script has to quote what it's sent. An action's name, path and body may have characters such as `$(`, and so may the host of a target that an older version saved.
+
+## Dismissing a generator
+
+A generator that polls but has stopped working keeps its share. While a test is waiting or running, its owner can take that one out of the crew, by the `number` that the list shows:
+
+    post $ann /tests/$id/generators/0/dismiss
+
+The reply is the generator as the list shows it, and from then on its `condition` is `dismissed`. Dismissing it again changes nothing. Its polls get the `phase` `stopped` and no shares, and the test goes on, even if nobody is left.
+
+The others divide each new interval at once. **The shares that it already had move only when its last instructions expire,** up to `lease_intervals` later, since it may not have heard and may still be sending. Until then, those intervals are marked unless it sends and reports them.
+
+Its results are still taken and counted. It keeps its number and its place among the 250, and its machine may enroll again as a new generator.
+
+The first of these refusals applies: 404 for another engineer, 403 `not_owner` for an administrator who isn't the owner, 404 for a number that the test doesn't have, and 409 `test_over` if the test is finished or stopped.
 
 ## The report
 
@@ -138,6 +153,7 @@ A plan may have an `abort`, such as `{"error_percent": 50, "intervals": 3}`. An 
 - Shares change only while their test runs, before their interval begins. One is lowered only after its generator's expiry, and an expiry never moves earlier.
 - A rate that a poll has given out stays in that generator's stored share until the test is deleted, whatever the clock does.
 - A generator's reported rate and total are never replaced or dropped while its test exists, and an interval's combined counts add up to those totals.
+- Only its test's owner dismisses a generator, and only while the test is waiting or running. That's never undone, and from then on its shares never rise and its instructions aren't renewed.
 - Only an administrator approves or revokes a target, and a test runs only against an approved one.
 - A test never starts while another is running against the same origin.
 - A new target has a plain host, as described under Routes.
@@ -149,7 +165,8 @@ A plan may have an `abort`, such as `{"error_percent": 50, "intervals": 3}`. An 
 **Proved of the functions that the routes call:**
 - *The plan.* An interval has its stage's mix, and its plateau's rate or the rate at the middle of its step of the ramp. A share's actions add up to its rate over the interval, and each is less than one away from the exact mix. That's for one generator, and a crew's roundings can add up.
 - *A start.* It's allowed exactly when the caller owns the test, it has never been started or stopped, its target is approved, and no test is running against its origin.
-- *A poll.* While the test runs, it gives the generator its stored share of every interval that its lease covers, and otherwise gives none. Each of those intervals' shares then add up to the planned rate, or to the capacity of the generators whose instructions haven't expired if that's less. A share is raised past what an overloaded generator sustains only if the plan can't be met otherwise. No other shares or generators change.
+- *A poll.* While the test runs, it gives a generator that isn't dismissed its stored share of every interval that its lease covers, and otherwise gives none. Each of those intervals' shares then add up to the planned rate, or to the capacity of the generators whose instructions haven't expired if that's less, where a dismissed one counts only for the share that it has. A share is raised past what an overloaded generator sustains only if the plan can't be met otherwise. No other shares or generators change.
+- *A dismissal.* It's allowed exactly when the caller owns the test, the test is waiting or running, and it has that generator. It marks that generator as dismissed, and changes no other generator, and no test, share or result.
 - *A result.* It's taken exactly when its interval has ended, its rate is within the share, and it's that generator's first for the interval. It's then added once to that interval's counts, and to no other's. One that's refused changes nothing.
 - *Overload.* A generator that falls short by more than the tolerance is overloaded until it keeps up with that rate. An idle interval, one that a stop cut off, or a result that's older than the last one judged, makes no difference.
 - *Trust.* An interval is trusted exactly when it has ended without being cut off by a stop, everyone with a share has reported, neither the shares nor any generator fell short by more than the tolerance, and the total sent and each action's count are within it of the plan's. An action's planned count is what the reported rates called for, plus its part of the rest of the planned load. Any other interval has a mark.
@@ -164,13 +181,13 @@ A plan may have an `abort`, such as `{"error_percent": 50, "intervals": 3}`. An 
 
 **Only tested:**
 - Those shared functions, which marks an untrusted interval gets, and its rates and lists of generators.
-- Reading a result's JSON into the counts that were sent and asked for, and turning counts into replies. That includes a poll's origin, which fraction each percentile's name stands for, and rounding times to two digits.
+- Reading a result's JSON into the counts that were sent and asked for, and turning counts into replies. That includes a poll's origin and `phase`, the list's `condition`, which fraction each percentile's name stands for, and rounding times to two digits.
 - When an objective or a report that doesn't pass is `pending`, `failed` or `inconclusive`, that one passes whenever it should, and the `measured` that's shown.
 - Signing in, the generators' keys, and that each route passes on the real caller, the right test and its figures.
 - That a list leaves no row out, and that no whole reply gives away another engineer's work. Timing isn't tested.
-- Which error a refused start gets, and opening an older version's data.
+- Which error a refused start or dismissal gets, and opening an older version's data.
 - Keeping paths on the approved origin, surviving crashes and races, and storing more results than fit in memory.
 
-src/crew.tests checks the spec's promises from the outside, over generated histories with silent and slow generators, lost replies, late enrollment, results out of order, crashes and stops.
+src/crew.tests checks the spec's promises from the outside, over generated histories with silent and slow generators, lost replies, late enrollment, results out of order, dismissals, crashes and stops.
 
 The service has to take generators at their word, and can't stop one that ignores its instructions.
