@@ -86,7 +86,7 @@ A generator that polls but has stopped working keeps its share. While a test is 
 
 The reply is the generator as the list shows it, and from then on its `condition` is `dismissed`. Dismissing it again changes nothing. Its polls get the `phase` `stopped` and no shares, and the test goes on, even if nobody is left.
 
-The others divide each new interval at once. **The shares that it already had move only when its last instructions expire,** up to `lease_intervals` later, since it may not have heard and may still be sending. Until then, those intervals are marked unless it sends and reports them.
+It gets no new shares. **Those that it already had go to the others only when its last instructions expire,** up to `lease_intervals` later, since it may not have heard and may still be sending. An interval that begins before then is marked, unless it sends its share and reports it.
 
 Its results are still taken and counted. It keeps its number and its place among the 250, and its machine may enroll again as a new generator.
 
