@@ -1,0 +1,61 @@
+# Reviews
+
+## 2027-01-08, at 84047a4
+
+Three bugs, all seen in the built program. Unless a case says otherwise, intervals last 1 second, the plan has one action, its other settings are the defaults, and generators follow README.md.
+
+### 1. After a short dip, a weak generator can spoil the rest of a test
+
+**Input.** One plateau of 70 a second for 120 seconds. East (number 0) and West (number 1) each enroll with a capacity of 100. West polls and reports, but always sends 0. East sends all that it's asked for, except that in intervals 10 to 14 it sends at most 69.
+
+**Right answer.** The test gets back to trusted intervals soon after 14. SPEC.md says that the service recognizes overloaded generators and shifts future shares. East can carry the whole plan, did so in intervals 4 to 9, and meets every share from 14 on. With the two numbers swapped, and nothing else changed, intervals 15 to 119 are all trusted.
+
+**What it did.** From interval 14 to the end, East gets 69 and West gets 1, which it fails every time. Intervals 10 to 119 are all marked `overloaded_generator` and `too_little_load`, so 6 of 120 are trusted. East still shows as `overloaded` at the end.
+
+It isn't only a dead machine, or a small rate. In each of these East dips in intervals 10 to 14, and no later interval is trusted:
+- West manages 10, and East dips to 30. The shares settle at 57 and 13.
+- The plan is 7,000 and the capacities are 10,000. West manages 1,000, and East dips to 3,000.
+- The same, but West sends nothing and `tolerance_percent` is 5.
+
+A dip of a single interval did no lasting harm.
+
+### 2. The largest test can't be deleted with the memory that README.md asks for
+
+**Input.** With `STET_MEMORY=512M`, run a test of 250 generators, 20 actions and 3,600 intervals at 10 million a second. Everyone reports every interval, and one generator's times have all 487 rounded values for each action. Once it has finished, restart the service, read the report once, and send `DELETE /tests/:id`.
+
+**Right answer.** 204. README.md says that 512 MiB is enough to delete the largest test, and deleting is the only way to get its disk back.
+
+**What it did.** 503 `unavailable`, "the service is low on memory right now". In four runs, each with six tries 10 seconds apart, it was never deleted: 23 tries got 503, and one got the 422 below. The test stayed whole.
+
+Straight after a restart, with no report read, it can work. But with 512 MiB to 2 GiB on an idle machine, 4 of 11 tries got 422 `over_cpu`, "ask for less at once", which the owner has no way to do. Each try takes about a second, so a slower machine may always refuse it.
+
+### 3. A stopped test's load overlaps the next test, though its generator is in touch
+
+**Input.** Ann and Bob each have an approved target at one origin. Ann's plan is 100 a second with `interval_seconds` 60, and her generator polls every `poll_after_ms`, which is 30 seconds. She stops the test 2 seconds into interval 0. Bob at once starts his, of 100 a second for 20 seconds.
+
+**Right answer.** Bob's test doesn't run under Ann's load without warning. README.md gives just two limits to "one test at a time on an origin": two names for one system, and a generator "that can't reach the service". Neither applies here.
+
+**What it did.** Bob's start got 200, and his intervals ran from 3 to 23 seconds after the stop. Ann's generator was first told `stopped` 27 seconds after it. So the origin was asked for 200 a second throughout Bob's test, and all 20 of his intervals are trusted.
+
+### Known gaps, for the owner to decide
+
+README.md or NOTES.md allows each of these. I saw each, and each could hurt a user.
+
+- **A dismissed generator can still spoil and abort its test.** West was dismissed before the start, and never had a share. It posted intervals 0 to 2 with `rate` 0 and 61 errors each, against a plan of 120 and an abort at 50% for 3 intervals. Each got 204, those three trusted intervals became `too_much_load`, and the test was aborted. The owner has no way to shut it out.
+- **A report can pass without its peak.** The first stage had a `p95` objective and 9 of its 10 intervals trusted, in which every action was an error. The second stage had no objective, and no results. The outcome was `passed`, and became `failed` when the first stage's last result came.
+- **A target that hangs may never set off the abort.** A generator that got only 40% of its share out, all of it timeouts, ran to the end under an `error_percent` of 50.
+- **A dismissal costs up to a lease.** With a lease of 4, the next 3 intervals were marked, and with 30, the next 29, though the others had room. This is NOTES.md's open question.
+- **A generator that's cut off costs an interval** for which it was never told of its share, though the others had room.
+- **After an outage, the first to poll takes everything.** A generator known to manage 10 was given all 120 for 3 intervals, and the healthy one, which polled a second later, got 0.
+- **A trusted interval can lack an action that isn't rare.** Four generators shared 4 a second with a mix of 1 to 1. One trusted interval had 4 and 0, and the next had 0 and 4.
+- **One address can count as two origins.** Tests against `http://10.0.0.2` and `http://[::ffff:10.0.0.2]` ran together.
+
+### What else I tried, and found right
+
+- 60 random plans and crews, with missing and short results, against a separate calculation of the shares' totals, trust, percentiles, stages and objectives.
+- The largest test for its whole hour, in 512 MiB: 900,000 results were all taken, every interval was trusted, and the report took 0.4 seconds.
+- The routes for targets and tests, as a stranger, another engineer and each kind of key. Repeated idempotency keys, eight starts at once, and eight copies of a 1 MB result at once.
+- Odd origins, paths and numbers, misspelled and repeated fields, paging, and the limit of 200 tests.
+- Killing the service twice during a run, a second process on the same data, and data files cut short. No result was lost, and a cut journal is refused at the start.
+
+I didn't try a full disk, setting the clock back, or an older version's data.
