@@ -148,42 +148,49 @@ A plan may have an `abort`, such as `{"error_percent": 50, "intervals": 3}`. An 
 
 ## What's proved, and what isn't
 
-**Proved for every route,** including any that's added later. These are in src/state.stet, and all but the third and the last are also checked at each write.
+**Proved for every route,** including any that's added later. These rules are in src/state.stet, and most are also checked at each write.
 - An interval's stored shares never add up to more than the planned rate, and none is over its generator's capacity.
-- Shares change only while their test runs, before their interval begins. One is lowered only after its generator's expiry, and an expiry never moves earlier.
+- Shares change only while their test runs, before their interval begins. One is lowered only after its generator's instructions have expired, and that time never moves earlier.
 - A rate that a poll has given out stays in that generator's stored share until the test is deleted, whatever the clock does.
 - A generator's reported rate and total are never replaced or dropped while its test exists, and an interval's combined counts add up to those totals.
 - Only its test's owner dismisses a generator, and only while the test is waiting or running. That's never undone, and from then on its shares never rise and its instructions aren't renewed.
 - Only an administrator approves or revokes a target, and a test runs only against an approved one.
-- A test never starts while another is running against the same origin.
+- A test never starts while another is `running` against the same origin. Their loads can still overlap, since a stopped test's generators send until a poll tells them or their instructions expire.
 - A new target has a plain host, as described under Routes.
 - A target keeps its origin and owner, and a generator its capacity. A test keeps its owner, target and plan, and its start and stop once they're set. It can't be deleted while it runs, and deleting it removes all of its rows.
 - No engineer changes another's target, or defines, starts, stops or deletes another's test. An administrator can only stop it.
-- Only a test's own generator aborts it, and only while it runs. That stops it at that moment, changes nothing else in it, and is never undone. Nobody but its owner or an administrator makes any other change to a test.
+- Only a test's own generator aborts it, and only while it runs. That stops it at that moment, changes nothing else in it, and is never undone. Nobody but its owner or an administrator makes any other change to a test, apart from its crew, shares and results.
 - A running test is aborted by the same write that first makes its stored results meet its abort rule, and no test is aborted unless they meet it.
 
 **Proved of the functions that the routes call:**
 - *The plan.* An interval has its stage's mix, and its plateau's rate or the rate at the middle of its step of the ramp. A share's actions add up to its rate over the interval, and each is less than one away from the exact mix. That's for one generator, and a crew's roundings can add up.
 - *A start.* It's allowed exactly when the caller owns the test, it has never been started or stopped, its target is approved, and no test is running against its origin.
-- *A poll.* While the test runs, it gives a generator that isn't dismissed its stored share of every interval that its lease covers, and otherwise gives none. Each of those intervals' shares then add up to the planned rate, or to the capacity of the generators whose instructions haven't expired if that's less, where a dismissed one counts only for the share that it has. A share is raised past what an overloaded generator sustains only if the plan can't be met otherwise. No other shares or generators change.
+- *A poll.* While the test runs, it gives a generator that isn't dismissed its stored share of every interval that its lease covers, and otherwise gives none. It changes no other interval's shares, and renews no other generator.
+- *Shares.* After a poll, each of those intervals' stored shares add up to the planned rate, or to the crew's capacity if that's less. A generator counts until its instructions expire, even if it never hears of its share, and a dismissed one counts only for the share that it has.
+- *Relief.* No share is raised past what its generator sustains, as long as the crew can meet the plan that way. If it can't, nothing is proved about who gets the extra load, or that an overloaded generator ever gets the chance to recover.
 - *A dismissal.* It's allowed exactly when the caller owns the test, the test is waiting or running, and it has that generator. It marks that generator as dismissed, and changes no other generator, and no test, share or result.
-- *A result.* It's taken exactly when its interval has ended, its rate is within the share, and it's that generator's first for the interval. It's then added once to that interval's counts, and to no other's. One that's refused changes nothing.
+- *A result.* One that's well formed is taken exactly when its interval has ended, its rate is within the share, and it's that generator's first for the interval. It's then added once to that interval's counts, and to no other's. One that's refused changes nothing.
 - *Overload.* A generator that falls short by more than the tolerance is overloaded until it keeps up with that rate. An idle interval, one that a stop cut off, or a result that's older than the last one judged, makes no difference.
 - *Trust.* An interval is trusted exactly when it has ended without being cut off by a stop, everyone with a share has reported, neither the shares nor any generator fell short by more than the tolerance, and the total sent and each action's count are within it of the plan's. An action's planned count is what the reported rates called for, plus its part of the rest of the planned load. Any other interval has a mark.
-- *The report.* The one that its route builds has every interval of the stored plan, and comes from that test's stored shares and results. `overall` is made from every interval's stored counts, each once, and `trusted` from just the unmarked ones'. `periods` covers each interval once, with that interval's marks. A percentile falls in the first bucket at which the counts reach that fraction of their total.
+- *The report.* The one that its route builds has every interval of the stored plan, and comes from that test's stored shares and results. `overall` is made from every interval's stored counts, each once, and `trusted` from just the unmarked ones'. `periods` covers each interval once, with that interval's marks.
+- *Percentiles.* Given the counts and a fraction, the time that's picked is the shortest at which the counts reach that fraction of their total.
 - *Stages.* The report has every stage, and each interval is in exactly one. A stage's figures are made from its own intervals' counts in the same way, and the stages' counts add up to the report's.
-- *Outcomes.* An objective passes only if enough of its stage's planned intervals are trusted, and it's met in both the stage's `trusted` and its `overall`. Picking its metric out of those is only tested. A report passes only if its test finished, wasn't aborted, and passed every objective.
-- *Privacy.* A target or a test is found by its id exactly when the caller is its owner or an administrator, and to anyone else it looks just like one that doesn't exist. An engineer's lists have only their own rows, whatever cursor they send. Whether and how a start is refused depends on other tests only by whether the origin is busy, and then only for the test's owner, while its target is approved.
+- *Outcomes.* An objective passes only if enough of its stage's planned intervals are trusted, and it's met by the figures shown in both the stage's `trusted` and its `overall`. A report passes only if its test finished, wasn't aborted, and passed every objective.
+- *Privacy.* Looking up a target or a test by its id succeeds exactly when the caller is its owner or an administrator, and to anyone else it looks just like one that doesn't exist. An engineer's lists have only their own rows, whatever cursor they send. Whether and how a start is refused depends on other tests only by whether the origin is busy, and then only for the test's owner, while its target is approved.
 
 **Where the proofs stop.** They take the store library at its word, and say nothing of a request that panics, which saves nothing. The proofs about approved targets and combined counts start from an empty store, so they trust rows that an older version saved. The code and the claims share the functions that give an interval's times, a test's phase and a stage's length, mix and objectives, and those that say which generator a caller is, whether two origins are the same and whether a host is plain.
 
 **Only checked at run time:** the limits of 1,000 targets, 200 tests and 250 generators, that a plan is sound, and that a result's own counts add up.
 
 **Only tested:**
-- Those shared functions, which marks an untrusted interval gets, and its rates and lists of generators.
-- Reading a result's JSON into the counts that were sent and asked for, and turning counts into replies. That includes a poll's origin and `phase`, the list's `condition`, which fraction each percentile's name stands for, and rounding times to two digits.
-- When an objective or a report that doesn't pass is `pending`, `failed` or `inconclusive`, that one passes whenever it should, and the `measured` that's shown.
-- Signing in, the generators' keys, and that each route passes on the real caller, the right test and its figures.
+- The functions that the code and the claims share.
+- That shares are in proportion to capacity, and that a test's target is its owner's own.
+- Reading a result's JSON into the counts that were sent and asked for, and rounding its times to two digits.
+- The last step from the proved counts to the figures that a report shows: `sent`, `errors`, each named percentile, and an objective's metric and `measured`.
+- Which marks an untrusted interval gets, and the rates and generators shown for any interval.
+- Writing a poll's reply, including its origin, `phase` and `counts`, and the list's `condition`.
+- That an objective or a report passes whenever it should, and whether one that doesn't is `pending`, `failed` or `inconclusive`.
+- Signing in, the generators' keys, and that each route uses the proved lookups, with the real caller and the right test.
 - That a list leaves no row out, and that no whole reply gives away another engineer's work. Timing isn't tested.
 - Which error a refused start or dismissal gets, and opening an older version's data.
 - Keeping paths on the approved origin, surviving crashes and races, and storing more results than fit in memory.
