@@ -59,3 +59,63 @@ README.md or NOTES.md allows each of these. I saw each, and each could hurt a us
 - Killing the service twice during a run, a second process on the same data, and data files cut short. No result was lost, and a cut journal is refused at the start.
 
 I didn't try a full disk, setting the clock back, or an older version's data.
+
+## 2027-01-08, at 2f7dcd8
+
+A second review of the same code, looking where the first didn't. Four more bugs, all seen in the built program, of which the last two are small. They're numbered on from the three above, which are still open, and the same defaults apply.
+
+### 4. A stranger can lock every engineer out of new tests, and nobody can undo it
+
+**Input.** Run the service with README.md's 512 MiB. From one address, with no approval, keep calling `POST /join`, and register 1,000 targets for each new account, with names of 80 characters and origins of 300.
+
+**Right answer.** Ann can still define a test and enroll a crew. NOTES.md lets anyone sign up, and limits what each engineer stores, but someone whom no administrator has approved shouldn't be able to use up the service for everyone.
+
+**What it did.** After 8 minutes and about 677,000 targets, Ann's `POST /tests` got 507 `memory`, and it still did a minute after the stranger had stopped. No route deletes a target or shuts out an account, even for an administrator.
+
+A restart made room for 60,000 more targets, which took 16 seconds to fill. After each of two more restarts, it took about a second or less. Ann's `POST /targets`, `POST /tests` and `POST /generators` then all got 507, so a running test couldn't get a replacement generator. Polls, results and reports still worked, and `/healthz` said `ok`.
+
+### 5. README.md's script fails a test that passes, if the service restarts
+
+**Input.** One plateau of 100 a second for 60 seconds, with a `p95` objective that's met, `lease_intervals` 30 and one generator. Run the script under "Objectives" just as it's printed. Stop the service 7 seconds into the test, and start it again 2 seconds later.
+
+**Right answer.** The script waits for the end, as README.md says that it should, and succeeds. The test finished with all 60 intervals trusted and the outcome `passed`.
+
+**What it did.** It exited with 1 after 12 seconds, while the test was still sending load, and printed the objective as `pending`. A pipeline would take that for a failed test, and go on to its next step under load.
+
+### 6. The report blames a healthy generator for a result that it never owed
+
+**Input.** One plateau of 2 a second for 20 seconds, with four generators of capacity 100. Numbers 1 and 3 get 1 each, and 0 and 2 get nothing. Numbers 1 and 3 poll for the last time at 5.7 seconds. Number 0 polls at .35 and .85 of each second, and number 2 at .1 and .6.
+
+**Right answer.** Only 1 and 3 are ever in `missing_generators`. Number 2 never missed a poll, and README.md tells it to report only intervals in which it had work.
+
+**What it did.** Interval 10 is marked `missing_result`, with `missing_generators` of `[2]` alone. Number 2's last instruction for that interval had a rate of 0, so the result never comes, and the owner is pointed at the wrong machine.
+
+NOTES.md doesn't allow for losing that interval either. The instructions expired at 9.7 seconds, and number 0, which had room for it all, polled at 9.85. In a like run at 100 a second, interval 10 got 83, and named nobody.
+
+### 7. A crew that sends just what it's asked for can be marked `wrong_mix`
+
+**Input.** One plateau of 100 a second for 40 seconds, with two actions mixed 1 to 1 and `tolerance_percent` 10. Two generators have a capacity of 45 each, and send exactly their `counts`.
+
+**Right answer.** All 40 intervals are trusted. The total of 90 is within the tolerance, and NOTES.md says that the mix is "close enough to be trusted if each sent what it was asked for, however their roundings add up".
+
+**What it did.** 33 of the 40 are marked `wrong_mix` alone, where the service's own roundings came to 46 and 44. README.md's rule under "Trust" allows that, so the two pages disagree. A crew well inside its tolerance wasn't marked.
+
+### More gaps, for the owner to decide
+
+- **A stranger can pass for an engineer when asking for approval.** The owner's name is all that an administrator is shown of them. `еve`, with a Cyrillic first letter, signed up beside `eve` and asked for the same origin, and the list's two owners looked alike.
+- **Revoking an origin may not stop its load.** An engineer had two approved targets at one origin. Revoking one got 200, with no word of the other, whose test went on.
+- **A generator that falters on and off may never be relieved in time.** West managed 20 in every third interval, and kept up in the rest. Each good interval cleared it, so it had 50 in every bad one, and 20 of 60 were marked though East had room.
+- **Nor is one whose bad intervals are reported late,** as when it waits for timeouts. West fell short in three intervals of every four, and reported those 4 seconds late. Its share never moved, and 30 of 40 were marked.
+- **Setting the clock back pauses a test, and the report doesn't show it.** After a step of 60 seconds, polls gave the same `now` for a minute. After one of 120, `now` went back. A plan of one minute took two or three, and every interval was trusted. I saw this on the simulated clock only.
+- **`/healthz` says `ok` while the disk is full** and every poll gets 507. I saw this on the simulated disk only.
+
+### What else I tried, and found right
+
+- Data that the first version (9c351b2) wrote, with 150 tests and 3,000 results. It was upgraded in the middle of a run, and then killed three times. The reports' periods, intervals and totals were unchanged, and the run lost no interval.
+- 250 generators with a lease of 30 and a plan of 100 stages and 58 KB, and four tests of 250 generators at once. Every interval was trusted, in 512 MiB.
+- 48 reports at once, each of 3,600 intervals, 100 stages and 20 actions with all 487 times, beside a running crew of 250 that lost no interval. Deleting those tests, with 2 GiB, gave their disk back. Their counts were all alike, so they took far less disk than real ones would.
+- 40 dismissals at random moments, with a lease of 4. None cost more than 3 later intervals.
+- A simulated full disk. Writes got 507, the report could still be read, and a refused result was later taken once, across a restart.
+- Odd action names and bodies, from the plan through to the objectives. Shell text in a bracketed host, paging through 400 large plans, revoking a target with 200 of them, and README.md's first example.
+
+I didn't try a real full disk. The simulated one refused a stop and a revocation too, so I haven't seen the store's reserve let those or a deletion through.
