@@ -90,6 +90,7 @@ fn members(crew: [Generator], rates: [Rate], now: Moment) -> List<Member> {
     share: rates.get(number) else 0,
     capacity: crew[number].capacity,
     sustained: crew[number].sustained_rate(),
+    fell_short_in: crew[number].overload?.fell_short_in else -1,
     standing: standing_of(crew[number], now),
   })
 }
@@ -127,6 +128,24 @@ pub spec fn is_fair(
         and (not needs_no_strain
           or rates[i] <= comfortable_rate(member, earlier.get(i) else 0, now))
     }
+    and strains_in_turn(rates, crew, earlier, now)
+}
+
+// A share is raised past what its generator sustains only if each other that could be given more is
+// overloaded too, and fell short no earlier.
+spec fn strains_in_turn(rates: [Rate], crew: [Generator], earlier: [Rate], now: Moment) -> Bool {
+  rates.size == crew.size and every i, member in crew {
+    every j, other in crew {
+      if rates[i] > comfortable_rate(member, earlier.get(i) else 0, now)
+          and rates[j] < usable_capacity(other, earlier.get(j) else 0, now) {
+        other.overload is some(known)
+          and match (member.overload?.fell_short_in, known.fell_short_in) {
+            (some(own), some(others)) => own <= others
+            (own, _) => own is none
+          }
+      }
+    }
+  }
 }
 
 spec fn has_expired(member: Generator, now: Moment) -> Bool { (member.expires_at else now) <= now }

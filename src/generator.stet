@@ -9,7 +9,9 @@ pub type Capacity = Rate where it >= 1
 
 // `failed_at` is the highest rate at which it fell short, and that it hasn't kept up with since.
 // `sustained` is the most that it has managed, in or after its latest shortfall.
-pub data Overload { failed_at: Rate, sustained: Rate } where sustained < failed_at
+// `fell_short_in` is that shortfall's interval, which an older version didn't record.
+pub data Overload { failed_at: Rate, sustained: Rate, fell_short_in: Size? = none }
+  where sustained < failed_at
 
 // `expires_at` is when the last of its instructions run out. It has none until it first polls.
 pub data Generator {
@@ -52,11 +54,13 @@ pub fn Generator.judged(self, plan: Plan, interval: Size, effort: Effort) -> Gen
   } else if (wanted - effort.sent) * 100 > wanted * plan.tolerance_percent {
     result.overload?.failed_at == max(effort.rate, @overload?.failed_at else 0)
       and result.sustained_rate() == effort.sent / plan.interval_seconds
+      and result.overload?.fell_short_in == interval
   } else if effort.rate >= (@overload?.failed_at else 0) {
     result.overload is none
   } else {
     result.overload?.failed_at == @overload?.failed_at
       and result.sustained_rate() == max(@sustained_rate(), effort.rate)
+      and result.overload?.fell_short_in == @overload?.fell_short_in
   }
 
   claim if is_news { result.last_judged_interval == interval }
@@ -71,7 +75,7 @@ pub fn Generator.judged(self, plan: Plan, interval: Size, effort: Effort) -> Gen
 
   overload: Overload? = if effort.fell_short(plan) {
     failed_at = max(effort.rate, @overload?.failed_at else 0)
-    Overload { failed_at, sustained: effort.sent / plan.interval_seconds }
+    Overload { failed_at, sustained: effort.sent / plan.interval_seconds, fell_short_in: interval }
   } else if @overload is some(known) and effort.rate < known.failed_at {
     Overload { ..known, sustained: max(known.sustained, effort.rate) }
   } else {

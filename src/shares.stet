@@ -7,9 +7,14 @@ import ./plan { Rate }
 pub type Standing = active | leaving | expired
 
 // One generator, as it stands for one interval. `sustained` is less than its capacity if it's
-// overloaded.
-pub data Member { share: Rate, capacity: Rate, sustained: Rate, standing: Standing }
-  where share <= capacity and sustained <= capacity
+// overloaded, and `fell_short_in` then orders it by the time of its latest shortfall.
+pub data Member {
+  share: Rate,
+  capacity: Rate,
+  sustained: Rate,
+  fell_short_in: Int,
+  standing: Standing,
+} where share <= capacity and sustained <= capacity
 
 // The most that it may have, if an active member may have `wanted`.
 fn Member.limit(self, wanted: Rate) -> Rate {
@@ -51,6 +56,18 @@ pub fn divide(planned: Rate, crew: [Member]) -> List<Rate> {
 
   claim if planned <= without_strain {
     every i, member in crew { result[i] <= max(member.share, member.sustained) }
+  }
+
+  // Nor is one while another that could be given more has yet to reach what it sustains, or fell
+  // short less recently.
+  claim every i, member in crew {
+    every j, other in crew {
+      if result[i] > max(member.share, member.sustained)
+          and other.standing is :active
+          and result[j] < other.capacity {
+        result[j] >= other.sustained and member.fell_short_in <= other.fell_short_in
+      }
+    }
   }
 
   kept = crew.map(member => member.limit(member.share))

@@ -1,5 +1,5 @@
 fn live(capacity: Rate, share: Rate = 0) -> Member {
-  Member { share, capacity, sustained: capacity, standing: :active }
+  Member { share, capacity, sustained: capacity, fell_short_in: -1, standing: :active }
 }
 
 fn expired(capacity: Rate, share: Rate) -> Member {
