@@ -23,6 +23,7 @@
 15. A generator that I've dismissed is never given more work, even after a restart.
 16. Nobody else can dismiss my generators.
 17. Dismissing a generator never takes a result out of my report.
+18. A generator's share is never raised past what it sustains while another, which could be given more, fell short less recently.
 
 ## Other rules
 

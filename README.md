@@ -78,6 +78,10 @@ There are two limits. Two different names for one system aren't recognized. And 
 
 A generator that's a shell script has to quote what it's sent. An action's name, path and body may have characters such as `$(`, and so may the host of a target that an older version saved.
 
+## When a generator falls short
+
+It shows as `overloaded`, and later intervals are divided by the rate that it sustains. Nobody can know who has recovered. So load beyond what the crew sustains goes first to the overloaded generator whose latest shortfall was in the earliest interval, up to its capacity, and then to the next. Those that tie divide it in proportion to their spare capacity. A shortfall that an older version recorded counts as earliest.
+
 ## Dismissing a generator
 
 A generator that polls but has stopped working keeps its share. While a test is waiting or running, its owner can take that one out of the crew, by the `number` that the list shows:
@@ -167,10 +171,10 @@ A plan may have an `abort`, such as `{"error_percent": 50, "intervals": 3}`. An 
 - *A start.* It's allowed exactly when the caller owns the test, it has never been started or stopped, its target is approved, and no test is running against its origin.
 - *A poll.* While the test runs, it gives a generator that isn't dismissed its stored share of every interval that its lease covers, and otherwise gives none. It changes no other interval's shares, and renews no other generator.
 - *Shares.* After a poll, each of those intervals' stored shares add up to the planned rate, or to the crew's capacity if that's less. A generator counts until its instructions expire, even if it never hears of its share, and a dismissed one counts only for the share that it has.
-- *Relief.* No share is raised past what its generator sustains, as long as the crew can meet the plan that way. If it can't, nothing is proved about who gets the extra load, or that an overloaded generator ever gets the chance to recover.
+- *Relief.* No share is raised past what its generator sustains, as long as the crew can meet the plan that way. Nor is one while another generator, which could be given more, isn't overloaded or fell short less recently.
 - *A dismissal.* It's allowed exactly when the caller owns the test, the test is waiting or running, and it has that generator. It marks that generator as dismissed, and changes no other generator, and no test, share or result.
 - *A result.* One that's well formed is taken exactly when its interval has ended, its rate is within the share, and it's that generator's first for the interval. It's then added once to that interval's counts, and to no other's. One that's refused changes nothing.
-- *Overload.* A generator that falls short by more than the tolerance is overloaded until it keeps up with that rate. An idle interval, one that a stop cut off, or a result that's older than the last one judged, makes no difference.
+- *Overload.* A generator that falls short by more than the tolerance is overloaded until it keeps up with that rate, and the interval of its latest shortfall is recorded. An idle interval, one that a stop cut off, or a result that's older than the last one judged, makes no difference.
 - *Trust.* An interval is trusted exactly when it has ended without being cut off by a stop, everyone with a share has reported, neither the shares nor any generator fell short by more than the tolerance, and the total sent and each action's count are within it of the plan's. An action's planned count is what the reported rates called for, plus its part of the rest of the planned load. Any other interval has a mark.
 - *The report.* The one that its route builds has every interval of the stored plan, and comes from that test's stored shares and results. `overall` is made from every interval's stored counts, each once, and `trusted` from just the unmarked ones'. `periods` covers each interval once, with that interval's marks.
 - *Percentiles.* Given the counts and a fraction, the time that's picked is the shortest at which the counts reach that fraction of their total.
@@ -185,6 +189,7 @@ A plan may have an `abort`, such as `{"error_percent": 50, "intervals": 3}`. An 
 **Only tested:**
 - The functions that the code and the claims share.
 - That shares are in proportion to capacity, and that a test's target is its owner's own.
+- That a test gets back to trusted intervals after a short dip.
 - Reading a result's JSON into the counts that were sent and asked for, and rounding its times to two digits.
 - The last step from the proved counts to the figures that a report shows: `sent`, `errors`, each named percentile, and an objective's metric and `measured`.
 - Which marks an untrusted interval gets, and the rates and generators shown for any interval.

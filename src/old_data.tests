@@ -124,3 +124,25 @@ test "a stored crew opens with nobody dismissed, and can then do without one" {
     run_without_west(standing_by(sale, old_crew_keys.map(key => with_key("generator", key))))
   })
 }
+
+// old_faults/ is the data folder of a version that didn't record when a generator fell short. In
+// Ann's first test, of 100 actions a second, West managed 10 in interval 3, and East hasn't
+// reported. She has just stopped her second, whose generator has instructions for 4 more minutes.
+// Eve has 50 pending targets.
+const old_faults_files = embed "old_faults/"
+const old_wests_key: Str = "2bd925f5cc34f2735152350ecc7f586d"
+const old_easts_key: Str = "f6d4f76b056eed3eb724a3ceb3c77000"
+
+fn with_old_faults(scene: fn()) {
+  with_saved_files(old_faults_files, "2027-01-08T06:59:58Z", scene)
+}
+
+test "a stored shortfall counts as earlier than any other" {
+  with_old_faults(() => {
+    (west, east) = (with_key("west", old_wests_key), with_key("east", old_easts_key))
+    expect send_result(east, 0, rate: 50, sent: 10).status() == 204
+    wait(1s)
+    replies = [west, east].map(client => client.post("/poll", ""))
+    expect replies.map(reply => reply.int_at("shares.2.rate")) == [90, 10]
+  })
+}

@@ -73,7 +73,48 @@ pub fn divide(planned: Rate, crew: [Member]) -> List<Rate> {
   kept = crew.map(member => member.limit(member.share))
   comfortable = crew.map(member => member.limit(max(member.share, member.sustained)))
   capacities = crew.map(member => member.limit(member.capacity))
-  top_up(planned, top_up(planned, kept, comfortable), capacities)
+  strain(planned, top_up(planned, kept, comfortable), capacities, crew)
+}
+
+// Raises the shares toward `planned`, starting with the members who fell short longest ago. Nobody
+// can know who has recovered, and one that falls short again goes to the back of the line.
+fn strain(planned: Rate, shares: [Rate], limits: [Rate], crew: [Member]) -> List<Rate> {
+  proved require shares.size == limits.size == crew.size and shares.sum() <= planned
+  proved require every i in 0..shares.size { shares[i] <= limits[i] }
+  claim result.size == shares.size
+  claim result.sum() == min(planned, limits.sum())
+  claim every i in 0..shares.size { shares[i] <= result[i] <= limits[i] }
+  claim is_in_turn(result, shares, limits, crew)
+
+  numbers = List.filled_by(crew.size, i => i)
+  var rates = copy shares
+  while rates.sum() < planned {
+    invariant rates.size == shares.size and rates.sum() <= planned
+    invariant every i in 0..shares.size { shares[i] <= rates[i] <= limits[i] }
+    invariant is_in_turn(rates, shares, limits, crew)
+
+    with_room = numbers.filter(i => rates[i] < limits[i])
+    earliest = with_room.map(i => crew[i].fell_short_in).min() else break
+    allowed = List.filled_by(crew.size, i => if crew[i].fell_short_in == earliest {
+      limits[i]
+    } else {
+      rates[i]
+    })
+
+    rates = top_up(planned, rates, allowed)
+  }
+
+  rates
+}
+
+spec fn is_in_turn(rates: [Rate], shares: [Rate], limits: [Rate], crew: [Member]) -> Bool {
+  rates.size == shares.size == limits.size == crew.size and every i, raised in crew {
+    every j, other in crew {
+      if rates[i] > shares[i] and rates[j] < limits[j] {
+        raised.fell_short_in <= other.fell_short_in
+      }
+    }
+  }
 }
 
 // Raises the shares toward `planned`, each in proportion to its room below its limit.

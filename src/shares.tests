@@ -10,7 +10,9 @@ fn leaving(capacity: Rate, share: Rate) -> Member {
   Member { ..live(capacity, share), standing: :leaving }
 }
 
-fn overloaded(capacity: Rate, sustained: Rate) -> Member { Member { ..live(capacity), sustained } }
+fn overloaded(capacity: Rate, sustained: Rate, fell_short_in: Int = 0) -> Member {
+  Member { ..live(capacity), sustained, fell_short_in }
+}
 
 test divide {
   100, []                                       => []
@@ -25,6 +27,10 @@ test divide {
   100, [live(180), overloaded(180, 20)]         => [90, 10]
   100, [live(70), overloaded(180, 20)]          => [70, 30]
   100, [overloaded(100, 0), overloaded(100, 0)] => [50, 50]
+  100, [overloaded(100, 10, 7), overloaded(100, 10, 3)] => [10, 90]
+  100, [overloaded(50, 10, 7), overloaded(40, 10, 3), overloaded(50, 10, 9)] => [50, 40, 10]
+  100, [overloaded(100, 0, 3), overloaded(100, 20, 7), overloaded(100, 0, 3)] => [40, 20, 40]
+  100, [overloaded(30, 0, 7), overloaded(30, 0, 3)] => [30, 30]
   100, [live(100), leaving(100, 0)]             => [100, 0]
   100, [live(100, 50), leaving(100, 50)]        => [50, 50]
   100, [live(100, 30), leaving(100, 30), expired(100, 40)] => [70, 30, 0]
