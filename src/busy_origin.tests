@@ -1,11 +1,13 @@
 // An origin takes one test at a time.
+import json
 import tasks
 import time
 import server/scenarios { Reply, checkpoint, kill, start, wait }
 import ./scenes {
   Handle, add_generator, approved_target, log_in, new_test, new_test_on, plateau, sign_up,
-  with_server,
+  with_server, start_test,
 }
+import ./usual_run { with_setting }
 
 with scenarios
 
@@ -121,5 +123,86 @@ test "of three starts that arrive together at one origin, exactly one is taken" 
         expect replies[i].text_at("error") == "origin_busy" and phase == "waiting"
       }
     }
+  })
+}
+
+// Returns when it starts and ends.
+fn times_of(handle: Handle) -> (Moment, Moment) {
+  shown = handle.engineer.get(handle.path)
+  (json.decode<Moment>(shown.json_at("starts_at")), json.decode<Moment>(shown.json_at("ends_at")))
+}
+
+fn check_stopped_but_busy(stopped: Handle, next: Handle) {
+  expect stopped.engineer.get(stopped.path).text_at("phase") == "stopped"
+  expect refusal_of(next) == "origin_busy"
+  refusal = stopped.engineer.delete(stopped.path)
+  expect refusal.status() == 409 and refusal.text_at("error") == "still_running"
+}
+
+type Ending = stop | revocation | dismissal_and_stop
+
+test "a stopped test keeps its origin until its generators' instructions expire" {
+  ending = each(Ending.all)
+  with_server(() => {
+    (root, bos) = (log_in("root"), new_test(sign_up("bo"), plateau(100, 20, interval_seconds: 1)))
+    (anns, crew) = start_test(plateau(100, 600, interval_seconds: 60), [100])
+    starts_at = times_of(anns).0
+    wait_until(starts_at - 1s)
+    expect crew[0].post("/poll", "").int_at("shares.0.rate") == 100
+
+    stopped_at = starts_at + 2s
+    wait_until(stopped_at)
+    if ending is :dismissal_and_stop { expect anns.dismiss(0).status() == 200 }
+    if ending is :revocation {
+      expect root.post("/targets/{anns.target}/revoke", "").status() == 200
+    } else {
+      expect anns.engineer.post("{anns.path}/stop", "").status() == 200
+    }
+
+    check_stopped_but_busy(anns, bos)
+    expect crew[0].post("/poll", "").text_at("phase") == "stopped"
+    kill()
+    start([])
+    wait_until(stopped_at + 230s)
+    check_stopped_but_busy(anns, bos)
+
+    wait_until(stopped_at + 240s)
+    expect try_to_start(bos).status() == 200
+    expect anns.engineer.delete(anns.path).status() == 204
+  })
+}
+
+test "a stop frees the origin at once if the test was waiting, or its crew had never polled" {
+  is_started = each(false, true)
+  with_server(() => {
+    (anns, bos) = (new_test(sign_up("ann"), one_minute), new_test(sign_up("bo"), one_minute))
+    west = add_generator(anns, 10)
+    expect (if is_started { try_to_start(anns) } else { west.post("/poll", "") }).status() == 200
+    expect anns.engineer.post("{anns.path}/stop", "").status() == 200
+    expect try_to_start(bos).status() == 200
+    expect anns.engineer.delete(anns.path).status() == 204
+  })
+}
+
+test "an aborted test keeps its origin no longer than its planned end" {
+  plan = with_setting(plateau(10, 10, interval_seconds: 1), "lease_intervals", "30")
+  with_server(() => {
+    bos = new_test(sign_up("bo"), one_minute)
+    (anns, crew) =
+      start_test(with_setting(plan, "abort", `{"error_percent": 0, "intervals": 1}`), [10])
+    (starts_at, ends_at) = times_of(anns)
+    _ = crew[0].post("/poll", "")
+    wait_until(starts_at + 5_500ms)
+    errors = `{"browse": {"sent": 10, "errors": 10, "response_times": [[5, 10]]}}`
+    expect crew[0].post("/results", "\{\"interval\": 4, \"rate\": 10, \"actions\": {errors}}")
+        .status()
+      == 204
+
+    check_stopped_but_busy(anns, bos)
+    wait_until(ends_at - 100ms)
+    check_stopped_but_busy(anns, bos)
+    wait_until(ends_at)
+    expect try_to_start(bos).status() == 200
+    expect anns.engineer.delete(anns.path).status() == 204
   })
 }

@@ -130,6 +130,7 @@ test "a stored crew opens with nobody dismissed, and can then do without one" {
 // reported. She has just stopped her second, whose generator has instructions for 4 more minutes.
 // Eve has 50 pending targets.
 const old_faults_files = embed "old_faults/"
+const old_faults_token: Str = "s_6395ca5ef6c0b02f215e62bbce024c3e"
 const old_wests_key: Str = "2bd925f5cc34f2735152350ecc7f586d"
 const old_easts_key: Str = "f6d4f76b056eed3eb724a3ceb3c77000"
 
@@ -144,5 +145,16 @@ test "a stored shortfall counts as earlier than any other" {
     wait(1s)
     replies = [west, east].map(client => client.post("/poll", ""))
     expect replies.map(reply => reply.int_at("shares.2.rate")) == [90, 10]
+  })
+}
+
+test "a test that an older version stopped keeps its origin until its instructions expire" {
+  with_old_faults(() => {
+    ann = with_key("ann", old_faults_token)
+    next = new_test_on(ann, ann.get("/tests").text_at("items.1.target"), plateau(10, 60))
+    wait(230s)
+    expect ann.post("{next.path}/start", "").status() == 409
+    wait(10s)
+    expect ann.post("{next.path}/start", "").status() == 200
   })
 }
