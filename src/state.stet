@@ -72,11 +72,28 @@ pub fn State.is_busy(self, target: Str, but_for: Str, now: Moment) -> Bool {
   )
 }
 
-// Whether the test is running against the target's origin, through that target or another.
+// Whether the test may be loading the target's origin, through that target or another.
 pub spec fn State.is_loading(self, id: Str, target: Str, now: Moment) -> Bool {
   @tests.row(id) is some(run)
-    and run.phase(now) is :running
+    and (run.phase(now) is :running or @has_live_instructions(id, run, now))
     and @endpoint(run.target) == @endpoint(target)
+}
+
+// Whether the test is running, or was stopped and may still be sending load. Any reply can be lost,
+// so a generator counts until its instructions expire, whatever it's been told since.
+pub fn State.is_under_way(self, id: Str, run: LoadTest, now: Moment) -> Bool {
+  claim result == (run.phase(now) is :running or @has_live_instructions(id, run, now))
+
+  times = run.timetable() else return false
+  if now >= times.ends_at() { return false }
+  run.is_armed() or @generators.all().under(id).values().any(member => member.is_live(now))
+}
+
+// Whether some generator's instructions, and the plan that they're for, have yet to run out.
+spec fn State.has_live_instructions(self, id: Str, run: LoadTest, now: Moment) -> Bool {
+  run.timetable() is some(times) and now < times.ends_at() and any key: InTest {
+    key.0 == id and @generators.row(key)?.expires_at is some(expiry) and now < expiry
+  }
 }
 
 fn State.endpoint(self, target: Str) -> Endpoint? { endpoint_of((try @targets.get(target)).origin) }
@@ -133,13 +150,13 @@ pub State is saved_state.Stored {
     proved require kept_aborts
 
     kept_origins = tx.keeps_rule(
-      "a test doesn't start while another is running against its origin",
+      "a test doesn't start while another may be loading its origin",
       starts_alone(before, after, tx.now),
     )
     proved require kept_origins
 
     kept_running = tx.keeps_rule(
-      "a test isn't removed while it runs",
+      "a test isn't removed while it may be sending load",
       keeps_running_tests(before, after, tx.now),
     )
     proved require kept_running
@@ -333,8 +350,8 @@ fn starts_alone(before: State, after: State, now: Moment) -> Bool {
 }
 
 fn keeps_running_tests(before: State, after: State, now: Moment) -> Bool {
-  after.tests.all_changes(before.tests, (_, was, new) => {
-    if was is some(run) and new is none { run.phase(now) is not :running } else { true }
+  after.tests.all_changes(before.tests, (id, was, new) => {
+    if was is some(run) and new is none { not before.is_under_way(id, run, now) } else { true }
   })
 }
 

@@ -174,7 +174,7 @@ fn rule_broken_by_start(origin: Origin, elapsed: Duration, is_anns_stopped: Bool
   })
 }
 
-const busy_rule: Str = "a test doesn't start while another is running against its origin"
+const busy_rule: Str = "a test doesn't start while another may be loading its origin"
 
 test rule_broken_by_start {
   "https://staging.example", 0s, false       => busy_rule
@@ -191,8 +191,38 @@ fn rule_broken_by_removal(elapsed: Duration) -> Text? {
 }
 
 test rule_broken_by_removal {
-  69_999ms => "a test isn't removed while it runs"
+  69_999ms => "a test isn't removed while it may be sending load"
   70s      => none
+}
+
+// Ann's test was stopped at 1 s, and would have ended at 70 s.
+test "until its crew's instructions or its plan run out, a stopped test keeps its origin and its rows" {
+  (expiry, free_at) = each((20s, 20s), (90s, 70s))
+  is_dismissed = each(false, true)
+  var before = with_crew()
+  expect before.tests.update("sale", run => run.stop(Moment.epoch() + 1s))
+  before.generators.put(("sale", 1), Generator {
+    ..enrolled(1),
+    expires_at: Moment.epoch() + expiry,
+    is_dismissed,
+  })
+
+  before.tests.put("next", LoadTest {
+    ..started_test(),
+    enrollment_key_hash: "next",
+    starts_at: none,
+  })
+
+  for (elapsed, is_free) in [(free_at - 1ms, false), (free_at, true)] {
+    now = Moment.epoch() + elapsed
+    by_start = broken_rule(before, saved_state.fake_tx("ann", now), state => {
+      expect state.tests.update("next", run => run.start(now))
+    })
+
+    expect by_start == if is_free { none } else { busy_rule }
+    expect broken_rule(before, saved_state.fake_tx("ann", now), state => state.remove_test("sale"))
+      == if is_free { none } else { "a test isn't removed while it may be sending load" }
+  }
 }
 
 test "a removed test leaves no rows behind" {
