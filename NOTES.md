@@ -14,7 +14,7 @@
 6. Load is only directed at a target that an administrator has approved.
 7. No other engineer can see or change my targets and tests. They learn nothing of my test, except that an origin that's approved for them too is busy.
 8. My test's plan and target never change, and nor do its start and its stop once they're set.
-9. My test never starts while another is running against the same origin, even if both starts arrive together.
+9. My test never starts while another is running against the same origin, or another test's generator may still be following unexpired instructions to load it, even if both starts arrive together.
 10. My report covers my whole plan, however long it is.
 11. An objective is never shown as passed unless enough of its stage was trusted, and it was met both in those intervals and over the whole stage.
 12. My stages' counts add up to my report's, with each interval in exactly one stage.
@@ -31,6 +31,7 @@
 - A generator belongs to one test. A machine that serves two at once enrolls in each, and divides its own capacity. Each enrollment keeps one of the 250 places, even if its key is lost.
 - A test's first interval begins two intervals after it's started, rounded up to a whole second.
 - Only a start is refused at a busy origin. Tests that stored data already has running side by side go on, and so does a finished test that's running again because the clock was set back.
+- Any poll's instructions keep a stopped test's origin busy, even if they had no shares, as when it came just before the start.
 - A stage lasts a whole number of intervals. A ramp is a staircase, and each step has the ramp's rate at its middle.
 - Shares are in proportion to capacity. For an overloaded generator, that's the rate it sustains, which rises as it keeps up with more. It recovers fully once it keeps up with the highest rate at which it fell short.
 - An overloaded generator's capacity still counts, but it's asked for more than it managed only when the rest of the crew is full. After an outage that outlasts the lease, the first generator to poll is the whole crew, and keeps what it's given for one lease, even if it's overloaded.

@@ -48,7 +48,7 @@ curl -s 127.0.0.1:8080/tests/$id/report -H "Authorization: Bearer $ann" | jq '.p
 | Engineer | `POST /targets` | Asks for an origin to be approved |
 | Administrator | `POST /targets/:id/approve`, `…/revoke` | Revoking also stops the target's running tests |
 | Engineer | `POST /tests` | Defines a test, and shows its `enrollment_key`, once |
-| Owner | `POST /tests/:id/start`, `DELETE /tests/:id` | A test runs once, and can't be deleted while it runs |
+| Owner | `POST /tests/:id/start`, `DELETE /tests/:id` | A test runs once, and can't be deleted while it keeps its origin busy |
 | Owner or administrator | `POST /tests/:id/stop` | Ends it for good |
 | Owner or administrator | `GET /targets`, `/targets/:id`, `/tests`, `/tests/:id` | A list takes `limit`, and as `from` the last page's `next` |
 | Owner or administrator | `GET /tests/:id/generators` | Shows each as `ready`, `overloaded`, `silent` or `dismissed` |
@@ -63,11 +63,13 @@ Rates and capacities are whole actions a second, up to 10 million. A test has up
 
 ## One test at a time on an origin
 
-A start gets 409 `origin_busy` while another test, whoever owns it, is `running` against the same origin, even before its first interval. Every other refusal comes first, and the reply says nothing more of that test. Yours stays `waiting`, with its crew and keys. Nothing starts it for you, so try again once the other is `finished` or `stopped`.
+A start gets 409 `origin_busy` while another test, whoever owns it, is `running` against the same origin, even before its first interval. Every other refusal comes first, and the reply says nothing more of that test. Yours stays `waiting`, with its crew and keys. Nothing starts it for you, so try again later.
+
+A test that's stopped while it runs, including by a revocation or an abort, shows `stopped` at once, but its generators may not have heard. So it keeps its origin busy until all of their instructions have expired, or until its `ends_at` if that's sooner. That includes those that were dismissed or have been told to stop, and takes up to `lease_intervals` intervals. Until then, deleting it gets 409 `still_running`.
 
 Origins are the same if their schemes, hosts and ports are. A host's case and a final dot are ignored, and so is the way that an IPv6 address is written. Ports are compared as numbers, with 80 for http and 443 for https where there's none.
 
-There are two limits. Two different names for one system aren't recognized. And a stopped test's generator that can't reach the service may send until its instructions expire, which the next test's report won't show.
+Two different names for one system aren't recognized.
 
 ## What a generator does
 
@@ -159,16 +161,16 @@ A plan may have an `abort`, such as `{"error_percent": 50, "intervals": 3}`. An 
 - A generator's reported rate and total are never replaced or dropped while its test exists, and an interval's combined counts add up to those totals.
 - Only its test's owner dismisses a generator, and only while the test is waiting or running. That's never undone, and from then on its shares never rise and its instructions aren't renewed.
 - Only an administrator approves or revokes a target, and a test runs only against an approved one.
-- A test never starts while another is `running` against the same origin. Their loads can still overlap, since a stopped test's generators send until a poll tells them or their instructions expire.
+- A test never starts while another keeps the same origin busy: that one is `running`, or it was started, hasn't reached its planned end, and has a generator whose instructions haven't expired.
 - A new target has a plain host, as described under Routes.
-- A target keeps its origin and owner, and a generator its capacity. A test keeps its owner, target and plan, and its start and stop once they're set. It can't be deleted while it runs, and deleting it removes all of its rows.
+- A target keeps its origin and owner, and a generator its capacity. A test keeps its owner, target and plan, and its start and stop once they're set. It can't be deleted while it keeps its origin busy, and deleting it removes all of its rows.
 - No engineer changes another's target, or defines, starts, stops or deletes another's test. An administrator can only stop it.
 - Only a test's own generator aborts it, and only while it runs. That stops it at that moment, changes nothing else in it, and is never undone. Nobody but its owner or an administrator makes any other change to a test, apart from its crew, shares and results.
 - A running test is aborted by the same write that first makes its stored results meet its abort rule, and no test is aborted unless they meet it.
 
 **Proved of the functions that the routes call:**
 - *The plan.* An interval has its stage's mix, and its plateau's rate or the rate at the middle of its step of the ramp. A share's actions add up to its rate over the interval, and each is less than one away from the exact mix. That's for one generator, and a crew's roundings can add up.
-- *A start.* It's allowed exactly when the caller owns the test, it has never been started or stopped, its target is approved, and no test is running against its origin.
+- *A start.* It's allowed exactly when the caller owns the test, it has never been started or stopped, its target is approved, and no test keeps its origin busy.
 - *A poll.* While the test runs, it gives a generator that isn't dismissed its stored share of every interval that its lease covers, and otherwise gives none. It changes no other interval's shares, and renews no other generator.
 - *Shares.* After a poll, each of those intervals' stored shares add up to the planned rate, or to the crew's capacity if that's less. A generator counts until its instructions expire, even if it never hears of its share, and a dismissed one counts only for the share that it has.
 - *Relief.* No share is raised past what its generator sustains, as long as the crew can meet the plan that way. Nor is one while another generator, which could be given more, isn't overloaded or fell short less recently.

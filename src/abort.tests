@@ -42,6 +42,8 @@ test "three failing intervals in a row stop the test for good, as its owner woul
     polled = run.crew[0].post("/poll", "")
     expect polled.text_at("phase") == "stopped" and polled.int_at("shares.size") == 0
     next = new_test_on(run.handle.engineer, run.handle.target, plan_with_abort)
+    expect next.engineer.post("{next.path}/start", "").text_at("error") == "origin_busy"
+    wait(4s)  // The generator's instructions expire.
     expect next.engineer.post("{next.path}/start", "").status() == 200
 
     run.stop()

@@ -138,8 +138,11 @@ fn delete(caller: SignedIn<Text>, request: Request, id: Str) -> Response {
     person = access.writer(tx)
     run = access.visible_test(state, person, id)
     access.check_owner(person, run.owner)
-    if run.phase(tx.now) is :running {
-      fail error.conflict("stop the test first", code: "still_running")
+    if state.is_under_way(id, run, tx.now) {
+      fail error.conflict(
+        "stop the test first, and let its generators' instructions expire",
+        code: "still_running",
+      )
     }
 
     state.remove_test(id)

@@ -118,6 +118,7 @@ test "deleting a test removes all of its rows and ends its keys, and nothing els
 
     expect ann.delete(sale.path).text_at("error") == "still_running"
     _ = ann.post("{sale.path}/stop", "")
+    wait(4s)  // The generator's instructions expire.
     expect log_in("root").delete(sale.path).status() == 403
     expect ann.delete(sale.path).status() == 204
 

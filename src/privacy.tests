@@ -25,6 +25,7 @@ test "Bo can't tell that Ann is running a test elsewhere, or has run one against
       wait(16s)
       expect send_result(west, 0, rate: 100, sent: 500).status() == 204
       if origin == usual_origin { expect ann.post("{sale.path}/stop", "").status() == 200 }
+      wait(4s)  // West's instructions expire.
       started
     })
 
@@ -77,6 +78,21 @@ test "Bo can't tell which test keeps his origin busy, or whose it is" {
       _ = outsider.post("/tests/{secret.text_at("id")}/generators/0/dismiss", "")
       _ = outsider.post("/targets/{secret.text_at("target")}/revoke", "")
     }
+  })
+}
+
+test "Bo can't tell whether the test that keeps his origin busy has been stopped" {
+  set_time_limit(120s)
+  two_worlds.run(with_server, worlds => {
+    (ann, bo) = (sign_up("ann"), sign_up("bo"))
+    (own, sale) =
+      (new_test(bo, plateau(100, 60)), new_test(ann, plateau(100, 600, interval_seconds: 60)))
+    expect add_generator(sale, 100).post("/poll", "").status() == 200
+    expect ann.post("{sale.path}/start", "").status() == 200
+    _ = worlds.secretly(owner: ann, outsiders: [bo], () => ann.post("{sale.path}/stop", ""))
+    _ = bo.post("{sale.path}/generators/0/dismiss", "")
+    _ = bo.post("/targets/{sale.target}/revoke", "")
+    expect bo.post("{own.path}/start", "").text_at("error") == "origin_busy"
   })
 }
 

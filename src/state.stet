@@ -22,7 +22,7 @@ pub data TestIndexes {
   owner: store.Index<Text>,
   target: store.Index<Text>,
   key_hash: store.Index<Text>,
-  runs_until: store.Index<Moment>,
+  planned_end: store.Index<Moment>,
 }
 
 pub TestIndexes is store.Indexes<Text, LoadTest> {
@@ -30,7 +30,7 @@ pub TestIndexes is store.Indexes<Text, LoadTest> {
     @owner.add(row.owner)
     @target.add(row.target)
     @key_hash.add_unique(row.enrollment_key_hash)
-    if row.is_armed() and row.timetable() is some(times) { @runs_until.add(times.ends_at()) }
+    if row.timetable() is some(times) { @planned_end.add(times.ends_at()) }
   }
 }
 
@@ -61,15 +61,17 @@ pub const database = saved_state.Database<State>.new()
 
 pub fn State.is_approved(self, target: Str) -> Bool { @targets.get(target)?.approval == :approved }
 
-// Whether any test but that one is running against the target's origin.
+// Whether any test but that one may be loading the target's origin.
 pub fn State.is_busy(self, target: Str, but_for: Str, now: Moment) -> Bool {
   claim result == any id: Text { id != but_for and @is_loading(id, target, now) }
 
   wanted = @endpoint(target)
-  running = @tests.all_by(it => it.runs_until).after(now).keys()
-  running.any(
-    id => id != but_for and @tests.read(id, run => @endpoint(run.target) == wanted) == true
-  )
+  unended = @tests.all_by(it => it.planned_end).after(now).keys()
+  unended.any(id => {
+    id != but_for
+      and @tests.read(id, run => @endpoint(run.target) == wanted and @is_under_way(id, run, now))
+        == true
+  })
 }
 
 // Whether the test may be loading the target's origin, through that target or another.

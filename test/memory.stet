@@ -69,6 +69,10 @@ fn main() {
     sent = engineer.get_json<Report>("/tests/{id}/report").overall.total.sent
     if sent != interval_count * action_names.size { panic("results were lost") }
     _ = engineer.post("/tests/{id}/stop", :json(`{}`))
+  }
+
+  _ = tasks.sleep(4s)  // The generators' instructions expire.
+  for Running { engineer, id, .. } in runs {
     _ = engineer.request("/tests/{id}", web.Request { method: "DELETE" })
   }
 
