@@ -131,6 +131,7 @@ test "a stored crew opens with nobody dismissed, and can then do without one" {
 // Eve has 50 pending targets.
 const old_faults_files = embed "old_faults/"
 const old_faults_token: Str = "s_6395ca5ef6c0b02f215e62bbce024c3e"
+const old_eves_token: Str = "s_e0343f5f447138439ffacfcca3fbe583"
 const old_wests_key: Str = "2bd925f5cc34f2735152350ecc7f586d"
 const old_easts_key: Str = "f6d4f76b056eed3eb724a3ceb3c77000"
 
@@ -156,5 +157,14 @@ test "a test that an older version stopped keeps its origin until its instructio
     expect ann.post("{next.path}/start", "").status() == 409
     wait(10s)
     expect ann.post("{next.path}/start", "").status() == 200
+  })
+}
+
+test "an engineer keeps 50 stored targets that aren't approved, but gets no more" {
+  with_old_faults(() => {
+    eve = with_key("eve", old_eves_token)
+    expect eve.post("/targets", `{"name":"shop","origin":"https://eve.example"}`).status() == 409
+    expect eve.get("/targets?limit=200").int_at("items.size") == 50
+    expect eve.post("/logout", "").status() == 204
   })
 }
