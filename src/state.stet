@@ -12,10 +12,16 @@ import ./target { Endpoint, Target, endpoint_of, has_plain_host }
 
 pub const admin_role = 1
 
-pub data TargetIndexes { owner: store.Index<Text> }
+// Anyone may sign up, so this is all that a stranger can store.
+pub const max_targets_without_approval = 10
+
+pub data TargetIndexes { owner: store.Index<Text>, approved_for: store.Index<Text> }
 
 pub TargetIndexes is store.Indexes<Text, Target> {
-  fn add_keys(edit self, _id: Text, row: Target) { @owner.add(row.owner) }
+  fn add_keys(edit self, _id: Text, row: Target) {
+    @owner.add(row.owner)
+    if row.approval is :approved { @approved_for.add(row.owner) }
+  }
 }
 
 pub data TestIndexes {
@@ -60,6 +66,11 @@ pub State is store.Tables
 pub const database = saved_state.Database<State>.new()
 
 pub fn State.is_approved(self, target: Str) -> Bool { @targets.get(target)?.approval == :approved }
+
+pub fn State.has_too_many_unapproved(self, owner: Str) -> Bool {
+  @targets.count_by(it => it.owner, owner) > max_targets_without_approval
+    and @targets.count_by(it => it.approved_for, owner) == 0
+}
 
 // Whether any test but that one may be loading the target's origin.
 pub fn State.is_busy(self, target: Str, but_for: Str, now: Moment) -> Bool {
@@ -134,6 +145,10 @@ pub State is saved_state.Stored {
 
     kept_hosts = tx.keeps_rule("a new target has a plain host", adds_plain_hosts(before, after))
     proved require kept_hosts
+
+    kept_room =
+      tx.keeps_rule("more than 10 targets takes an approved one", limits_strangers(before, after))
+    proved require kept_room
 
     kept_tests =
       tx.keeps_rule("what has been set in a test never changes", keeps_tests(before, after))
@@ -303,6 +318,17 @@ fn keeps_targets(before: State, after: State) -> Bool {
 
 fn adds_plain_hosts(before: State, after: State) -> Bool {
   after.targets.all_new_values(before.targets, row => row.origin, it => has_plain_host(it))
+}
+
+// Only a new target is judged, since a revocation or an older version may have left more.
+fn limits_strangers(before: State, after: State) -> Bool {
+  after.targets.all_changes(before.targets, (_, was, new) => {
+    if was is none and new is some(added) {
+      not after.has_too_many_unapproved(added.owner)
+    } else {
+      true
+    }
+  })
 }
 
 // The rules on shares only look at the shares that change, so they rely on this.

@@ -4,7 +4,7 @@ import json
 import ./plan { Plan }
 import ./results { Effort, Tally }
 import ./scenes { plateau }
-import ./target { Origin }
+import ./target { Approval, Origin }
 
 // Returns the name or message of the rule that this edit breaks, if it breaks one.
 fn broken_rule(before: State, take tx: Tx, make_edit: fn(edit State)) -> Text? {
@@ -47,10 +47,28 @@ test "a new target has a plain host, but one that's already stored needn't" {
   expect broken_rule(before, as_admin(), state => state.targets.put("shop", approved)) is none
 }
 
+test "more than 10 targets takes an approved one" {
+  (count, approval) = (each(9, 10, 50), each(Approval.all))
+  var before = State {}
+  before.targets.put("bank", Target { ..shop, owner: "bo", approval: :approved })
+  before.targets.put("0", Target { ..shop, approval })
+  for i in 1..count { before.targets.put("{i}", shop) }
+
+  expect broken_rule(before, as_ann(), state => state.targets.put("new", shop))
+    == if count < 10 or approval is :approved {
+      none
+    } else {
+      "more than 10 targets takes an approved one"
+    }
+
+  revoked = Target { ..shop, approval: :revoked }
+  expect broken_rule(before, as_admin(), state => state.targets.put("0", revoked)) is none
+}
+
 test "an engineer has at most 1,000 targets" {
   count = each(1_000, 1_001)
-  broken = broken_rule(State {}, as_ann(), state => {
-    for i in 0..count { state.targets.put("{i}", shop) }
+  broken = broken_rule(with_started_test(), as_ann(), state => {
+    for i in 1..count { state.targets.put("{i}", shop) }
   })
 
   expect broken == if count == 1_000 { none } else { "You have too many targets." }

@@ -1,9 +1,9 @@
 // What people with no approved target may store.
 import tasks
-import server/scenarios { Reply, TestClient, anonymous, stored_rows, wait }
+import server/scenarios { Reply, TestClient, anonymous, as_user, wait }
+import server/scenarios_disk { disk_store_rows }
 import ./scenes {
-  add_generator, approved_target, log_in, new_test_on, plateau, register_target, sign_up,
-  with_server,
+  add_generator, approved_target, define_test, log_in, new_test_on, plateau, sign_up, with_server,
 }
 
 with scenarios
@@ -25,6 +25,31 @@ test "an engineer with 10 targets gets another only while one is approved" {
     expect root.post("{first}/revoke", "").status() == 200
     expect try_to_register(eve).status() == 409
     expect eve.get("/targets").int_at("items.size") == 11
+  })
+}
+
+// Sends each write that a stranger may, under a new idempotency key, and leaves a session open.
+fn pester(round: Int) {
+  key = "the-key-for-round-{round}"
+  visitor = anonymous().with_header("idempotency-key", "{key}-login")
+  sessions = List.filled_by(2, _ => visitor.post("/login", "name=eve&password=eve+password", :form))
+  eve = as_user("eve").with_login(sessions[0])
+  expect try_to_register(eve.with_header("idempotency-key", "{key}-target")).status() is 201 | 409
+  target = eve.get("/targets").text_at("items.0.id")
+  expect define_test(eve.with_header("idempotency-key", "{key}-test"), target, plateau(100, 60))
+      .status()
+    == 409
+  expect eve.with_header("idempotency-key", "{key}-logout").post("/logout", "").status() == 204
+  wait(1s)
+}
+
+test "however long a stranger goes on, the store stops growing" {
+  with_server(() => {
+    _ = sign_up("eve")
+    for round in 0..25 { pester(round) }
+    rows = disk_store_rows().size
+    for round in 25..50 { pester(round) }
+    expect disk_store_rows().size == rows
   })
 }
 
