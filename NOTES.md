@@ -24,10 +24,11 @@
 16. Nobody else can dismiss my generators.
 17. Dismissing a generator never takes a result out of my report.
 18. A generator's share is never raised past what it sustains while another, which could be given more, fell short less recently.
+19. People with no approved target can't use up the room that my tests need.
 
 ## Other rules
 
-- Anyone who can reach the service may sign up as an engineer. They can't direct any load until an administrator approves a target of theirs.
+- Anyone who can reach the service may sign up as an engineer, while there's room. They can't direct any load until an administrator approves a target of theirs.
 - A generator belongs to one test. A machine that serves two at once enrolls in each, and divides its own capacity. Each enrollment keeps one of the 250 places, even if its key is lost.
 - A test's first interval begins two intervals after it's started, rounded up to a whole second.
 - Only a start is refused at a busy origin. Tests that stored data already has running side by side go on, and so does a finished test that's running again because the clock was set back.
@@ -53,5 +54,5 @@
 - If late results meet a finished test's abort rule, setting the clock back doesn't abort it. That takes a result that makes another interval fail, as one of enough in a row.
 - Only a new target has to have a plain host. One that's already stored with a host such as `*.example` works like any other.
 - An approval covers one origin, for the engineer who registered it. Approving it again after a revocation doesn't restart any test.
-- An engineer has at most 1,000 targets and 200 tests. Targets and accounts can't be deleted.
+- An engineer has at most 1,000 targets and 200 tests. Targets and accounts can't be deleted. The limits on targets apply to administrators too, and `ADMIN_NAME` adds one even past 10,000 accounts.
 - A test keeps up to about 100 MB of disk until its owner deletes it. A full disk halts everyone's tests.

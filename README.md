@@ -59,6 +59,8 @@ curl -s 127.0.0.1:8080/tests/$id/report -H "Authorization: Bearer $ann" | jq '.p
 
 An origin is like `https://host` or `http://host:8080`. A new target's host has only ASCII letters, digits, hyphens, underscores and dots, or is an IPv6 address in brackets.
 
+Anyone may sign up, so two limits keep room for tests. An engineer with 10 or more targets, none of them currently approved, gets 409 `too_many_unapproved` for another. Once there are 10,000 accounts, including administrators', a sign-up gets 507.
+
 Rates and capacities are whole actions a second, up to 10 million. A test has up to 250 generators. Its plan has up to 20 actions, each with an optional `body`, and up to 100 stages and 3,600 intervals. All of it, including any objectives, has to fit in 64 KiB. A plan may set `interval_seconds` (1 to 60, default 5), `lease_intervals`, which is how long a poll's instructions last (3 to 30, default 4), and `tolerance_percent` (0 to 20, default 0).
 
 ## One test at a time on an origin
@@ -163,6 +165,7 @@ A plan may have an `abort`, such as `{"error_percent": 50, "intervals": 3}`. An 
 - Only an administrator approves or revokes a target, and a test runs only against an approved one.
 - A test never starts while another keeps the same origin busy: that one is `running`, or it was started, hasn't reached its planned end, and has a generator whose instructions haven't expired.
 - A new target has a plain host, as described under Routes.
+- An engineer with 10 or more targets gets another only while one of them is approved.
 - A target keeps its origin and owner, and a generator its capacity. A test keeps its owner, target and plan, and its start and stop once they're set. It can't be deleted while it keeps its origin busy, and deleting it removes all of its rows.
 - No engineer changes another's target, or defines, starts, stops or deletes another's test. An administrator can only stop it.
 - Only a test's own generator aborts it, and only while it runs. That stops it at that moment, changes nothing else in it, and is never undone. Nobody but its owner or an administrator makes any other change to a test, apart from its crew, shares and results.
@@ -186,12 +189,13 @@ A plan may have an `abort`, such as `{"error_percent": 50, "intervals": 3}`. An 
 
 **Where the proofs stop.** They take the store library at its word, and say nothing of a request that panics, which saves nothing. The proofs about approved targets and combined counts start from an empty store, so they trust rows that an older version saved. The code and the claims share the functions that give an interval's times, a test's phase and a stage's length, mix and objectives, and those that say which generator a caller is, whether two origins are the same and whether a host is plain.
 
-**Only checked at run time:** the limits of 1,000 targets, 200 tests and 250 generators, that a plan is sound, and that a result's own counts add up.
+**Only checked at run time:** the limits of 10,000 accounts, 1,000 targets, 200 tests and 250 generators, that a plan is sound, and that a result's own counts add up.
 
 **Only tested:**
 - The functions that the code and the claims share.
 - That shares are in proportion to capacity, and that a test's target is its owner's own.
 - That a test gets back to trusted intervals after a short dip.
+- That all that strangers may store leaves room for tests in 512 MiB.
 - Reading a result's JSON into the counts that were sent and asked for, and rounding its times to two digits.
 - The last step from the proved counts to the figures that a report shows: `sent`, `errors`, each named percentile, and an objective's metric and `measured`.
 - Which marks an untrusted interval gets, and the rates and generators shown for any interval.
@@ -203,5 +207,9 @@ A plan may have an `abort`, such as `{"error_percent": 50, "intervals": 3}`. An 
 - Keeping paths on the approved origin, surviving crashes and races, and storing more results than fit in memory.
 
 src/crew.tests checks the spec's promises from the outside, over generated histories with silent and slow generators, lost replies, late enrollment, results out of order, dismissals, crashes and stops.
+
+The scripts in slow/ take minutes, so `stet test --scripts` leaves them out. After `stet build`, run one like this:
+
+    PROGRAM=$PWD/tmp/main DATA=$(mktemp -d) PORT=8099 URL=http://127.0.0.1:8099 stet run slow/strangers.stet
 
 The service has to take generators at their word, and can't stop one that ignores its instructions.

@@ -4,6 +4,9 @@ import server/members
 import server/verbs { Verbs }
 import ./state { database }
 
+// Anyone may sign up, and accounts are kept in memory.
+pub const max_accounts = 10_000
+
 pub fn add_routes(edit router: http.Router<Text>) {
   router.write("POST /logout", log_out)
 

@@ -35,7 +35,8 @@ fn main() {
 
   // Check the settings first, since opening the data may upgrade it, and that can't be undone.
   http_config.validate(host)
-  with saved_state.Store = saved_state_disk.open(database) {
+  options = saved_state.Options { members: members.Options { max_members: accounts.max_accounts } }
+  with saved_state.Store = saved_state_disk.open(database, options) {
     members.add_admin_from_env("ADMIN_NAME", "ADMIN_PASSWORD", database, admin_role)
     cores.each(config.core_count(port), _ => {
       http.serve(

@@ -34,6 +34,13 @@ fn register(caller: SignedIn<Text>, request: Request, new: NewTarget) -> Respons
     id = tx.new_id()
     target = Target { owner: tx.user_id, name: new.name, origin: new.origin }
     state.targets.insert(id, target)
+    if state.has_too_many_unapproved(target.owner) {
+      fail error.conflict(
+        "an administrator has to approve one of your targets first",
+        code: "too_many_unapproved",
+      )
+    }
+
     Created(view(id, target, tx.members)).respond()
   })
 }
