@@ -1,0 +1,75 @@
+// A deleted test is gone at once, and its rows follow.
+import server/scenarios { TestClient, becomes_true, set_disk_fault, wait }
+import server/scenarios_disk { disk_store_rows }
+import ./scenes { Handle, add_generator, new_test, plateau, send_result, sign_up, with_server }
+import ./usual_run { with_setting }
+
+with scenarios
+
+// Runs a test to its end, with shares and a result for each interval.
+fn finished_test(engineer: TestClient, intervals: Int) -> (Handle, TestClient) {
+  plan = with_setting(plateau(10, intervals, interval_seconds: 1), "lease_intervals", "30")
+  sale = new_test(engineer, plan)
+  west = add_generator(sale, 10)
+  expect engineer.post("{sale.path}/start", "").status() == 200
+  while west.post("/poll", "").text_at("phase") == "running" { wait(20s) }
+  for interval in 0..intervals {
+    expect send_result(west, interval, rate: 10, sent: 10).status() == 204
+  }
+
+  (sale, west)
+}
+
+fn report_of(sale: Handle) -> Text { sale.engineer.get("{sale.path}/report").body }
+
+// How many rows the store has, outside the library's own tables and the targets.
+fn rows_of_tests() -> Int {
+  disk_store_rows().count(row => not row.table.starts_with("kit_") and row.table != "targets")
+}
+
+fn check_gone(sale: Handle, west: TestClient) {
+  for part in ["", "/report", "/generators"] {
+    expect sale.engineer.get("{sale.path}{part}").status() == 404
+  }
+
+  expect send_result(west, 0, rate: 0, sent: 0).status() == 401
+  expect sale.enroller.post("/generators", `{"name":"east","capacity":1}`).status() == 401
+}
+
+test "a test of any length is gone at once, and then so are its rows, but no other's" {
+  intervals = each(1, 50, 51, 160)
+  with_server(() => {
+    ann = sign_up("ann")
+    (earlier, _) = finished_test(ann, 3)
+    (sale, west) = finished_test(ann, intervals)
+    (later, _) = finished_test(ann, 3)
+    (reports, rows) = ([earlier, later].map(report_of), rows_of_tests())
+
+    expect ann.delete(sale.path).status() == 204
+    check_gone(sale, west)
+    expect ann.delete(sale.path).status() == 404
+    expect becomes_true(10s, () => rows_of_tests() == rows - 2 - 2 * intervals)
+    expect [earlier, later].map(report_of) == reports
+  })
+}
+
+test "whatever fails during a deletion, the test is whole or gone, and none of its rows stay" {
+  set_time_limit(120s)
+  with_server(() => {
+    (sale, west) = finished_test(sign_up("ann"), 51)
+    whole = report_of(sale)
+    reply = simulate(() => {
+      deleted = sale.engineer.delete(sale.path)
+      wait(1s)
+      deleted
+    })
+
+    if reply.end is not :status(204) and sale.engineer.get(sale.path).status() == 200 {
+      expect report_of(sale) == whole
+      expect sale.engineer.delete(sale.path).status() == 204
+    }
+
+    check_gone(sale, west)
+    expect becomes_true(2m, () => rows_of_tests() == 0)
+  })
+}
