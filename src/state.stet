@@ -15,6 +15,9 @@ pub const admin_role = 1
 // Anyone may sign up, so this is all that a stranger can store.
 pub const max_targets_without_approval = 10
 
+// A row of results can take 80 KB in memory, and every other writer waits while it's removed.
+pub const max_intervals_removed = 50
+
 pub data TargetIndexes { owner: store.Index<Text>, approved_for: store.Index<Text> }
 
 pub TargetIndexes is store.Indexes<Text, Target> {
@@ -223,6 +226,8 @@ pub State is saved_state.Stored {
     )
     proved require kept_live_shares
 
+    tx.guard_rule("a change removes only a few intervals' rows", removes_few_rows(before, after))
+
     is_approved = runs_are_approved(before, after)
     tx.guard_rule("a test runs only against an approved target", is_approved)
     is_counted_once = counts_once(before, after)
@@ -390,6 +395,11 @@ fn leaves_no_rows(before: State, after: State) -> Bool {
         and after.shares.count_under(id) == 0
         and after.results.count_under(id) == 0)
   })
+}
+
+fn removes_few_rows(before: State, after: State) -> Bool {
+  before.shares.size() - after.shares.size() <= max_intervals_removed
+    and before.results.size() - after.results.size() <= max_intervals_removed
 }
 
 // This can be broken by starting a test, or by revoking its target.

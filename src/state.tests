@@ -257,6 +257,25 @@ test "a removed test leaves no rows behind" {
   expect broken == "a removed test leaves no rows behind"
 }
 
+test "a change removes only a few intervals' rows" {
+  (count, is_results) = (each(50, 51), each(false, true))
+  var before = State {}
+  for i in 0..count {
+    if is_results {
+      before.results.put(("sale", i), results_from([0]))
+    } else {
+      before.shares.put(("sale", i), [1])
+    }
+  }
+
+  broken = broken_rule(before, as_ann(), state => {
+    _ = state.shares.remove_range(:all)
+    _ = state.results.remove_range(:all)
+  })
+
+  expect broken == if count == 50 { none } else { "a change removes only a few intervals' rows" }
+}
+
 test "a test runs only against an approved target" {
   rule = "a test runs only against an approved target"
   expect broken_rule(State {}, as_ann(), state => state.tests.put("sale", started_test())) == rule
