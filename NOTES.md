@@ -25,6 +25,7 @@
 17. Dismissing a generator never takes a result out of my report.
 18. A generator's share is never raised past what it sustains while another, which could be given more, fell short less recently.
 19. People with no approved target can't use up the room that my tests need.
+20. Nobody ever sees part of a deleted test, even after a crash.
 
 ## Other rules
 

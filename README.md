@@ -9,7 +9,7 @@ An HTTP service that divides a planned load test among generator machines, moves
 
 That adds the first administrator, listens on 127.0.0.1:8080 and keeps its data in data/. To change those, set `HOST`, `PORT` and `DATA`. `HOSTS` lists the names that it answers to.
 
-Shares and results stay on disk until their test is deleted, and the store reserves up to 350 MB more there. Give the service at least 512 MiB of memory, since deleting the largest test takes over 300 MB for a moment.
+Shares and results stay on disk until their test is deleted, and the store reserves up to 350 MB more there. A deleted test is gone at once, and its disk comes back shortly afterwards, even if the service restarts. Give the service at least 512 MiB of memory.
 
 This plays every part in a short test, with curl and jq:
 
@@ -166,7 +166,7 @@ A plan may have an `abort`, such as `{"error_percent": 50, "intervals": 3}`. An 
 - A test never starts while another keeps the same origin busy: that one is `running`, or it was started, hasn't reached its planned end, and has a generator whose instructions haven't expired.
 - A new target has a plain host, as described under Routes.
 - An engineer with 10 or more targets gets another only while one of them is approved.
-- A target keeps its origin and owner, and a generator its capacity. A test keeps its owner, target and plan, and its start and stop once they're set. It can't be deleted while it keeps its origin busy, and deleting it removes all of its rows.
+- A target keeps its origin and owner, and a generator its capacity. A test keeps its owner, target and plan, and its start and stop once they're set. It can't be deleted while it keeps its origin busy, and deleting it removes its generators and leaves its shares and results due to be removed until none are left.
 - No engineer changes another's target, or defines, starts, stops or deletes another's test. An administrator can only stop it.
 - Only a test's own generator aborts it, and only while it runs. That stops it at that moment, changes nothing else in it, and is never undone. Nobody but its owner or an administrator makes any other change to a test, apart from its crew, shares and results.
 - A running test is aborted by the same write that first makes its stored results meet its abort rule, and no test is aborted unless they meet it.
@@ -189,12 +189,13 @@ A plan may have an `abort`, such as `{"error_percent": 50, "intervals": 3}`. An 
 
 **Where the proofs stop.** They take the store library at its word, and say nothing of a request that panics, which saves nothing. The proofs about approved targets and combined counts start from an empty store, so they trust rows that an older version saved. The code and the claims share the functions that give an interval's times, a test's phase and a stage's length, mix and objectives, and those that say which generator a caller is, whether two origins are the same and whether a host is plain.
 
-**Only checked at run time:** the limits of 10,000 accounts, 1,000 targets, 200 tests and 250 generators, that a plan is sound, and that a result's own counts add up.
+**Only checked at run time:** the limits of 10,000 accounts, 1,000 targets, 200 tests and 250 generators, that one write removes at most 50 intervals' rows, that a plan is sound, and that a result's own counts add up.
 
 **Only tested:**
 - The functions that the code and the claims share.
 - That shares are in proportion to capacity, and that a test's target is its owner's own.
 - That a test gets back to trusted intervals after a short dip.
+- That nothing of a deleted test is shown, and that its rows are then removed and its disk comes back.
 - That all that strangers may store leaves room for tests in 512 MiB.
 - Reading a result's JSON into the counts that were sent and asked for, and rounding its times to two digits.
 - The last step from the proved counts to the figures that a report shows: `sent`, `errors`, each named percentile, and an objective's metric and `measured`.

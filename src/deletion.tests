@@ -1,6 +1,5 @@
 // A deleted test is gone at once, and its rows follow.
-import server/scenarios { TestClient, becomes_true, set_disk_fault, wait }
-import server/scenarios_disk { disk_store_rows }
+import server/scenarios { TestClient, count_files_containing, set_disk_fault, wait }
 import ./scenes { Handle, add_generator, new_test, plateau, send_result, sign_up, with_server }
 import ./usual_run { with_setting }
 
@@ -22,9 +21,10 @@ fn finished_test(engineer: TestClient, intervals: Int) -> (Handle, TestClient) {
 
 fn report_of(sale: Handle) -> Text { sale.engineer.get("{sale.path}/report").body }
 
-// How many rows the store has, outside the library's own tables and the targets.
-fn rows_of_tests() -> Int {
-  disk_store_rows().count(row => not row.table.starts_with("kit_") and row.table != "targets")
+// Whether the store's files have any of its rows, after the day in which removed ones are erased.
+fn has_lasting_rows(sale: Handle) -> Bool {
+  wait(25h)
+  count_files_containing(sale.path.trim_prefix("/tests/")) > 0
 }
 
 fn check_gone(sale: Handle, west: TestClient) {
@@ -43,12 +43,12 @@ test "a test of any length is gone at once, and then so are its rows, but no oth
     (earlier, _) = finished_test(ann, 3)
     (sale, west) = finished_test(ann, intervals)
     (later, _) = finished_test(ann, 3)
-    (reports, rows) = ([earlier, later].map(report_of), rows_of_tests())
+    reports = [earlier, later].map(report_of)
 
     expect ann.delete(sale.path).status() == 204
     check_gone(sale, west)
     expect ann.delete(sale.path).status() == 404
-    expect becomes_true(10s, () => rows_of_tests() == rows - 2 - 2 * intervals)
+    expect not has_lasting_rows(sale) and has_lasting_rows(later)
     expect [earlier, later].map(report_of) == reports
   })
 }
@@ -70,6 +70,6 @@ test "whatever fails during a deletion, the test is whole or gone, and none of i
     }
 
     check_gone(sale, west)
-    expect becomes_true(2m, () => rows_of_tests() == 0)
+    expect not has_lasting_rows(sale)
   })
 }

@@ -4,7 +4,9 @@ import error
 import json { Json }
 import server/auth
 import server/http { Request, Response, SignedIn }
+import server/jobs
 import server/rules
+import server/saved_state { Tx }
 import server/verbs { Verbs }
 import ./access { Person }
 import ./load_test { LoadTest, Phase }
@@ -20,6 +22,9 @@ pub fn add_routes(edit router: http.Router<Text>) {
   router.write("POST /tests/:id/start", start)
   router.write("POST /tests/:id/stop", stop)
   router.write("DELETE /tests/:id", delete)
+  router.background(
+    () => jobs.when_due(database, state => state.leftovers.times(it => it.due), clear_up)
+  )
 }
 
 data TestView is Json {
@@ -145,7 +150,13 @@ fn delete(caller: SignedIn<Text>, request: Request, id: Str) -> Response {
       )
     }
 
+    tx.allow_when_full()
     state.remove_test(id)
     http.empty(204)
   })
+}
+
+fn clear_up(edit state: State, edit tx: Tx, id: Str) {
+  tx.allow_when_full()
+  state.remove_leftovers(id)
 }

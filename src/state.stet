@@ -52,6 +52,16 @@ pub GeneratorIndexes is store.Indexes<InTest, Generator> {
   fn add_keys(edit self, _key: InTest, row: Generator) { @key_hash.add_unique(row.key_hash) }
 }
 
+// Stands for a deleted test's shares and results until they've all been removed. It's due at once,
+// whatever the clock says.
+pub data Leftover { due_at: Moment = Moment.epoch() }
+
+pub data LeftoverIndexes { due: store.Due }
+
+pub LeftoverIndexes is store.Indexes<Text, Leftover> {
+  fn add_keys(edit self, _id: Text, row: Leftover) { @due.add(row.due_at) }
+}
+
 pub type State {
   pub targets: store.Table<Text, Target, store.InMemory, TargetIndexes> = store.Table(),
   pub tests: store.Table<Text, LoadTest, store.InMemory, TestIndexes> = store.Table(),
@@ -62,6 +72,9 @@ pub type State {
   // numbers.
   pub shares: store.Table<InTest, List<Rate>, store.OnDisk> = store.Table(),
   pub results: store.Table<InTest, Results, store.OnDisk> = store.Table(),
+
+  // By the deleted test's id.
+  pub leftovers: store.Table<Text, Leftover, store.InMemory, LeftoverIndexes> = store.Table(),
 }
 
 pub State is store.Tables
@@ -114,11 +127,23 @@ spec fn State.has_live_instructions(self, id: Str, run: LoadTest, now: Moment) -
 
 fn State.endpoint(self, target: Str) -> Endpoint? { endpoint_of((try @targets.get(target)).origin) }
 
+// Its shares and results are only ever reached through the test, so nobody sees them after this.
 pub fn State.remove_test(edit self, id: Str) {
   @tests.remove(id)
   _ = @generators.remove_range(:under(id))
-  _ = @shares.remove_range(:under(id))
-  _ = @results.remove_range(:under(id))
+  @leftovers.put(id, Leftover {})
+}
+
+// Removes some of a deleted test's shares and results, and stays due until none are left.
+pub fn State.remove_leftovers(edit self, id: Str) {
+  if @tests.has(id) { panic("a test's id is never used again") }
+  _ = @shares.remove_range(:under(id), max_intervals_removed)
+  _ = @results.remove_range(:under(id), max_intervals_removed)
+  if @shares.count_under(id) == 0 and @results.count_under(id) == 0 {
+    @leftovers.remove(id)
+  } else {
+    _ = @leftovers.update(id, row => row.due_at += 1ms)
+  }
 }
 
 pub State is saved_state.Stored {
@@ -134,7 +159,7 @@ pub State is saved_state.Stored {
 
   fn rules(before: State, after: State, edit tx: Tx) {
     // A new table won't compile until it's listed here.
-    State { targets: _, tests: _, generators: _, shares: _, results: _ } = after
+    State { targets: _, tests: _, generators: _, shares: _, results: _, leftovers: _ } = after
 
     kept_approvals = tx.keeps_rule(
       "only an administrator approves or revokes a target",
@@ -181,7 +206,10 @@ pub State is saved_state.Stored {
     )
     proved require kept_running
 
-    kept_tidy = tx.keeps_rule("a removed test leaves no rows behind", leaves_no_rows(before, after))
+    kept_tidy = tx.keeps_rule(
+      "a removed test leaves only rows that are due to be removed",
+      leaves_no_rows(before, after),
+    )
     proved require kept_tidy
 
     kept_generators = tx.keeps_rule(
@@ -390,11 +418,14 @@ fn keeps_running_tests(before: State, after: State, now: Moment) -> Bool {
 
 fn leaves_no_rows(before: State, after: State) -> Bool {
   after.tests.all_changes(before.tests, (id, _, new) => {
-    new is not none
-      or (after.generators.count_under(id) == 0
-        and after.shares.count_under(id) == 0
-        and after.results.count_under(id) == 0)
-  })
+    new is not none or (after.generators.count_under(id) == 0 and accounts_for_rows(after, id))
+  }) and after.leftovers.all_changes(before.leftovers, (id, _, _) => accounts_for_rows(after, id))
+}
+
+// Whether any shares and results under that id are due to be removed.
+fn accounts_for_rows(state: State, id: Text) -> Bool {
+  state.leftovers.has(id)
+    or (state.shares.count_under(id) == 0 and state.results.count_under(id) == 0)
 }
 
 fn removes_few_rows(before: State, after: State) -> Bool {

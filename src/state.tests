@@ -243,10 +243,12 @@ test "until its crew's instructions or its plan run out, a stopped test keeps it
   }
 }
 
-test "a removed test leaves no rows behind" {
+test "a removed test leaves only rows that are due to be removed" {
+  rule = "a removed test leaves only rows that are due to be removed"
   tx = saved_state.fake_tx("ann", Moment.epoch() + 70s)
   broken = broken_rule(with_crew(), tx, state => {
     state.remove_test("sale")
+    state.remove_leftovers("sale")
     match each(0..3) {
       0 => state.generators.put(("sale", 1), enrolled(1))
       1 => state.shares.put(("sale", 0), [40, 40])
@@ -254,7 +256,12 @@ test "a removed test leaves no rows behind" {
     }
   })
 
-  expect broken == "a removed test leaves no rows behind"
+  expect broken == rule
+
+  var removed = with_crew()
+  removed.remove_test("sale")
+  expect broken_rule(removed, as_ann(), state => state.leftovers.remove("sale")) == rule
+  expect broken_rule(removed, as_ann(), state => state.remove_leftovers("sale")) is none
 }
 
 test "a change removes only a few intervals' rows" {

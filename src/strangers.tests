@@ -1,9 +1,9 @@
 // What people with no approved target may store.
 import tasks
-import server/scenarios { Reply, TestClient, anonymous, as_user, wait }
-import server/scenarios_disk { disk_store_rows }
+import server/scenarios { Reply, TestClient, anonymous, wait }
 import ./scenes {
-  add_generator, approved_target, define_test, log_in, new_test_on, plateau, sign_up, with_server,
+  add_generator, approved_target, define_test, log_in, new_test_on, plateau, register_target,
+  sign_up, with_server,
 }
 
 with scenarios
@@ -28,28 +28,22 @@ test "an engineer with 10 targets gets another only while one is approved" {
   })
 }
 
-// Sends each write that a stranger may, under a new idempotency key, and leaves a session open.
-fn pester(round: Int) {
-  key = "the-key-for-round-{round}"
-  visitor = anonymous().with_header("idempotency-key", "{key}-login")
-  sessions = List.filled_by(2, _ => visitor.post("/login", "name=eve&password=eve+password", :form))
-  eve = as_user("eve").with_login(sessions[0])
-  expect try_to_register(eve.with_header("idempotency-key", "{key}-target")).status() is 201 | 409
-  target = eve.get("/targets").text_at("items.0.id")
-  expect define_test(eve.with_header("idempotency-key", "{key}-test"), target, plateau(100, 60))
-      .status()
-    == 409
-  expect eve.with_header("idempotency-key", "{key}-logout").post("/logout", "").status() == 204
-  wait(1s)
-}
-
-test "however long a stranger goes on, the store stops growing" {
+test "a stranger can't pile up sessions or idempotency keys" {
   with_server(() => {
-    _ = sign_up("eve")
-    for round in 0..25 { pester(round) }
-    rows = disk_store_rows().size
-    for round in 25..50 { pester(round) }
-    expect disk_store_rows().size == rows
+    first = sign_up("eve")
+    sessions = List.filled_by(20, _ => {
+      wait(1s)
+      log_in("eve").with_header("idempotency-key", "the-same-key-every-time")
+    })
+
+    expect first.get("/targets").status() == 401
+
+    // If either of these stored its key, the last request would get `key_reused`.
+    target = register_target(log_in("eve"))
+    expect sessions[18].post("/logout", "").status() == 204
+    expect define_test(sessions[19], target, plateau(100, 60)).text_at("error")
+      == "target_not_approved"
+    expect try_to_register(sessions[19]).status() == 201
   })
 }
 

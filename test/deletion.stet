@@ -10,8 +10,9 @@ import web
 import server/rules
 import server/saved_state
 import server/saved_state_disk
-import /src/histogram { Histogram, Milliseconds, is_round }
-import /src/plan { Rate, max_intervals }
+import /src/division
+import /src/histogram { Milliseconds, is_round }
+import /src/plan { max_intervals }
 import /src/results { Results, Tally }
 import /src/state { database }
 import ./built { Defined, Enrolled, Target, client, log_in_as_root, start }
@@ -54,35 +55,39 @@ fn tallies(edit rng: random.Rng, times: [Milliseconds]) -> List<Tally> {
   found
 }
 
-// Running the test would take an hour, so this stores the rows that it would have left, with the
-// server down. The store takes shares only for intervals to come, so it's stopped and not finished.
+// Stores a row of shares, unless the interval has begun, and a result from every generator.
+fn store_interval(id: Str, interval: Size, first: [Tally], others: [Tally]) {
+  database.change(rules.no_caller(), (state, tx) => {
+    run = state.tests.get(id) else panic("the test has been defined")
+    if run.plan.abort is not none { panic("these results are never judged") }
+    if run.is_armed() and run.timetable() is some(times) and tx.now < times.start_of(interval) {
+      division.divide_again(edit state, id, run.plan, [interval], tx.now)
+    }
+
+    var combined = Results(action_names.size)
+    for number in 0..crew_size {
+      invariant combined.adds_up()
+
+      _ = combined.add(number, share, if number == 0 { first } else { others })
+    }
+
+    state.results.insert((id, interval), combined)
+  })
+}
+
+// Running the test would take an hour, so this stores its rows with the server down. The first
+// generator has every time that a histogram can tell apart.
 fn store_whole_run(id: Str) {
-  var every_time = List<Milliseconds>()
+  var every_time = List<Milliseconds>(), rng = random.new(1)
   for ms in 0..=3_600_000 {
     if is_round(ms) { every_time.push(ms) }
   }
 
-  opened = saved_state_disk.open(database)
-  operator = opened.operator()
-  with saved_state.Store = take opened {
+  usual = tallies(edit rng, [])
+  with saved_state.Store = saved_state_disk.open(database) {
     database.upkeep().run(() => {
-      database.change(rules.no_caller(), (state, tx) => {
-        var run = state.tests.get(id) else panic("the test has been defined")
-        tx.act_for(operator, run.owner)
-        run.start(tx.now + 1h)
-        state.tests.put(id, run)
-      })
-
-      var rng = random.new(1)
-      usual = tallies(edit rng, [])
       for interval in 0..max_intervals {
-        var combined = Results(action_names.size)
-        _ = combined.add(0, share, tallies(edit rng, every_time))
-        for number in 1..crew_size { _ = combined.add(number, share, usual) }
-        database.change(rules.no_caller(), (state, _) => {
-          state.shares.put((id, interval), List.filled(crew_size, Rate(share)))
-          state.results.put((id, interval), copy combined)
-        })
+        store_interval(id, interval, tallies(edit rng, every_time), usual)
       }
     })
   }
@@ -102,6 +107,7 @@ fn main() {
     client(enrollment_key).post_json<Enrolled>("/generators", `{"name":"west","capacity":40000}`)
   })
 
+  _ = root.post("/tests/{id}/start", :json(`{}`))
   _ = exec.stop(server, :term, 10s)
   store_whole_run(id)
   server = start(memory: "512M")
