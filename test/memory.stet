@@ -31,7 +31,9 @@ fn start_tests(name: Str, count: Size) -> List<Running> {
     .put("actions", action_names.map(action => Action { name: action, path: "/" }))
     .put("stages", [Stage { kind: "plateau", rate: 20, seconds: 3_600, mix }])
     .put("interval_seconds", 1)
-  tasks.map_index(count, i => {
+
+  // An engineer with no approved target can't have more than 10 waiting.
+  tasks.map_index(count, max_tasks: 10, i => {
     wanted = json.object().put("name", "shop").put("origin", "https://{name}-{i}.example").finish()
     target = engineer.post_json<Target>("/targets", wanted)
     _ = root.post("/targets/{target.id}/approve", :json(`{}`))
