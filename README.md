@@ -213,4 +213,6 @@ The scripts in slow/ take minutes, so `stet test --scripts` leaves them out. Aft
 
     PROGRAM=$PWD/tmp/main DATA=$(mktemp -d) PORT=8099 URL=http://127.0.0.1:8099 stet run slow/strangers.stet
 
+slow/outcome.sh takes the same settings, without `stet run`.
+
 The service has to take generators at their word, and can't stop one that ignores its instructions.
