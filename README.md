@@ -137,17 +137,33 @@ The report's own `outcome` is also the first that applies:
 4. `inconclusive`: the test's phase is `stopped`, or an objective is inconclusive.
 5. `passed`.
 
-**Late results still count, and can change an outcome,** even one that has passed or failed. The last interval's results always come after the test has finished. So a script should wait for the end, and then give missing results some time. This goes on from the example above, and succeeds only if the test passed:
+**Late results still count, and can change an outcome,** even one that has passed or failed. The last interval's results always come after the test has finished. So a script should wait for the end, and then give missing results some time. This goes on from the example above, and waits out an outage of up to a minute at any step. It exits with 0 if the test passed, 1 if it ended without passing, and 2 if it couldn't find out, as when the service stays down, or the test doesn't exist or hasn't been started:
 
 ```sh
-report() { curl -sf 127.0.0.1:8080/tests/$id/report -H "Authorization: Bearer $ann" | jq -r "$1"; }
-while [ "$(report .phase)" = running ]; do sleep 5; done
+get() {
+  give_up=$(($(date +%s) + 75))
+  while true; do
+    reply=$(curl -s -m 10 -w '%{http_code}' "127.0.0.1:8080$1" -H "Authorization: Bearer $ann") || reply=
+    case $reply in
+      *200) reply=${reply%200}; return 0 ;;
+      *401 | *404) exit 2 ;;
+    esac
+    [ "$(date +%s)" -lt "$give_up" ] || exit 2
+    sleep 2
+  done
+}
+says() { answer=$(printf %s "$reply" | jq "$1") || exit 2; [ "$answer" = true ]; }
+
+while get "/tests/$id" && says '.phase == "running"'; do sleep 5; done
+if says '.phase == "waiting"'; then exit 2; fi
+if says '.starts_at == null'; then exit 1; fi    # It was stopped before it began, and has no report.
 for try in $(seq 30); do
-  [ "$(report 'any(.periods[].marks[]; . == "missing_result")')" = false ] && break
+  get "/tests/$id/report"
+  says 'any(.periods[].marks[]; . == "missing_result")' || break
   sleep 2
 done
-report '.stages[] | {stage, objectives}'
-[ "$(report .outcome)" = passed ]
+printf %s "$reply" | jq '.stages[] | {stage, objectives}'
+says '.outcome == "passed"'
 ```
 
 ## Aborting
@@ -195,6 +211,7 @@ A plan may have an `abort`, such as `{"error_percent": 50, "intervals": 3}`. An 
 - The functions that the code and the claims share.
 - That shares are in proportion to capacity, and that a test's target is its owner's own.
 - That a test gets back to trusted intervals after a short dip.
+- The script under Objectives.
 - That nothing of a deleted test is shown, and that its rows are then removed and its disk comes back.
 - That all that strangers may store leaves room for tests in 512 MiB.
 - Reading a result's JSON into the counts that were sent and asked for, and rounding its times to two digits.
