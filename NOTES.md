@@ -2,7 +2,8 @@
 
 ## Open questions
 
-- Is one lease quick enough for a dismissal? A dismissed generator may never hear of it, so rules 1 and 3 keep the shares that it already had from the others until its instructions expire. If it quits, those intervals fall short: at most `lease_intervals` of them, after the one in which it's dismissed. To do better, generators would have to confirm that they've stopped.
+- Should an administrator be able to remove accounts and targets? Strangers can still take all 10,000 accounts, and then no new engineer can sign up. Data that they filled before there were limits stays full.
+- Should a revocation also close an engineer's existing tests? Rule 19 is kept by limiting new accounts and targets. Someone who once had an approval keeps their tests, and can still enroll generators in those that are waiting and post results for those that were started, within the usual limits.
 
 ## What must always hold
 
@@ -42,13 +43,14 @@
 - A generator is silent only if it stops polling. One that polls but doesn't report keeps its share unless it's dismissed, and its intervals stay marked until the results come.
 - An expired generator's shares move at the next poll by another, and only for intervals that haven't begun. It rejoins by polling, unless it's been dismissed.
 - A share never moves early, even if its generator was never told of it. A generator that's cut off keeps the interval in which its instructions expire, and any that begins before another polls, so those fall short even if the rest have room.
+- If a dismissed generator quits, the intervals that it still holds fall short: at most `lease_intervals` of them, after the one in which it's dismissed.
 - A dismissed generator's polls renew nothing, and get `stopped` even after its test has finished.
 - A dismissed generator's errors still count toward the abort rule.
 - Once a test is over, even a repeated dismissal gets `test_over`.
 - After a stop, a revocation or its dismissal, a generator that can't reach the service goes on until its instructions expire.
 - An interval's load is delivered only if every planned action was sent, unless its plan allows a tolerance, of up to 20% either way.
 - An action that failed is still delivered, so an interval of nothing but errors is trusted, and shows them. An action that's left out of a result counts as not sent.
-- The mix is rounded for each generator, to within one action of exact. It's close enough to be trusted if each sent what it was asked for, however their roundings add up.
+- The mix is rounded for each generator, to within one action of exact. If the crew was asked for the whole planned rate and each sent just its counts, that's trusted however their roundings add up. If it was asked for less, the roundings can put an action outside the tolerance, and the interval gets `wrong_mix`.
 - A poll and a stop ignore an `idempotency-key` header.
 - A result is taken however late it comes, so a report and its outcomes can change after its test has finished.
 - For the abort rule, an interval's planned actions are its planned rate times its length, whatever was assigned or sent. So one error makes an interval with a rate of 0 failing.
