@@ -95,9 +95,9 @@ pub fn State.is_busy(self, target: Str, but_for: Str, now: Moment) -> Bool {
   wanted = @endpoint(target)
   unended = @tests.all_by(it => it.planned_end).after(now).keys()
   unended.any(id => {
-    id != but_for
-      and @tests.read(id, run => @endpoint(run.target) == wanted and @is_under_way(id, run, now))
-        == true
+    is_in_the_way =
+      @tests.read(id, run => @endpoint(run.target) == wanted and @is_under_way(id, run, now))
+    id != but_for and is_in_the_way == true
   })
 }
 
