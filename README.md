@@ -9,7 +9,7 @@ An HTTP service that divides a planned load test among generator machines, moves
 
 That adds the first administrator, listens on 127.0.0.1:8080 and keeps its data in data/. To change those, set `HOST`, `PORT` and `DATA`. `HOSTS` lists the names that it answers to.
 
-Shares and results stay on disk until their test is deleted, and the store reserves up to 350 MB more there. A deleted test is gone at once, and its disk comes back shortly afterwards, even if the service restarts. Give the service at least 512 MiB of memory.
+Shares and results stay on disk until their test is deleted, and the store reserves up to 350 MB more there. A deleted test is gone at once, and its disk comes back by itself, even if the service restarts. That usually takes a minute or less, but up to a day if it was a small part of what's stored. Give the service at least 512 MiB of memory.
 
 This plays every part in a short test, with curl and jq:
 
@@ -203,13 +203,13 @@ A plan may have an `abort`, such as `{"error_percent": 50, "intervals": 3}`. An 
 - *Outcomes.* An objective passes only if enough of its stage's planned intervals are trusted, and it's met by the figures shown in both the stage's `trusted` and its `overall`. A report passes only if its test finished, wasn't aborted, and passed every objective.
 - *Privacy.* Looking up a target or a test by its id succeeds exactly when the caller is its owner or an administrator, and to anyone else it looks just like one that doesn't exist. An engineer's lists have only their own rows, whatever cursor they send. Whether and how a start is refused depends on other tests only by whether the origin is busy, and then only for the test's owner, while its target is approved.
 
-**Where the proofs stop.** They take the store library at its word, and say nothing of a request that panics, which saves nothing. The proofs about approved targets and combined counts start from an empty store, so they trust rows that an older version saved. The code and the claims share the functions that give an interval's times, a test's phase and a stage's length, mix and objectives, and those that say which generator a caller is, whether two origins are the same and whether a host is plain.
+**Where the proofs stop.** They take the store library at its word, and say nothing of a request that panics, which saves nothing. The proofs about approved targets and combined counts start from an empty store, so they trust rows that an older version saved. The code and the claims share the functions that give an interval's times, a test's phase and a stage's length, mix and objectives, and those that say which generator a caller is, whether two origins are the same, whether a host is plain and whether an engineer has too many targets with none approved.
 
 **Only checked at run time:** the limits of 10,000 accounts, 1,000 targets, 200 tests and 250 generators, that one write removes at most 50 intervals' rows, that a plan is sound, and that a result's own counts add up.
 
 **Only tested:**
 - The functions that the code and the claims share.
-- That shares are in proportion to capacity, and that a test's target is its owner's own.
+- That shares are in proportion to capacity, how overloaded generators that tie divide the extra load, and that a test's target is its owner's own.
 - That a test gets back to trusted intervals after a short dip.
 - The script under Objectives.
 - That nothing of a deleted test is shown, and that its rows are then removed and its disk comes back.
