@@ -71,8 +71,6 @@ A test that's stopped while it runs, including by a revocation or an abort, show
 
 Origins are the same if their schemes, hosts and ports are. A host's case and a final dot are ignored, and so is the way that an IPv6 address is written. Ports are compared as numbers, with 80 for http and 443 for https where there's none.
 
-Two different names for one system aren't recognized.
-
 ## What a generator does
 
 1. Enroll, and then poll every `poll_after_ms`, even while the `phase` is `waiting`. Only generators that are polling get shares.
@@ -103,8 +101,6 @@ The first of these refusals applies: 404 for another engineer, 403 `not_owner` f
 ## The report
 
 `intervals` has each interval's planned, assigned and achieved rates, its percentiles and its marks. `periods` joins neighboring intervals that have the same marks. `trusted` has the counts and percentiles of the unmarked intervals, in total and for each action, and `overall` has those of every interval. Response times are rounded up to two significant digits.
-
-The mix is rounded for each generator, so a rare action's count may be uneven, even 0, in a trusted interval.
 
 | Mark | Meaning |
 |-|-|
@@ -170,6 +166,33 @@ says '.outcome == "passed"'
 
 A plan may have an `abort`, such as `{"error_percent": 50, "intervals": 3}`. An interval is failing once its reported errors are more than `error_percent` (0 to 99) of its planned actions, whether or not it's trusted. When a result leaves that many `intervals` (1 to 60) in a row failing while the test runs, the test stops, just as if its owner had stopped it. They may span stages, and be reported in any order. That result is counted and gets 204, and from then on the test and its report show `aborted` as true. A finished or stopped test is never aborted.
 
+## Limits that could mislead you
+
+**A pass can say less than you'd think.**
+- A stage without objectives never holds back a pass, even if none of its load was delivered. Give an objective to each stage that matters.
+- An action that failed was still sent, so an interval of nothing but errors is trusted. Only an `errors_per_million` objective or an abort rule holds errors against a test.
+- A target that hangs may never set off an abort. Errors are weighed against the planned actions, and generators that are kept waiting may send too few to reach that.
+- The mix is rounded for each generator, so in a trusted interval an action's count may be uneven, even 0, if the action is rare or the shares are small.
+
+**Generators are taken at their word.**
+- The service can't check a result, or stop a generator that ignores its instructions. After a stop, a revocation or its dismissal, one that can't reach the service goes on until its lease expires.
+- A dismissed generator's results still count, so they can still mark intervals and abort its test.
+- A generator that falters on and off may never be relieved, since each good interval clears it. Nor may one that reports its shortfalls late, since a result that comes after a later interval's doesn't count toward overload.
+- A generator that's cut off keeps the interval in which its lease expires, and any that begins before another polls. Those fall short even if the rest have room.
+- `missing_generators` can name a healthy generator that never heard of its share, because another's poll gave it one just before the interval began.
+- After an outage of the service that outlasts the lease, the first generator to poll is the whole crew. It keeps what it's given for one lease, even if it's overloaded.
+
+**Approvals and origins go by names.**
+- Revoking a target leaves any others at that origin approved, even the same engineer's, and their tests go on.
+- A revocation stops the target's running tests and refuses new starts, but leaves its engineer's existing tests open. Generators can still enroll in those that are waiting, and post results for those that were started.
+- Account names can look alike, as when one has a Cyrillic letter, and the name is all that an administrator is shown of who is asking.
+- Two names for one system are two origins, and so are an IPv4 address and its IPv6 form, such as `10.0.0.2` and `[::ffff:10.0.0.2]`. Tests against them can run at once.
+
+**The service needs looking after.**
+- Accounts and targets can't be removed. Strangers can take all 10,000 accounts, and then no new engineer can sign up. Data that they filled before there were limits stays full.
+- Setting the clock back pauses a test, and its report doesn't show that.
+- A test keeps up to about 100 MB of disk until its owner deletes it. A full disk halts everyone's tests, and `/healthz` still says `ok`.
+
 ## What's proved, and what isn't
 
 **Proved for every route,** including any that's added later. These rules are in src/state.stet, and most are also checked at each write.
@@ -231,5 +254,3 @@ The scripts in slow/ take minutes, so `stet test --scripts` leaves them out. Aft
     PROGRAM=$PWD/tmp/main DATA=$(mktemp -d) PORT=8099 URL=http://127.0.0.1:8099 stet run slow/strangers.stet
 
 slow/outcome.sh takes the same settings, without `stet run`.
-
-The service has to take generators at their word, and can't stop one that ignores its instructions.
