@@ -16,8 +16,8 @@ fn with_errors(take sent: Result, errors: Int) -> Result {
 
 // The test's phase and whether it was aborted, on which its report has to agree.
 fn status_of(run: Run) -> (Text, Bool) {
-  shown = run.handle.engineer.get(run.handle.path)
-  combined = run.report()
+  shown = run.sale.engineer.get(run.sale.path)
+  combined = run.sale.report()
   expect shown.text_at("phase") == combined.phase.name
   expect shown.json_at("aborted") == "{combined.aborted}"
   (combined.phase.name, combined.aborted)
@@ -41,21 +41,20 @@ test "three failing intervals in a row stop the test for good, as its owner woul
     expect status_of(run) == ("stopped", true)
     polled = run.crew[0].post("/poll", "")
     expect polled.text_at("phase") == "stopped" and polled.int_at("shares.size") == 0
-    next = new_test_on(run.handle.engineer, run.handle.target, plan_with_abort)
-    expect next.engineer.post("{next.path}/start", "").text_at("error") == "origin_busy"
+    next = new_test_on(run.sale.engineer, run.sale.target, plan_with_abort)
+    expect next.try_to_start().text_at("error") == "origin_busy"
     wait(4s)  // The generator's instructions expire.
-    expect next.engineer.post("{next.path}/start", "").status() == 200
+    next.start()
 
-    run.stop()
+    run.sale.stop()
     expect status_of(run) == ("stopped", true)
     kill()
     start([])
     expect status_of(run) == ("stopped", true)
 
-    combined = run.report()
+    combined = run.sale.report()
     expect combined.outcome == :failed and combined.overall.total.errors == 355
-    expect combined.periods.map(it => (it.first_interval, it.last_interval, it.marks))
-      == [(0, 10, []), (11, 19, [:stopped])]
+    expect run.sale.periods() == [(0, 10, []), (11, 19, [:stopped])]
   })
 }
 
@@ -63,7 +62,7 @@ test "an interval with just the allowed errors isn't failing" {
   with_server(() => {
     var run = play_bad_patch(100)
     run.play(until: 20, interval => usual_result(interval))
-    expect status_of(run) == ("finished", false) and run.report().outcome is none
+    expect status_of(run) == ("finished", false) and run.sale.report().outcome is none
   })
 }
 
@@ -92,7 +91,7 @@ test "a crew's errors add up, in any order, though their intervals aren't truste
     }
 
     expect status_of(run) == ("stopped", true)
-    expect run.report().stages[0].trusted_intervals == 0
+    expect run.sale.report().stages[0].trusted_intervals == 0
   })
 }
 
@@ -100,7 +99,7 @@ test "a test that has finished or been stopped is never aborted" {
   phase = each("finished", "stopped")
   with_server(() => {
     var run = start_on_the_brink()
-    if phase == "stopped" { run.stop() } else { run.wait_for(20) }
+    if phase == "stopped" { run.sale.stop() } else { run.wait_for(20) }
     for interval in [2, 0, 1] { expect send_easts_error(run, interval).status() == 204 }
     expect status_of(run) == (phase, false)
   })
@@ -116,7 +115,7 @@ test "whatever fails as results arrive together, the test is aborted exactly if 
     move_clock(5m)
     replies = simulate(() => tasks.map_index(2, interval => send_browse_errors(run, interval, 61)))
 
-    kept = run.report().intervals[..2].map(row => row.total.errors == 61)
+    kept = run.sale.report().intervals[..2].map(row => row.total.errors == 61)
     for interval, reply in replies {
       if reply.end is :status(204) { expect kept[interval] }
     }

@@ -19,7 +19,7 @@ test "a generator has no shares until the test starts, and then is told what to 
     sale = new_test(sign_up("ann"), plateau(100, 10))
     west = add_generator(sale, 400)
     expect polled(west) == []
-    expect sale.engineer.post("{sale.path}/start", "").status() == 200
+    sale.start()
 
     reply = west.post("/poll", "")
     expect reply.text_at("origin") == "https://staging.example"
@@ -110,7 +110,7 @@ test "tests that run side by side each keep their own target, crew and approval"
     origins = ["https://shop.example", "http://bank.example:8080"]
     handles = origins.map(origin => new_test(ann, plateau(100, 60), origin))
     crew = handles.map(handle => add_generator(handle, 100))
-    for handle in handles { expect ann.post("{handle.path}/start", "").status() == 200 }
+    for handle in handles { handle.start() }
     for i, reply in tasks.map_index(2, i => crew[i].post("/poll", "")) {
       expect reply.text_at("origin") == origins[i] and reply.int_at("shares.0.rate") == 100
     }

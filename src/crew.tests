@@ -1,9 +1,9 @@
 // Runs a crew through generated histories, and checks the spec's promises from the outside, using
 // only what the generators were told and what they did.
 import json { Json }
-import server/scenarios { TestClient, checkpoint, kill, start, wait }
+import server/scenarios { TestClient, kill, start, wait }
 import ./report { Interval, ObjectiveReport, Report, StageReport, Statistics, Summary }
-import ./scenes { Handle, add_generator, new_test, sign_up, with_server }
+import ./scenes { Handle, add_generator, new_test, server_time, sign_up, wait_until, with_server }
 
 with scenarios
 
@@ -341,9 +341,7 @@ fn check_overloads(roster: Roster, crew: [Machine], tolerance: Int, ended_at_sto
   }
 }
 
-fn is_over(sale: Handle) -> Bool {
-  sale.engineer.get(sale.path).text_at("phase") is "stopped" | "finished"
-}
+fn is_over(sale: Handle) -> Bool { sale.phase() is "stopped" | "finished" }
 
 fn dismiss(sale: Handle, edit crew: List<Machine>, number: Int) {
   if is_over(sale) { return }
@@ -384,8 +382,6 @@ data History {
   is_newest_first: Bool,
 }
 
-fn server_time() -> Moment { Moment.from_ms(checkpoint().at) }
-
 test "the promises hold whichever generators falter, and whenever" (history: History) {
   set_time_limit(120s)
   tolerance = if history.is_tolerant { 10 } else { 0 }
@@ -393,8 +389,7 @@ test "the promises hold whichever generators falter, and whenever" (history: His
     sale = new_test(sign_up("ann"), plan_text.replace("TOLERANCE", "{tolerance}"))
     var crew = List<Machine>()
     for _ in history.latecomers..capacities.size { enroll_next(sale, edit crew) }
-    started = sale.engineer.post("{sale.path}/start", "")
-    starts_at = json.decode<Moment>(started.json_at("starts_at"))
+    starts_at = json.decode<Moment>(sale.try_to_start().json_at("starts_at"))
     var ended_at_stop: Int? = none
     for at, Second { number, change, event } in history.seconds {
       if change is some(made) { crew[number % crew.size].apply(made) }
@@ -415,8 +410,8 @@ test "the promises hold whichever generators falter, and whenever" (history: His
 
       if history.stop_with == history.seconds.size - at {
         // This keeps the stop clear of an interval's end, so we know which one it fell in.
-        wait(server_time().round_up(1s) + 100ms - server_time())
-        expect sale.engineer.post("{sale.path}/stop", "").status() == 200
+        wait_until(server_time().round_up(1s) + 100ms)
+        sale.stop()
         ended_at_stop = (server_time() - starts_at) / 1s
       }
 
@@ -431,7 +426,7 @@ test "the promises hold whichever generators falter, and whenever" (history: His
     }
 
     wait(5s)
-    combined = json.decode<Report>(sale.engineer.get("{sale.path}/report").body)
+    combined = sale.report()
     check_report(combined, crew, tolerance, ended_at_stop)
     roster = json.decode<Roster>(sale.engineer.get("{sale.path}/generators").body)
     check_overloads(roster, crew, tolerance, ended_at_stop)

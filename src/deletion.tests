@@ -1,5 +1,5 @@
 // A deleted test is gone at once, and its rows follow.
-import server/scenarios { TestClient, count_files_containing, set_disk_fault, wait }
+import server/scenarios { TestClient, count_files_containing, wait }
 import ./scenes { Handle, add_generator, new_test, plateau, send_result, sign_up, with_server }
 import ./usual_run { with_setting }
 
@@ -10,7 +10,7 @@ fn finished_test(engineer: TestClient, intervals: Int) -> (Handle, TestClient) {
   plan = with_setting(plateau(10, intervals, interval_seconds: 1), "lease_intervals", "30")
   sale = new_test(engineer, plan)
   west = add_generator(sale, 10)
-  expect engineer.post("{sale.path}/start", "").status() == 200
+  sale.start()
   while west.post("/poll", "").text_at("phase") == "running" { wait(20s) }
   for interval in 0..intervals {
     expect send_result(west, interval, rate: 10, sent: 10).status() == 204
@@ -18,8 +18,6 @@ fn finished_test(engineer: TestClient, intervals: Int) -> (Handle, TestClient) {
 
   (sale, west)
 }
-
-fn report_of(sale: Handle) -> Text { sale.engineer.get("{sale.path}/report").body }
 
 // Whether the store's files have any of its rows, after the day in which removed ones are erased.
 fn has_lasting_rows(sale: Handle) -> Bool {
@@ -33,7 +31,7 @@ fn check_gone(sale: Handle, west: TestClient) {
   }
 
   expect send_result(west, 0, rate: 0, sent: 0).status() == 401
-  expect sale.enroller.post("/generators", `{"name":"east","capacity":1}`).status() == 401
+  expect sale.try_to_enroll(capacity: 1).status() == 401
 }
 
 test "a test of any length is gone at once, and then so are its rows, but no other's" {
@@ -43,13 +41,13 @@ test "a test of any length is gone at once, and then so are its rows, but no oth
     (earlier, _) = finished_test(ann, 3)
     (sale, west) = finished_test(ann, intervals)
     (later, _) = finished_test(ann, 3)
-    reports = [earlier, later].map(report_of)
+    reports = [earlier, later].map(other => other.report_reply().body)
 
     expect ann.delete(sale.path).status() == 204
     check_gone(sale, west)
     expect ann.delete(sale.path).status() == 404
     expect not has_lasting_rows(sale) and has_lasting_rows(later)
-    expect [earlier, later].map(report_of) == reports
+    expect [earlier, later].map(other => other.report_reply().body) == reports
   })
 }
 
@@ -57,7 +55,7 @@ test "whatever fails during a deletion, the test is whole or gone, and none of i
   set_time_limit(120s)
   with_server(() => {
     (sale, west) = finished_test(sign_up("ann"), 51)
-    whole = report_of(sale)
+    whole = sale.report_reply().body
     reply = simulate(() => {
       deleted = sale.engineer.delete(sale.path)
       wait(1s)
@@ -65,7 +63,7 @@ test "whatever fails during a deletion, the test is whole or gone, and none of i
     })
 
     if reply.end is not :status(204) and sale.engineer.get(sale.path).status() == 200 {
-      expect report_of(sale) == whole
+      expect sale.report_reply().body == whole
       expect sale.engineer.delete(sale.path).status() == 204
     }
 

@@ -1,8 +1,7 @@
 // What becomes of a test after its best generator has a short dip. Intervals last a second.
 import json
-import server/scenarios { TestClient, checkpoint, wait }
-import ./report { Report }
-import ./scenes { Handle, plateau, send_result, start_test, with_server }
+import server/scenarios { TestClient }
+import ./scenes { Handle, plateau, send_result, start_test, wait_until, with_server }
 import ./usual_run { with_setting }
 
 with scenarios
@@ -46,7 +45,7 @@ fn play(plan: Str, capacity: Int, abilities: [Ability]) -> Played {
   for interval in -2..=shown.int_at("plan.stages.0.seconds") {
     for is_first_poll in [true, false] {
       into = if is_first_poll { 100ms } else { 600ms }
-      wait(starts_at + 1s * interval + into - Moment.from_ms(checkpoint().at))
+      wait_until(starts_at + 1s * interval + into)
       for i in turns {
         if is_first_poll == reports_first { crew[i].report(interval - 1) }
         crew[i].poll()
@@ -54,7 +53,7 @@ fn play(plan: Str, capacity: Int, abilities: [Ability]) -> Played {
     }
   }
 
-  rows = json.decode<Report>(sale.engineer.get("{sale.path}/report").body).intervals
+  rows = sale.report().intervals
   Played { sale, crew, marked: rows.filter(row => not row.trusted).map(row => row.interval) }
 }
 

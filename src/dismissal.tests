@@ -1,11 +1,10 @@
 // What becomes of a test's load and its report when a generator is dismissed. West, East and North
 // have capacities of 100, 100 and 200, and intervals last a second.
-import json
 import tasks
-import server/scenarios { TestClient, checkpoint, kill, start, wait }
-import ./report { Report }
-import ./scenes { Handle, add_generator, new_test, plateau, send_result, sign_up, with_server }
-import ./verdict { Mark }
+import server/scenarios { TestClient, kill, start }
+import ./scenes {
+  Handle, add_generator, new_test, plateau, send_result, sign_up, wait_until, with_server,
+}
 
 with scenarios
 
@@ -47,16 +46,12 @@ fn usual_crew(plan: Str = plateau(120, 20, interval_seconds: 1)) -> Crew {
   standing_by(sale, [100, 100, 200].map(capacity => add_generator(sale, capacity)))
 }
 
-fn Crew.start(self) {
-  expect @sale.engineer.post("{@sale.path}/start", "").status() == 200
-}
-
 // Goes on into that interval. In each one, the machines poll and report the one before.
 fn Crew.play(edit self, until: Int) {
-  starts_at = json.decode<Moment>(@sale.engineer.get(@sale.path).json_at("starts_at"))
+  starts_at = @sale.starts_at()
   while @interval < until {
     @interval += 1
-    wait(starts_at + 1s * @interval + 100ms - Moment.from_ms(checkpoint().at))
+    wait_until(starts_at + 1s * @interval + 100ms)
     for edit machine in @machines {
       if machine.is_polling { machine.poll() }
       if machine.is_reporting and machine.told.get(@interval - 1) is some(rate) and rate > 0 {
@@ -73,30 +68,22 @@ fn Crew.was_told(self, first: Int, last: Int, rates: [Int]) -> Bool {
   }
 }
 
-fn Crew.report(self) -> Report {
-  json.decode<Report>(@sale.engineer.get("{@sale.path}/report").body)
-}
-
-fn Crew.periods(self) -> List<(Int, Int, List<Mark>)> {
-  @report().periods.map(it => (it.first_interval, it.last_interval, it.marks))
-}
-
 pub fn run_without_west(take crew: Crew) {
   dismissed = crew.sale.dismiss(west)
-  crew.start()
+  crew.sale.start()
   expect dismissed.status() == 200
   expect dismissed.int_at("number") == 0 and dismissed.text_at("condition") == "dismissed"
 
   crew.play(10)
   expect crew.machines.map(machine => machine.phase) == ["stopped", "running", "running"]
-  expect crew.sale.engineer.get(crew.sale.path).text_at("phase") == "running"
+  expect crew.sale.phase() == "running"
   expect crew.sale.conditions() == ["dismissed", "ready", "ready"]
   again = crew.sale.dismiss(west)
   expect again.status() == 200 and again.body == dismissed.body
 
   crew.play(20)
   expect crew.machines[west].told.is_empty() and crew.was_told(0, 19, [0, 40, 80])
-  expect crew.periods() == [(0, 19, [])] and crew.report().trusted.total.sent == 2_400
+  expect crew.sale.periods() == [(0, 19, [])] and crew.sale.report().trusted.total.sent == 2_400
 
   kill()
   start([])
@@ -123,20 +110,20 @@ test "a dismissed generator's results are missed until they come, and are then c
   with_server(() => {
     var crew = usual_crew(with_a_lull)
     crew.machines[west].is_reporting = false
-    crew.start()
+    crew.sale.start()
     crew.play(6)
     expect crew.sale.dismiss(west).status() == 200
     crew.play(20)
     expect crew.was_told(0, 4, [30, 30, 60]) and crew.was_told(15, 19, [0, 40, 80])
-    expect crew.periods() == [(0, 4, [:missing_result, :too_little_load]), (5, 19, [])]
-    expect crew.report().intervals[..5].all(row => row.missing_generators == [0])
+    expect crew.sale.periods() == [(0, 4, [:missing_result, :too_little_load]), (5, 19, [])]
+    expect crew.sale.report().intervals[..5].all(row => row.missing_generators == [0])
 
     client = crew.machines[west].client
     for interval in 0..5 {
       expect send_result(client, interval, rate: 30, sent: 30).status() == 204
     }
 
-    expect crew.periods() == [(0, 19, [])] and crew.report().trusted.total.sent == 1_200
+    expect crew.sale.periods() == [(0, 19, [])] and crew.sale.report().trusted.total.sent == 1_200
     unasked = send_result(client, 15, rate: 30, sent: 30)
     expect unasked.status() == 409 and unasked.text_at("error") == "not_assigned"
   })
@@ -145,7 +132,7 @@ test "a dismissed generator's results are missed until they come, and are then c
 test "a silent generator that's been dismissed doesn't rejoin by polling" {
   with_server(() => {
     var crew = usual_crew()
-    crew.start()
+    crew.sale.start()
     crew.play(2)
     crew.machines[west].is_polling = false
     crew.play(10)
@@ -157,7 +144,7 @@ test "a silent generator that's been dismissed doesn't rejoin by polling" {
     expect crew.machines[west].phase == "stopped" and crew.sale.conditions()[west] == "dismissed"
     crew.play(20)
     expect crew.was_told(12, 19, [0, 40, 80])
-    expect crew.report().intervals[12..].all(row => row.trusted)
+    expect crew.sale.report().intervals[12..].all(row => row.trusted)
   })
 }
 
@@ -165,7 +152,7 @@ test "a test goes on with nobody left, and a dismissed machine may enroll again"
   with_server(() => {
     var crew = usual_crew()
     for number in [west, east, north] { expect crew.sale.dismiss(number).status() == 200 }
-    crew.start()
+    crew.sale.start()
     crew.play(5)
     var returned = Machine { client: add_generator(crew.sale, 200) }
     returned.poll()
@@ -174,8 +161,8 @@ test "a test goes on with nobody left, and a dismissed machine may enroll again"
 
     crew.play(20)
     expect crew.was_told(6, 19, [0, 0, 0, 120])
-    expect crew.periods() == [(0, 5, [:unassigned_load, :too_little_load]), (6, 19, [])]
-    combined = crew.report()
+    expect crew.sale.periods() == [(0, 5, [:unassigned_load, :too_little_load]), (6, 19, [])]
+    combined = crew.sale.report()
     expect combined.intervals[..6].all(row => row.assigned_rate == 0)
     expect combined.phase is :finished and not combined.aborted
   })
@@ -186,11 +173,11 @@ test "a dismissed generator's shares move only once they expire, even if it poll
   (hears, restarts) = (each(false, true), each(false, true))
   with_server(() => {
     var crew = usual_crew()
-    crew.start()
+    crew.sale.start()
     crew.play(5)
-    before = crew.report()
+    before = crew.sale.report()
     expect crew.sale.dismiss(west).status() == 200
-    expect crew.report() == before
+    expect crew.sale.report() == before
     if restarts {
       kill()
       start([])
@@ -200,7 +187,7 @@ test "a dismissed generator's shares move only once they expire, even if it poll
     crew.machines[west].is_reporting = not hears
     crew.play(20)
     expect crew.was_told(0, 8, [30, 30, 60]) and crew.was_told(9, 19, [0, 40, 80])
-    expect crew.periods()
+    expect crew.sale.periods()
       == if hears {
         [(0, 4, []), (5, 8, [:missing_result, :too_little_load]), (9, 19, [])]
       } else {
@@ -212,7 +199,7 @@ test "a dismissed generator's shares move only once they expire, even if it poll
 test "whatever fails as a generator polls and is dismissed at once, the plan is met and not passed" {
   with_server(() => {
     var crew = usual_crew(plateau(120, 600, interval_seconds: 60))
-    crew.start()
+    crew.sale.start()
     replies = simulate(() => tasks.map_index(3, i => {
       if i == 2 { crew.sale.dismiss(west) } else { crew.machines[i].client.post("/poll", "") }
     }))
@@ -220,7 +207,7 @@ test "whatever fails as a generator polls and is dismissed at once, the plan is 
     if replies[2].end is :status(200) { expect crew.sale.conditions()[west] == "dismissed" }
     for edit machine in crew.machines { machine.poll() }
     rest = crew.machines[east].told[0] + crew.machines[north].told[0]
-    expect crew.report().intervals[0].assigned_rate == 120
+    expect crew.sale.report().intervals[0].assigned_rate == 120
     if replies[west].end is :status(200) and replies[west].int_at("shares.size") > 0 {
       expect replies[west].int_at("shares.0.rate") + rest == 120
     }

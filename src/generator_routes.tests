@@ -17,7 +17,7 @@ test "a generator enrolls with its capacity, until the test is over" {
     expect ann.get("{sale.path}/generators").json_at("generators")
       == `[{"number":0,"name":"west","capacity":100,"condition":"silent"}]`
 
-    expect ann.post("{sale.path}/stop", "").status() == 200
+    sale.stop()
     expect sale.enroller.post("/generators", enrollment).text_at("error") == "test_over"
   })
 }
@@ -56,7 +56,7 @@ test "only the owner dismisses, and the first refusal that applies is the answer
     crew = [100, 100, 200].map(capacity => add_generator(sale, capacity))
     for client in crew { expect client.post("/poll", "").status() == 200 }
     for is_over in [false, true] {
-      if is_over { expect ann.post("{sale.path}/stop", "").status() == 200 }
+      if is_over { sale.stop() }
       for number in ["0", "3", "-1", "99999999999999999999", "west"] {
         path = "{sale.path}/generators/{number}/dismiss"
         expect bob.post(path, "").status() == 404
@@ -101,7 +101,7 @@ test "a generator shows as dismissed whatever else is true of it, even once its 
     }
 
     wait(1m)
-    expect sale.engineer.get(sale.path).text_at("phase") == "finished"
+    expect sale.phase() == "finished"
     expect sale.dismiss(0).text_at("error") == "test_over"
     expect sale.conditions() == ["dismissed", "dismissed"]
     expect crew[0].post("/poll", "").text_at("phase") == "stopped"

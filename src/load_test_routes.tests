@@ -1,8 +1,8 @@
 import tasks
 import server/scenarios { wait }
 import ./scenes {
-  approved_target, define_test, log_in, plateau, register_target, add_generator, new_test,
-  send_result, sign_up, start_test, with_key, with_server,
+  add_generator, approved_target, define_test, log_in, new_test, new_test_on, plateau,
+  register_target, send_result, sign_up, start_test, with_key, with_server,
 }
 import ./usual_run { at_most, usual_plan, with_setting }
 
@@ -68,25 +68,25 @@ test "a plan's objectives and abort rule have to be within their limits" {
 test "a test runs once, and finishes by itself" {
   with_server(() => {
     ann = sign_up("ann")
-    path = "/tests/{define_test(ann, approved_target(ann), plateau(100, 20)).text_at("id")}"
-    expect ann.get("{path}/report").text_at("error") == "not_started"
-    expect ann.post("{path}/start", "").text_at("phase") == "running"
-    expect ann.post("{path}/start", "").text_at("error") == "not_waiting"
+    sale = new_test(ann, plateau(100, 20))
+    expect sale.report_reply().text_at("error") == "not_started"
+    expect sale.try_to_start().text_at("phase") == "running"
+    expect sale.try_to_start().text_at("error") == "not_waiting"
     wait(29s)
-    expect ann.get(path).text_at("phase") == "running"
+    expect sale.phase() == "running"
     wait(2s)
-    expect ann.get(path).text_at("phase") == "finished"
-    expect ann.post("{path}/stop", "").text_at("phase") == "finished"
+    expect sale.phase() == "finished"
+    expect sale.try_to_stop().text_at("phase") == "finished"
   })
 }
 
 test "an administrator can stop anyone's test, but can't start it" {
   with_server(() => {
     (ann, root) = (sign_up("ann"), log_in("root"))
-    path = "/tests/{define_test(ann, approved_target(ann), plateau(100, 20)).text_at("id")}"
-    expect root.post("{path}/start", "").status() == 403
-    expect root.post("{path}/stop", "").text_at("phase") == "stopped"
-    expect ann.post("{path}/start", "").status() == 409
+    sale = new_test(ann, plateau(100, 20))
+    expect root.post("{sale.path}/start", "").status() == 403
+    expect root.post("{sale.path}/stop", "").text_at("phase") == "stopped"
+    expect sale.try_to_start().status() == 409
   })
 }
 
@@ -94,16 +94,16 @@ test "revoking a target stops its running tests for good, and holds back those t
   with_server(() => {
     (ann, root) = (sign_up("ann"), log_in("root"))
     target = approved_target(ann)
-    running = "/tests/{define_test(ann, target, plateau(100, 60)).text_at("id")}"
-    waiting = "/tests/{define_test(ann, target, plateau(100, 60)).text_at("id")}"
-    expect ann.post("{running}/start", "").status() == 200
+    running = new_test_on(ann, target, plateau(100, 60))
+    waiting = new_test_on(ann, target, plateau(100, 60))
+    running.start()
 
     expect root.post("/targets/{target}/revoke", "").status() == 200
-    expect ann.post("{waiting}/start", "").text_at("error") == "target_not_approved"
+    expect waiting.try_to_start().text_at("error") == "target_not_approved"
 
     expect root.post("/targets/{target}/approve", "").status() == 200
-    expect ann.get(running).text_at("phase") == "stopped"
-    expect ann.post("{waiting}/start", "").status() == 200
+    expect running.phase() == "stopped"
+    waiting.start()
   })
 }
 
@@ -117,14 +117,14 @@ test "deleting a test removes all of its rows and ends its keys, and nothing els
     expect send_result(crew[0], 0, rate: 100, sent: 500).status() == 204
 
     expect ann.delete(sale.path).text_at("error") == "still_running"
-    _ = ann.post("{sale.path}/stop", "")
+    sale.stop()
     wait(4s)  // The generator's instructions expire.
     expect log_in("root").delete(sale.path).status() == 403
     expect ann.delete(sale.path).status() == 204
 
     expect ann.get("/tests").int_at("items.size") == 1
     expect crew[0].post("/poll", "").status() == 401
-    expect sale.enroller.post("/generators", `{"name":"west","capacity":1}`).status() == 401
+    expect sale.try_to_enroll(capacity: 1).status() == 401
     expect bystander.post("/poll", "").status() == 200
   })
 }
@@ -135,7 +135,7 @@ test "a start that races a revocation never leaves the test running" {
     calls = [(sale.engineer, "{sale.path}/start"), (root, "/targets/{sale.target}/revoke")]
     statuses =
       simulate(only: [], () => tasks.map_index(2, i => calls[i].0.post(calls[i].1, "").status()))
-    phase = sale.engineer.get(sale.path).text_at("phase")
+    phase = sale.phase()
     expect (statuses == [200, 200] and phase == "stopped")
       or (statuses == [409, 200] and phase == "waiting")
   })
@@ -149,7 +149,7 @@ test "a poll or an enrollment that races a deletion leaves no rows behind" {
       tasks.map_index(3, i => match i {
         0 => sale.engineer.delete(sale.path)
         1 => west.post("/poll", "")
-        else => sale.enroller.post("/generators", `{"name":"east","capacity":1}`)
+        else => sale.try_to_enroll(capacity: 1)
       })
     })
 
@@ -170,7 +170,7 @@ test "a stop stores no reply under its idempotency key, so a used key can't bloc
     for _ in 0..2 {
       sale = new_test(ann, plateau(100, 60))
       expect keyed.post("{sale.path}/stop", "").status() == 200
-      expect ann.get(sale.path).text_at("phase") == "stopped"
+      expect sale.phase() == "stopped"
     }
   })
 }

@@ -2,7 +2,7 @@
 import server/access_test { Customer }
 import server/request_search
 import server/scenarios { wait }
-import ./scenes { log_in, add_generator, new_test, sign_up, with_server }
+import ./scenes { add_generator, log_in, new_test, sign_up, with_server }
 
 with scenarios
 
@@ -44,7 +44,7 @@ fn set_up_customer(name: Str) -> Customer {
   generator = add_generator(sale, 10)
   _ = add_generator(sale, 10)
   expect sale.dismiss(1).status() == 200
-  _ = owner.post("{sale.path}/start", "")
+  sale.start()
   wait(2s)
   _ = generator.post("/poll", "")
   wait(3s)

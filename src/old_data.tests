@@ -3,10 +3,10 @@
 // just started two tests of 10 actions a second for a minute, each with one generator.
 import json
 import time
-import server/scenarios { checkpoint, move_clock, start, wait }
+import server/scenarios { move_clock, start, wait }
 import ./dismissal { run_without_west, standing_by }
 import ./main
-import ./scenes { Handle, add_generator, new_test_on, plateau, send_result, with_key }
+import ./scenes { Handle, add_generator, new_test_on, plateau, send_result, server_time, with_key }
 
 with scenarios
 
@@ -26,7 +26,7 @@ fn with_saved_files(files: [(Str, [u8])], when: Str, scene: fn()) {
   saved_at = time.parse(when) else panic("it isn't a time")
   scenarios.run(main.main, autostart: false, () => {
     for (name, bytes) in files { scenarios.write_file("data/{name}", bytes) }
-    move_clock(saved_at - Moment.from_ms(checkpoint().at))
+    move_clock(saved_at - server_time())
     start([])
     scene()
   })
@@ -46,7 +46,7 @@ test "a stored target whose host isn't plain works as before" {
     }
 
     sale = new_test_on(ann, target, plateau(10, 60))
-    expect ann.post("{sale.path}/start", "").status() == 200
+    sale.start()
     expect add_generator(sale, 10).post("/poll", "").text_at("origin") == "https://*.example"
   })
 }
@@ -67,12 +67,12 @@ test "stored tests that run side by side go on, and their origin is busy until b
     running = ann.get("/tests")
     next = new_test_on(ann, running.text_at("items.0.target"), plateau(10, 60))
     for i in order {
-      expect ann.post("{next.path}/start", "").text_at("error") == "origin_busy"
+      expect next.try_to_start().text_at("error") == "origin_busy"
       id = running.text_at("items.{i}.id")
       expect ann.post("/tests/{id}/stop", "").text_at("phase") == "stopped"
     }
 
-    expect ann.post("{next.path}/start", "").status() == 200
+    next.start()
   })
 }
 
@@ -154,9 +154,9 @@ test "a test that an older version stopped keeps its origin until its instructio
     ann = with_key("ann", old_faults_token)
     next = new_test_on(ann, ann.get("/tests").text_at("items.1.target"), plateau(10, 60))
     wait(230s)
-    expect ann.post("{next.path}/start", "").status() == 409
+    expect next.try_to_start().status() == 409
     wait(10s)
-    expect ann.post("{next.path}/start", "").status() == 200
+    next.start()
   })
 }
 

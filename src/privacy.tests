@@ -20,16 +20,16 @@ test "Bo can't tell that Ann is running a test elsewhere, or has run one against
     secret = worlds.secretly(owner: ann, outsiders: outsiders, () => {
       sale = new_test(ann, plateau(100, 60), origin)
       west = add_generator(sale, 100)
-      started = ann.post("{sale.path}/start", "")
+      started = sale.try_to_start()
       _ = west.post("/poll", "")
       wait(16s)
       expect send_result(west, 0, rate: 100, sent: 500).status() == 204
-      if origin == usual_origin { expect ann.post("{sale.path}/stop", "").status() == 200 }
+      if origin == usual_origin { sale.stop() }
       wait(4s)  // West's instructions expire.
       started
     })
 
-    _ = bo.post("{own.path}/start", "")
+    _ = own.try_to_start()
     _ = east.post("/poll", "")
     wait(16s)
     expect send_result(east, 0, rate: 100, sent: 500).status() == 204
@@ -52,7 +52,7 @@ test "Bo can't tell that an origin is busy unless it's approved for him" {
     secret =
       worlds.secretly(owner: ann, outsiders: [bo], () => start_new_test(ann, plateau(100, 600)))
 
-    _ = bo.post("{own.path}/start", "")
+    _ = own.try_to_start()
     _ = bo.post("/tests/{secret.text_at("id")}/generators/0/dismiss", "")
     _ = define_test(bo, register_target(bo), plateau(100, 60))
   })
@@ -71,7 +71,7 @@ test "Bo can't tell which test keeps his origin busy, or whose it is" {
       () => start_new_test(cy, plateau(5_000, 3_600), "https://STAGING.example:443"),
     )
 
-    expect bo.post("{own.path}/start", "").text_at("error") == "origin_busy"
+    expect own.try_to_start().text_at("error") == "origin_busy"
     _ = east.post("/poll", "")
     for outsider in [bo, east] {
       _ = send_result(outsider, 0, rate: 100, sent: 500)
@@ -88,16 +88,16 @@ test "Bo can't tell whether the test that keeps his origin busy has been stopped
     (own, sale) =
       (new_test(bo, plateau(100, 60)), new_test(ann, plateau(100, 600, interval_seconds: 60)))
     expect add_generator(sale, 100).post("/poll", "").status() == 200
-    expect ann.post("{sale.path}/start", "").status() == 200
-    _ = worlds.secretly(owner: ann, outsiders: [bo], () => ann.post("{sale.path}/stop", ""))
+    sale.start()
+    _ = worlds.secretly(owner: ann, outsiders: [bo], () => sale.try_to_stop())
     _ = bo.post("{sale.path}/generators/0/dismiss", "")
     _ = bo.post("/targets/{sale.target}/revoke", "")
-    expect bo.post("{own.path}/start", "").text_at("error") == "origin_busy"
+    expect own.try_to_start().text_at("error") == "origin_busy"
   })
 }
 
 fn start_new_test(engineer: TestClient, plan: Str, origin: Str = usual_origin) -> Reply {
-  started = engineer.post("{new_test(engineer, plan, origin).path}/start", "")
+  started = new_test(engineer, plan, origin).try_to_start()
   expect started.status() == 200
   started
 }

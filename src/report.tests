@@ -1,13 +1,11 @@
 import tasks
-import time
-import server/scenarios { Reply, TestClient, checkpoint, move_clock, wait }
+import server/scenarios { Reply, TestClient, move_clock, wait }
 import ./scenes {
-  Handle, add_generator, new_test, plateau, send_result, sign_up, start_test, with_server,
+  add_generator, new_test, plateau, send_result, server_time, sign_up, start_test, wait_until,
+  with_server,
 }
 
 with scenarios
-
-fn report_of(handle: Handle) -> Reply { handle.engineer.get("{handle.path}/report") }
 
 fn periods_in(reply: Reply) -> List<Text> {
   json.decode<Report>(reply.body).periods.map(period => {
@@ -42,7 +40,7 @@ test "the report marks the intervals that fell short, and leaves them out of its
 
     _ = send_result(crew[1], 2, rate: 10, sent: 31, ms: 9_000)
 
-    reply = report_of(sale)
+    reply = sale.report_reply()
     expect periods_in(reply) == [
       "0-1 trusted",
       "2-2 overloaded_generator too_little_load",
@@ -60,7 +58,7 @@ test "the report marks the intervals that fell short, and leaves them out of its
 
     // The missing result was only delayed.
     _ = send_result(crew[1], 3, rate: 10, sent: 50)
-    expect periods_in(report_of(sale)).last() == "3-4 trusted"
+    expect periods_in(sale.report_reply()).last() == "3-4 trusted"
   })
 }
 
@@ -81,7 +79,7 @@ test "each percentile is the time at its own rank among all of the generators' r
       expect crew[i].post("/results", body).status() == 204
     }
 
-    reply = report_of(sale)
+    reply = sale.report_reply()
     for part in ["trusted.total", "trusted.actions.browse", "overall.total", "intervals.0.total"] {
       expect reply.json_at("{part}.response_ms")
         == `{"p50":50,"p90":90,"p95":95,"p99":97,"p999":99,"max":100}`
@@ -107,12 +105,12 @@ test "intervals that are still to come, or that a stop cut off, aren't trusted" 
     (sale, crew) = start_test(plateau(100, 25), [100])
     keep_polling(crew, 18)
     _ = send_result(crew[0], 0, rate: 100, sent: 500)
-    expect periods_in(report_of(sale)) == ["0-0 trusted", "1-4 not_over"]
+    expect periods_in(sale.report_reply()) == ["0-0 trusted", "1-4 not_over"]
 
-    _ = sale.engineer.post("{sale.path}/stop", "")
+    sale.stop()
     wait(5s)
     expect send_result(crew[0], 1, rate: 100, sent: 500).status() == 204
-    expect periods_in(report_of(sale)) == ["0-0 trusted", "1-4 stopped"]
+    expect periods_in(sale.report_reply()) == ["0-0 trusted", "1-4 stopped"]
   })
 }
 
@@ -133,7 +131,7 @@ test "each action has its own figures, and has to be sent in its own proportion"
       expect crew[0].post("/results", body).status() == 204
     }
 
-    reply = report_of(sale)
+    reply = sale.report_reply()
     expect periods_in(reply) == ["0-0 trusted", "1-1 wrong_mix"]
     expect reply.int_at("trusted.actions.browse.response_ms.max") == 8
     expect reply.int_at("trusted.actions.buy.response_ms.p50") == 1_300
@@ -146,21 +144,20 @@ test "whatever fails, an acknowledged result is kept, and a retry isn't counted 
     (sale, crew) = start_test(plateau(100, 5), [100, 100])
     _ = crew[0].post("/poll", "")
     wait(16s)
-    ended = checkpoint().at
+    ended = server_time()
     replies = simulate(() => tasks.map_index(2, i => send_result(crew[i], 0, rate: 50, sent: 250)))
 
     // A fault may set the clock back, and a result is then too early until it has caught up.
-    behind = Duration.from_ms(ended - checkpoint().at)
-    if behind > 0s { wait(behind) }
+    if server_time() < ended { wait_until(ended) }
 
-    missing = json.decode<Report>(report_of(sale).body).intervals[0].missing_generators
+    missing = sale.report().intervals[0].missing_generators
     for i, reply in replies {
       if reply.end is :status(204) { expect not missing.has(i) }
       expect send_result(crew[i], 0, rate: 50, sent: 250).status()
         == if missing.has(i) { 204 } else { 409 }
     }
 
-    expect report_of(sale).int_at("trusted.total.sent") == 500
+    expect sale.report_reply().int_at("trusted.total.sent") == 500
   })
 }
 
@@ -168,7 +165,7 @@ test "a generator that obeys a stop isn't blamed for what it didn't send" {
   with_server(() => {
     (sale, crew) = start_test(plateau(100, 25), [100, 100])
     keep_polling(crew, 18)
-    _ = sale.engineer.post("{sale.path}/stop", "")
+    sale.stop()
     wait(5s)
     expect send_result(crew[0], 0, rate: 50, sent: 250).status() == 204
     expect send_result(crew[1], 0, rate: 50, sent: 200).status() == 204
@@ -176,7 +173,7 @@ test "a generator that obeys a stop isn't blamed for what it didn't send" {
       expect send_result(client, 1, rate: 50, sent: 100).status() == 204
     }
 
-    reply = report_of(sale)
+    reply = sale.report_reply()
     expect reply.json_at("intervals.0.overloaded_generators") == "[1]"
     expect reply.json_at("intervals.1.overloaded_generators") == "[]"
     expect reply.int_at("intervals.1.total.sent") == 200
@@ -208,7 +205,7 @@ test "an action has to be within the tolerance of the plan, and not just of what
       expect crew[0].post("/results", body).status() == 204
     }
 
-    expect periods_in(report_of(sale)) == ["0-0 trusted", "1-1 wrong_mix"]
+    expect periods_in(sale.report_reply()) == ["0-0 trusted", "1-1 wrong_mix"]
   })
 }
 
@@ -216,15 +213,14 @@ test "the longest plan's report has every interval, and counts the last one's re
   with_server(() => {
     sale = new_test(sign_up("ann"), plateau(10, 3_600, interval_seconds: 1))
     west = add_generator(sale, 10)
-    started = sale.engineer.post("{sale.path}/start", "")
-    starts_at = time.parse(started.text_at("starts_at")) else panic("it isn't a time")
-    move_clock(starts_at + 3_598_500ms - Moment.from_ms(checkpoint().at))
+    sale.start()
+    move_clock(sale.starts_at() + 3_598_500ms - server_time())
     expect west.post("/poll", "").status() == 200
     wait(2s)
-    expect sale.engineer.get(sale.path).text_at("phase") == "finished"
+    expect sale.phase() == "finished"
     expect send_result(west, 3_599, rate: 10, sent: 10, ms: 40).status() == 204
 
-    reply = report_of(sale)
+    reply = sale.report_reply()
     expect reply.int_at("intervals.size") == 3_600
     expect periods_in(reply) == ["0-3598 unassigned_load too_little_load", "3599-3599 trusted"]
     for part in ["trusted", "overall"] {

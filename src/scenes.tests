@@ -1,12 +1,18 @@
 // Steps that the scenario tests share. They run the real server on a simulated network, disk and
 // clock.
 import json
-import server/scenarios { Reply, TestClient, anonymous, as_user }
+import server/scenarios { Reply, TestClient, anonymous, as_user, checkpoint, wait }
 import ./main
+import ./report { Report }
+import ./verdict { Mark }
 
 pub fn with_server(scene: fn()) {
   scenarios.run(main.main, settings: ["ADMIN_NAME=root", "ADMIN_PASSWORD=root password"], scene)
 }
+
+pub fn server_time() -> Moment { Moment.from_ms(checkpoint().at) }
+
+pub fn wait_until(moment: Moment) { wait(moment - server_time()) }
 
 pub fn sign_up(name: Str) -> TestClient {
   as_user(name).with_login(anonymous().post("/join", "name={name}&password={name}+password", :form))
@@ -63,10 +69,38 @@ pub fn new_test_on(engineer: TestClient, target: Str, plan: Str) -> Handle {
   Handle { engineer, path: "/tests/{defined.text_at("id")}", target, enroller }
 }
 
+pub fn Handle.try_to_start(self) -> Reply { @engineer.post("{@path}/start", "") }
+pub fn Handle.try_to_stop(self) -> Reply { @engineer.post("{@path}/stop", "") }
+
+pub fn Handle.start(self) { expect @try_to_start().status() == 200 }
+pub fn Handle.stop(self) { expect @try_to_stop().status() == 200 }
+
+pub fn Handle.phase(self) -> Text { @engineer.get(@path).text_at("phase") }
+
+pub fn Handle.starts_at(self) -> Moment { @moment_at("starts_at") }
+pub fn Handle.ends_at(self) -> Moment { @moment_at("ends_at") }
+
+fn Handle.moment_at(self, field: Str) -> Moment {
+  json.decode<Moment>(@engineer.get(@path).json_at(field))
+}
+
+pub fn Handle.report_reply(self) -> Reply { @engineer.get("{@path}/report") }
+pub fn Handle.report(self) -> Report { json.decode<Report>(@report_reply().body) }
+
+// The first and last interval of each of the report's periods, and its marks.
+pub fn Handle.periods(self) -> List<(Int, Int, List<Mark>)> {
+  @report().periods.map(it => (it.first_interval, it.last_interval, it.marks))
+}
+
+fn Handle.generator_name(self) -> Text { "{@engineer.name}-generator" }
+
+pub fn Handle.try_to_enroll(self, capacity: Int) -> Reply {
+  body = json.object().put("name", @generator_name()).put("capacity", capacity).finish()
+  @enroller.post("/generators", body)
+}
+
 pub fn add_generator(handle: Handle, capacity: Int) -> TestClient {
-  name = "{handle.engineer.name}-generator"
-  body = json.object().put("name", name).put("capacity", capacity).finish()
-  with_key(name, handle.enroller.post("/generators", body).text_at("key"))
+  with_key(handle.generator_name(), handle.try_to_enroll(capacity).text_at("key"))
 }
 
 pub fn Handle.dismiss(self, number: Int) -> Reply {
@@ -87,7 +121,7 @@ pub fn start_test(plan: Str, capacities: [Int]) -> (Handle, List<TestClient>) {
     expect generator.post("/poll", "").text_at("phase") == "waiting"
   }
 
-  expect handle.engineer.post("{handle.path}/start", "").status() == 200
+  handle.start()
   (handle, crew)
 }
 

@@ -32,17 +32,17 @@ test "a quick plateau and a slow peak each have their own figures" {
   with_server(() => {
     var run = start_run(usual_plan())
     run.play(until: 20, with_slow_peak)
-    check_slow_peak(run.report())
-    expect not run.report_reply().contains("outcome")
+    check_slow_peak(run.sale.report())
+    expect not run.sale.report_reply().contains("outcome")
     for stage in 0..2 {
-      expect run.report_reply().json_at("stages.{stage}.objectives") == "[]"
+      expect run.sale.report_reply().json_at("stages.{stage}.objectives") == "[]"
     }
   })
 }
 
 // What each of the stage's objectives measures, and its outcome.
 fn judged(run: Run, stage: Size) -> List<(Int?, Outcome)> {
-  run.report().stages[stage].objectives.map(shown => (shown.measured, shown.outcome))
+  run.sale.report().stages[stage].objectives.map(shown => (shown.measured, shown.outcome))
 }
 
 test "an objective is pending until its stage ends, and is judged by that stage alone" {
@@ -56,13 +56,13 @@ test "an objective is pending until its stage ends, and is judged by that stage 
 
     run.play(until: 15, with_slow_peak)
     expect judged(run, 0) == [(40, :passed)] and judged(run, 1) == [(900, :pending)]
-    expect run.report().stages[1].trusted_intervals == 5
-    expect run.report().outcome == :pending
+    expect run.sale.report().stages[1].trusted_intervals == 5
+    expect run.sale.report().outcome == :pending
 
     run.play(until: 20, with_slow_peak)
-    check_slow_peak(run.report())
+    check_slow_peak(run.sale.report())
     expect judged(run, 0) == [(40, :passed)] and judged(run, 1) == [(900, :failed)]
-    expect run.report().outcome == :failed
+    expect run.sale.report().outcome == :failed
   })
 }
 
@@ -86,10 +86,10 @@ test "an objective is about its own action, and a millisecond or an error can de
     for until in [15, 20] {
       run.play(until, with_one_slow_and_one_error)
       expect judged(run, 0) == [(250, :passed), (260, :failed), (1_112, :failed), (1_000, :passed)]
-      expect run.report().outcome == :failed
+      expect run.sale.report().outcome == :failed
     }
 
-    reply = run.report_reply()
+    reply = run.sale.report_reply()
     expect reply.text_at("phase") == "finished"
     expect reply.json_at("stages.0.objectives.0")
       == `{"metric":"p99","at_most":250,"action":"buy","measured":250,"outcome":"passed"}`
@@ -106,14 +106,14 @@ test "an objective is inconclusive until late results have made enough of its st
     run.play(until: 3, interval => usual_result(interval, ms))
     run.wait_for(5)
     run.play(until: 20, interval => usual_result(interval, ms))
-    expect run.report().stages[0].trusted_intervals == 8
+    expect run.sale.report().stages[0].trusted_intervals == 8
 
     for late in 3..if needs_all { 5 } else { 4 } {
-      expect judged(run, 0) == [(ms, :inconclusive)] and run.report().outcome == :inconclusive
+      expect judged(run, 0) == [(ms, :inconclusive)] and run.sale.report().outcome == :inconclusive
       expect run.send(usual_result(late, ms)).status() == 204
     }
 
-    expect judged(run, 0) == [(ms, verdict)] and run.report().outcome == verdict
+    expect judged(run, 0) == [(ms, verdict)] and run.sale.report().outcome == verdict
   })
 }
 
@@ -123,12 +123,12 @@ test "an objective that's met only by leaving out the marked intervals is inconc
     run.play(until: 19, interval => usual_result(interval))
     run.play(until: 20, interval => Result { interval, rate: 200, actions: responses(100, 5_000) })
 
-    peak = run.report().stages[1]
+    peak = run.sale.report().stages[1]
     expect peak.trusted_intervals == 9
     expect peak.trusted.total.sent == 1_800 and peak.overall.total.sent == 1_900
     expect peak.overall.total.response_ms.map(ms => (ms.p90, ms.p95)) == (40, 5_000)
     expect judged(run, 1) == [(40, :passed), (40, :inconclusive)]
-    expect run.report().outcome == :inconclusive
+    expect run.sale.report().outcome == :inconclusive
   })
 }
 
@@ -136,7 +136,7 @@ test "after a stop, a stage is judged by how much of its planned length was trus
   with_server(() => {
     var run = start_run(usual_plan([at_most("p95", 300)], [at_most("p95", 300)]))
     run.play(until: 12, with_slow_peak)
-    run.stop()
+    run.sale.stop()
     expect judged(run, 0) == [(40, :passed)] and judged(run, 1) == [(900, :inconclusive)]
   })
 }
@@ -147,7 +147,7 @@ test "an objective is inconclusive if nothing was sent" {
       start_run(usual_plan([at_most("errors_per_million", 0)]).replace(`"rate": 100`, `"rate": 0`))
     run.wait_for(10)
     run.play(until: 20, interval => usual_result(interval))
-    reply = run.report_reply()
+    reply = run.sale.report_reply()
     expect reply.int_at("stages.0.trusted_intervals") == 10
     expect reply.json_at("stages.0.objectives")
       == `[{"metric":"errors_per_million","at_most":0,"outcome":"inconclusive"}]`
@@ -160,8 +160,8 @@ test "a test that met its objectives passes only if it ran to its end" {
   with_server(() => {
     var run = start_run(usual_plan([at_most("p95", 300)]))
     run.play(until: stopped_in, interval => usual_result(interval))
-    run.stop()
-    expect judged(run, 0) == [(40, :passed)] and run.report().outcome == verdict
-    expect not run.report().aborted
+    run.sale.stop()
+    expect judged(run, 0) == [(40, :passed)] and run.sale.report().outcome == verdict
+    expect not run.sale.report().aborted
   })
 }

@@ -1,9 +1,8 @@
 // The usual run has two plateaus, of 100 and then 200 actions a second. Each has ten intervals of a
 // second, and a mix of 9 `browse` to 1 `buy`. Every response takes 40 ms, and none is an error.
 import json { Json }
-import server/scenarios { Reply, TestClient, checkpoint, wait }
-import ./report { Report }
-import ./scenes { Handle, start_test }
+import server/scenarios { Reply, TestClient }
+import ./scenes { Handle, start_test, wait_until }
 
 // An objective, as JSON.
 pub fn at_most(metric: Str, bound: Int, action: Str? = none) -> Text {
@@ -46,19 +45,19 @@ pub fn usual_result(interval: Int, ms: Int = 40) -> Result {
 }
 
 // A started test. `interval` is the one that the clock is in.
-pub data Run { handle: Handle, crew: List<TestClient>, starts_at: Moment, interval: Int = -2 }
+pub data Run { sale: Handle, crew: List<TestClient>, starts_at: Moment, interval: Int = -2 }
 
 pub fn start_run(plan: Str, crew_size: Size = 1) -> Run {
-  (handle, crew) = start_test(plan, List.filled(crew_size, 1_000))
-  starts_at = json.decode<Moment>(handle.engineer.get(handle.path).json_at("starts_at"))
-  Run { handle, crew, starts_at }
+  (sale, crew) = start_test(plan, List.filled(crew_size, 1_000))
+  starts_at = sale.starts_at()
+  Run { sale, crew, starts_at }
 }
 
 // Waits until that interval has begun, with the crew polling on the way.
 pub fn Run.wait_for(edit self, interval: Int) {
   while @interval < interval {
     @interval += 1
-    wait(@starts_at + 1s * @interval + 100ms - Moment.from_ms(checkpoint().at))
+    wait_until(@starts_at + 1s * @interval + 100ms)
     for client in @crew { expect client.post("/poll", "").status() == 200 }
   }
 }
@@ -74,10 +73,3 @@ pub fn Run.play(edit self, until: Int, result_for: fn(Int) -> Result) {
 pub fn Run.send(self, body: Result, generator: Size = 0) -> Reply {
   @crew[generator].post("/results", json.encode(body))
 }
-
-pub fn Run.stop(self) {
-  expect @handle.engineer.post("{@handle.path}/stop", "").status() == 200
-}
-
-pub fn Run.report_reply(self) -> Reply { @handle.engineer.get("{@handle.path}/report") }
-pub fn Run.report(self) -> Report { json.decode<Report>(@report_reply().body) }
