@@ -1,7 +1,8 @@
 import tasks
 import server/scenarios { Reply, kill, move_clock, set_disk_fault, start, wait }
+import ./sample_results { Result, send_result }
 import ./scenes { new_test_on, plateau, with_server }
-import ./usual_run { Result, Run, responses, start_run, usual_plan, usual_result, with_setting }
+import ./usual_run { Run, start_run, usual_mix, usual_plan, usual_result, with_setting }
 
 with scenarios
 
@@ -9,8 +10,10 @@ const plan_with_abort = with_setting(usual_plan(), "abort", `{"error_percent": 5
 
 // The last of the errors is a `buy`.
 fn with_errors(take sent: Result, errors: Int) -> Result {
-  sent.actions.browse.errors = (errors - 1).clamp(0, sent.actions.browse.sent)
-  sent.actions.buy.errors = errors - sent.actions.browse.errors
+  browse_errors = (errors - 1).clamp(0, sent.actions.browse.sent)
+  sent.actions.browse.errors = browse_errors
+  edit buy = sent.actions.buy else panic("the usual mix has purchases")
+  buy.errors = errors - browse_errors
   sent
 }
 
@@ -71,14 +74,14 @@ fn start_on_the_brink() -> Run {
   var run = start_run(plan_with_abort, crew_size: 2)
   run.play(
     until: 3,
-    interval => with_errors(Result { interval, rate: 50, actions: responses(50) }, 50),
+    interval => with_errors(Result { interval, rate: 50, actions: usual_mix(50) }, 50),
   )
   run.wait_for(5)
   run
 }
 
 fn send_easts_error(run: Run, interval: Int) -> Reply {
-  run.send(with_errors(Result { interval, rate: 50, actions: responses(10) }, 1), generator: 1)
+  run.send(with_errors(Result { interval, rate: 50, actions: usual_mix(10) }, 1), generator: 1)
 }
 
 test "a crew's errors add up, in any order, though their intervals aren't trusted" {
@@ -126,11 +129,7 @@ test "whatever fails as results arrive together, the test is aborted exactly if 
 }
 
 fn send_browse_errors(run: Run, interval: Int, errors: Int) -> Reply {
-  body = """
-    \{"interval": {interval}, "rate": 0, "actions":
-      \{"browse": \{"sent": {errors}, "errors": {errors}, "response_times": [[40, {errors}]]}}}
-    """
-  run.crew[0].post("/results", body)
+  send_result(run.crew[0], interval, rate: 0, sent: errors, errors: errors)
 }
 
 test "errors are weighed against the whole of an interval's planned actions, even if that's none" {

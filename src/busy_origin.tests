@@ -2,6 +2,7 @@
 import json
 import tasks
 import server/scenarios { kill, start }
+import ./sample_results { send_result }
 import ./scenes {
   Handle, add_generator, approved_target, log_in, new_test, new_test_on, plateau, sign_up,
   start_test, wait_until, with_server,
@@ -182,10 +183,7 @@ test "an aborted test keeps its origin no longer than its planned end" {
     (starts_at, ends_at) = (anns.starts_at(), anns.ends_at())
     _ = crew[0].post("/poll", "")
     wait_until(starts_at + 5_500ms)
-    errors = `{"browse": {"sent": 10, "errors": 10, "response_times": [[5, 10]]}}`
-    expect crew[0].post("/results", "\{\"interval\": 4, \"rate\": 10, \"actions\": {errors}}")
-        .status()
-      == 204
+    expect send_result(crew[0], 4, rate: 10, sent: 10, errors: 10).status() == 204
 
     check_stopped_but_busy(anns, bos)
     wait_until(ends_at - 100ms)

@@ -1,6 +1,7 @@
 // A deleted test is gone at once, and its rows follow.
 import server/scenarios { TestClient, count_files_containing, wait }
-import ./scenes { Handle, add_generator, new_test, plateau, send_result, sign_up, with_server }
+import ./sample_results { send_result }
+import ./scenes { Handle, add_generator, new_test, plateau, sign_up, with_server }
 import ./usual_run { with_setting }
 
 with scenarios

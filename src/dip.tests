@@ -1,7 +1,8 @@
 // What becomes of a test after its best generator has a short dip. Intervals last a second.
 import json
 import server/scenarios { TestClient }
-import ./scenes { Handle, plateau, send_result, start_test, wait_until, with_server }
+import ./sample_results { send_result }
+import ./scenes { Handle, plateau, start_test, wait_until, with_server }
 import ./usual_run { with_setting }
 
 with scenarios

@@ -2,9 +2,8 @@
 // have capacities of 100, 100 and 200, and intervals last a second.
 import tasks
 import server/scenarios { TestClient, kill, start }
-import ./scenes {
-  Handle, add_generator, new_test, plateau, send_result, sign_up, wait_until, with_server,
-}
+import ./sample_results { send_result }
+import ./scenes { Handle, add_generator, new_test, plateau, sign_up, wait_until, with_server }
 
 with scenarios
 

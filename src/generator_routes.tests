@@ -1,8 +1,7 @@
 import tasks
 import server/scenarios { anonymous, wait }
-import ./scenes {
-  add_generator, log_in, new_test, plateau, send_result, sign_up, start_test, with_server,
-}
+import ./sample_results { send_result }
+import ./scenes { add_generator, log_in, new_test, plateau, sign_up, start_test, with_server }
 
 with scenarios
 

@@ -1,8 +1,9 @@
 import tasks
 import server/scenarios { wait }
+import ./sample_results { send_result }
 import ./scenes {
   add_generator, approved_target, define_test, log_in, new_test, new_test_on, plateau,
-  register_target, send_result, sign_up, start_test, with_key, with_server,
+  register_target, sign_up, start_test, with_key, with_server,
 }
 import ./usual_run { at_most, usual_plan, with_setting }
 

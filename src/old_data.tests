@@ -6,7 +6,8 @@ import time
 import server/scenarios { move_clock, start, wait }
 import ./dismissal { run_without_west, standing_by }
 import ./main
-import ./scenes { Handle, add_generator, new_test_on, plateau, send_result, server_time, with_key }
+import ./sample_results { send_result }
+import ./scenes { Handle, add_generator, new_test_on, plateau, server_time, with_key }
 
 with scenarios
 

@@ -2,9 +2,10 @@ import json { Json }
 import server/scenarios { Reply, TestClient, anonymous, wait }
 import server/two_worlds
 import ./paging { Page }
+import ./sample_results { send_result }
 import ./scenes {
-  add_generator, define_test, log_in, new_test, plateau, register_target, send_result, sign_up,
-  usual_origin, with_server,
+  add_generator, define_test, log_in, new_test, plateau, register_target, sign_up, usual_origin,
+  with_server,
 }
 
 with scenarios

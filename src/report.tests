@@ -1,8 +1,8 @@
 import tasks
 import server/scenarios { Reply, TestClient, move_clock, wait }
+import ./sample_results { ActionResult, Actions, Result, post_result, responses, send_result }
 import ./scenes {
-  add_generator, new_test, plateau, send_result, server_time, sign_up, start_test, wait_until,
-  with_server,
+  add_generator, new_test, plateau, server_time, sign_up, start_test, wait_until, with_server,
 }
 
 with scenarios
@@ -68,15 +68,13 @@ test "each percentile is the time at its own rank among all of the generators' r
     keep_polling(crew, 16)
 
     // Of the 1,000, those ranked 500, 900, 950, 990, 999 and 1,000 each have a time of their own.
-    times = [
-      "[[1,250],[50,1],[51,200],[95,1],[96,39],[98,8],[100,1]]",
-      "[[1,249],[51,199],[90,1],[91,49],[97,1],[99,1]]",
+    times: List<List<(Int, Int)>> = [
+      [(1, 250), (50, 1), (51, 200), (95, 1), (96, 39), (98, 8), (100, 1)],
+      [(1, 249), (51, 199), (90, 1), (91, 49), (97, 1), (99, 1)],
     ]
-    for i, pairs in times {
-      body = """
-        \{"interval": 0, "rate": 100, "actions": \{"browse": \{"sent": 500, "response_times": {pairs}}}}
-        """
-      expect crew[i].post("/results", body).status() == 204
+    for i, response_times in times {
+      actions = Actions { browse: ActionResult { sent: 500, response_times } }
+      expect post_result(crew[i], Result { interval: 0, rate: 100, actions }).status() == 204
     }
 
     reply = sale.report_reply()
@@ -122,13 +120,10 @@ test "each action has its own figures, and has to be sent in its own proportion"
     (sale, crew) = start_test(mixed, [100])
     keep_polling(crew, 22)
 
-    many = `{"sent":15,"response_times":[[8,15]]}`
-    few = `{"sent":5,"errors":2,"response_times":[[1234,5]]}`
+    (many, few) = (responses(15, ms: 8), responses(5, ms: 1_234, errors: 2))
     for interval, (browse, buy) in [(many, few), (few, many)] {
-      body = """
-        \{"interval": {interval}, "rate": 4, "actions": \{"browse": {browse}, "buy": {buy}}}
-        """
-      expect crew[0].post("/results", body).status() == 204
+      actions = Actions { browse, buy }
+      expect post_result(crew[0], Result { interval, rate: 4, actions }).status() == 204
     }
 
     reply = sale.report_reply()
@@ -197,12 +192,8 @@ test "an action has to be within the tolerance of the plan, and not just of what
 
     // The plan has 100 purchases in each interval, and the generator is asked for 80.
     for interval, (browsed, bought) in [(720, 80), (736, 64)] {
-      body = """
-        \{"interval": {interval}, "rate": 160, "actions": \{
-          "browse": \{"sent": {browsed}, "response_times": [[8, {browsed}]]},
-          "buy": \{"sent": {bought}, "response_times": [[8, {bought}]]}}}
-        """
-      expect crew[0].post("/results", body).status() == 204
+      actions = Actions { browse: responses(browsed, ms: 8), buy: responses(bought, ms: 8) }
+      expect post_result(crew[0], Result { interval, rate: 160, actions }).status() == 204
     }
 
     expect periods_in(sale.report_reply()) == ["0-0 trusted", "1-1 wrong_mix"]

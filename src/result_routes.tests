@@ -1,6 +1,7 @@
 import tasks
 import server/scenarios { wait }
-import ./scenes { plateau, send_result, start_test, with_server }
+import ./sample_results { send_result }
+import ./scenes { plateau, start_test, with_server }
 
 with scenarios
 

@@ -124,19 +124,3 @@ pub fn start_test(plan: Str, capacities: [Int]) -> (Handle, List<TestClient>) {
   handle.start()
   (handle, crew)
 }
-
-// Reports that the generator browsed `sent` times, and that each response took `ms`.
-pub fn send_result(
-  generator: TestClient,
-  interval: Int,
-  rate: Int,
-  sent: Int,
-  ms: Int = 10,
-) -> Reply {
-  browse = json.object().put("sent", sent).put("response_times", [(ms, sent)])
-  body = json.object()
-    .put("interval", interval)
-    .put("rate", rate)
-    .object("actions", json.object().object("browse", browse))
-  generator.post("/results", body.finish())
-}

@@ -2,10 +2,9 @@
 import server/scenarios
 import ./objective { Outcome }
 import ./report { Report }
+import ./sample_results { Result }
 import ./scenes { with_server }
-import ./usual_run {
-  Result, Run, at_most, responses, start_run, usual_plan, usual_result, with_setting,
-}
+import ./usual_run { Run, at_most, start_run, usual_mix, usual_plan, usual_result, with_setting }
 
 with scenarios
 
@@ -68,8 +67,9 @@ test "an objective is pending until its stage ends, and is judged by that stage 
 
 fn with_one_slow_and_one_error(interval: Int) -> Result {
   var sent = usual_result(interval)
-  if interval < 10 { sent.actions.buy.response_times = [(250, 10)] }
-  if interval == 3 { sent.actions.buy.response_times = [(250, 9), (251, 1)] }
+  edit buy = sent.actions.buy else panic("the usual mix has purchases")
+  if interval < 10 { buy.response_times = [(250, 10)] }
+  if interval == 3 { buy.response_times = [(250, 9), (251, 1)] }
   if interval == 7 { sent.actions.browse.errors = 1 }
   sent
 }
@@ -121,7 +121,7 @@ test "an objective that's met only by leaving out the marked intervals is inconc
   with_server(() => {
     var run = start_run(usual_plan(second: [at_most("p90", 300), at_most("p95", 300)]))
     run.play(until: 19, interval => usual_result(interval))
-    run.play(until: 20, interval => Result { interval, rate: 200, actions: responses(100, 5_000) })
+    run.play(until: 20, interval => Result { interval, rate: 200, actions: usual_mix(100, 5_000) })
 
     peak = run.sale.report().stages[1]
     expect peak.trusted_intervals == 9

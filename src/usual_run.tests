@@ -1,7 +1,8 @@
 // The usual run has two plateaus, of 100 and then 200 actions a second. Each has ten intervals of a
 // second, and a mix of 9 `browse` to 1 `buy`. Every response takes 40 ms, and none is an error.
-import json { Json }
+import json
 import server/scenarios { Reply, TestClient }
+import ./sample_results { Actions, Result, post_result, responses }
 import ./scenes { Handle, start_test, wait_until }
 
 // An objective, as JSON.
@@ -26,22 +27,14 @@ pub fn with_setting(plan: Str, name: Str, value: Str) -> Text {
   "\{\"{name}\": {value}, {plan.trim_prefix(`{`)}"
 }
 
-pub data ActionResult { sent: Int, errors: Int = 0, response_times: List<(Int, Int)> }
-pub data Actions { browse: ActionResult, buy: ActionResult }
-pub data Result is Json { interval: Int, rate: Int, actions: Actions }
-
 // That many actions, in the usual mix.
-pub fn responses(sent: Int, ms: Int = 40) -> Actions {
-  (browsed, bought) = (sent - sent / 10, sent / 10)
-  Actions {
-    browse: ActionResult { sent: browsed, response_times: [(ms, browsed)] },
-    buy: ActionResult { sent: bought, response_times: [(ms, bought)] },
-  }
+pub fn usual_mix(sent: Int, ms: Int = 40) -> Actions {
+  Actions { browse: responses(sent - sent / 10, ms), buy: responses(sent / 10, ms) }
 }
 
 pub fn usual_result(interval: Int, ms: Int = 40) -> Result {
   rate = if interval < 10 { 100 } else { 200 }
-  Result { interval, rate, actions: responses(rate, ms) }
+  Result { interval, rate, actions: usual_mix(rate, ms) }
 }
 
 // A started test. `interval` is the one that the clock is in.
@@ -71,5 +64,5 @@ pub fn Run.play(edit self, until: Int, result_for: fn(Int) -> Result) {
 }
 
 pub fn Run.send(self, body: Result, generator: Size = 0) -> Reply {
-  @crew[generator].post("/results", json.encode(body))
+  post_result(@crew[generator], body)
 }
