@@ -1,12 +1,13 @@
 import tasks
 import server/scenarios { Reply, kill, move_clock, set_disk_fault, start, wait }
+import ./sample_plans { plateau }
 import ./sample_results { Result, send_result }
-import ./scenes { new_test_on, plateau, with_server }
-import ./usual_run { Run, start_run, usual_mix, usual_plan, usual_result, with_setting }
+import ./scenes { new_test_on, with_server }
+import ./usual_run { Run, start_run, usual_mix, usual_plan, usual_result }
 
 with scenarios
 
-const plan_with_abort = with_setting(usual_plan(), "abort", `{"error_percent": 50, "intervals": 3}`)
+const plan_with_abort = usual_plan().with_abort(error_percent: 50, intervals: 3)
 
 // The last of the errors is a `buy`.
 fn with_errors(take sent: Result, errors: Int) -> Result {
@@ -113,7 +114,7 @@ test "whatever fails as results arrive together, the test is aborted exactly if 
   with_server(() => {
     // Intervals are a minute long, so that no fault outlasts the test.
     plan = plateau(2, 3_600, interval_seconds: 60)
-    run = start_run(with_setting(plan, "abort", `{"error_percent": 50, "intervals": 2}`))
+    run = start_run(plan.with_abort(error_percent: 50, intervals: 2))
     _ = run.crew[0].post("/poll", "")
     move_clock(5m)
     replies = simulate(() => tasks.map_index(2, interval => send_browse_errors(run, interval, 61)))
@@ -135,9 +136,7 @@ fn send_browse_errors(run: Run, interval: Int, errors: Int) -> Reply {
 test "errors are weighed against the whole of an interval's planned actions, even if that's none" {
   (rate, errors, is_aborted) = each((2, 5, false), (2, 6, true), (0, 0, false), (0, 1, true))
   with_server(() => {
-    run = start_run(
-      with_setting(plateau(rate, 60), "abort", `{"error_percent": 50, "intervals": 1}`)
-    )
+    run = start_run(plateau(rate, 60).with_abort(error_percent: 50, intervals: 1))
     wait(16s)
     expect send_browse_errors(run, 0, errors).status() == 204
     expect status_of(run).1 == is_aborted
@@ -161,7 +160,7 @@ test "a result that couldn't be saved aborts nothing until it's sent again" {
 
 test "setting the clock back doesn't abort a finished test, but a further failing interval does" {
   with_server(() => {
-    run = start_run(with_setting(plateau(2, 600), "abort", `{"error_percent": 50, "intervals": 2}`))
+    run = start_run(plateau(2, 600).with_abort(error_percent: 50, intervals: 2))
     wait(612s)
     for interval in 0..2 { expect send_browse_errors(run, interval, 6).status() == 204 }
     move_clock(-2m)  // The store's time doesn't follow a step back of under a minute.

@@ -2,12 +2,12 @@
 import json
 import tasks
 import server/scenarios { kill, start }
+import ./sample_plans { PlanDraft, plateau }
 import ./sample_results { send_result }
 import ./scenes {
-  Handle, add_generator, approved_target, log_in, new_test, new_test_on, plateau, sign_up,
-  start_test, wait_until, with_server,
+  Handle, add_generator, approved_target, log_in, new_test, new_test_on, sign_up, start_test,
+  wait_until, with_server,
 }
-import ./usual_run { with_setting }
 
 with scenarios
 
@@ -175,11 +175,10 @@ test "a stop frees the origin at once if the test was waiting, or its crew had n
 }
 
 test "an aborted test keeps its origin no longer than its planned end" {
-  plan = with_setting(plateau(10, 10, interval_seconds: 1), "lease_intervals", "30")
+  plan = PlanDraft { ..plateau(10, 10, interval_seconds: 1), lease_intervals: 30 }
   with_server(() => {
     bos = new_test(sign_up("bo"), one_minute)
-    (anns, crew) =
-      start_test(with_setting(plan, "abort", `{"error_percent": 0, "intervals": 1}`), [10])
+    (anns, crew) = start_test(plan.with_abort(error_percent: 0, intervals: 1), [10])
     (starts_at, ends_at) = (anns.starts_at(), anns.ends_at())
     _ = crew[0].post("/poll", "")
     wait_until(starts_at + 5_500ms)

@@ -1,7 +1,8 @@
 import tasks
 import server/scenarios { TestClient, kill, set_disk_fault, move_clock, start, wait }
+import ./sample_plans { plateau }
 import ./sample_results { send_result }
-import ./scenes { add_generator, log_in, new_test, plateau, sign_up, start_test, with_server }
+import ./scenes { add_generator, log_in, new_test, sign_up, start_test, with_server }
 
 with scenarios
 

@@ -3,30 +3,36 @@
 import json { Json }
 import server/scenarios { TestClient, kill, start, wait }
 import ./report { Interval, ObjectiveReport, Report, StageReport, Statistics, Summary }
+import ./sample_plans { PlanDraft, StageDraft, at_most, browse_and_buy, only_browsing }
 import ./scenes { Handle, add_generator, new_test, server_time, sign_up, wait_until, with_server }
 
 with scenarios
 
-const plan_text: Str = `
-  {
-    "actions": [{"name": "browse", "path": "/"}, {"name": "buy", "path": "/buy"}],
-    "stages": [
-      {"type": "ramp", "from": 0, "to": 120, "seconds": 6, "mix": {"browse": 1},
-       "objectives": [
-         {"metric": "p50", "at_most": 1500},
-         {"metric": "max", "at_most": 2500},
-         {"metric": "errors_per_million", "at_most": 125000}]},
-      {"type": "plateau", "rate": 61, "seconds": 6, "mix": {"buy": 1, "browse": 3},
-       "objectives": [
-         {"metric": "p50", "at_most": 4000, "action": "buy"},
-         {"metric": "errors_per_million", "at_most": 110000, "action": "browse"}]}
-    ],
-    "interval_seconds": 1,
-    "lease_intervals": 3,
-    "min_trusted_percent": 50,
-    "tolerance_percent": TOLERANCE
-  }
-  `
+const ramp_and_plateau = PlanDraft {
+  actions: browse_and_buy,
+  stages: [
+    StageDraft {
+      kind: "ramp",
+      from: 0,
+      to: 120,
+      seconds: 6,
+      objectives: [
+        at_most("p50", 1_500),
+        at_most("max", 2_500),
+        at_most("errors_per_million", 125_000),
+      ],
+    },
+    StageDraft {
+      rate: 61,
+      seconds: 6,
+      mix: Map.of_pairs([("buy", 1), ("browse", 3)]),  // not in the actions' order
+      objectives: [at_most("p50", 4_000, "buy"), at_most("errors_per_million", 110_000, "browse")],
+    },
+  ],
+  interval_seconds: 1,
+  lease_intervals: 3,
+  min_trusted_percent: 50,
+}
 
 const planned_rates = [10, 30, 50, 70, 90, 110, 61, 61, 61, 61, 61, 61]
 const ramp_intervals = 6
@@ -386,7 +392,7 @@ test "the promises hold whichever generators falter, and whenever" (history: His
   set_time_limit(120s)
   tolerance = if history.is_tolerant { 10 } else { 0 }
   with_server(() => {
-    sale = new_test(sign_up("ann"), plan_text.replace("TOLERANCE", "{tolerance}"))
+    sale = new_test(sign_up("ann"), PlanDraft { ..ramp_and_plateau, tolerance_percent: tolerance })
     var crew = List<Machine>()
     for _ in history.latecomers..capacities.size { enroll_next(sale, edit crew) }
     starts_at = json.decode<Moment>(sale.try_to_start().json_at("starts_at"))

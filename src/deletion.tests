@@ -1,14 +1,14 @@
 // A deleted test is gone at once, and its rows follow.
 import server/scenarios { TestClient, count_files_containing, wait }
+import ./sample_plans { PlanDraft, plateau }
 import ./sample_results { send_result }
-import ./scenes { Handle, add_generator, new_test, plateau, sign_up, with_server }
-import ./usual_run { with_setting }
+import ./scenes { Handle, add_generator, new_test, sign_up, with_server }
 
 with scenarios
 
 // Runs a test to its end, with shares and a result for each interval.
 fn finished_test(engineer: TestClient, intervals: Int) -> (Handle, TestClient) {
-  plan = with_setting(plateau(10, intervals, interval_seconds: 1), "lease_intervals", "30")
+  plan = PlanDraft { ..plateau(10, intervals, interval_seconds: 1), lease_intervals: 30 }
   sale = new_test(engineer, plan)
   west = add_generator(sale, 10)
   sale.start()

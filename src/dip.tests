@@ -1,9 +1,9 @@
 // What becomes of a test after its best generator has a short dip. Intervals last a second.
 import json
 import server/scenarios { TestClient }
+import ./sample_plans { PlanDraft, plateau }
 import ./sample_results { send_result }
-import ./scenes { Handle, plateau, start_test, wait_until, with_server }
-import ./usual_run { with_setting }
+import ./scenes { Handle, start_test, wait_until, with_server }
 
 with scenarios
 
@@ -32,7 +32,7 @@ data Played { sale: Handle, crew: List<Machine>, marked: List<Int> }
 
 // Runs the plan to its end, with the machines numbered and taking turns in either order. Each one's
 // result comes before the next one's poll, or else after all of theirs.
-fn play(plan: Str, capacity: Int, abilities: [Ability]) -> Played {
+fn play(plan: PlanDraft, capacity: Int, abilities: [Ability]) -> Played {
   (sale, clients) = start_test(plan, abilities.map(_ => capacity))
   numbers = List.filled_by(clients.size, i => i)
   var crew = List<Machine>()
@@ -81,7 +81,7 @@ test "nor does it at a high rate, with a tolerance, or beside two weak generator
   set_time_limit(120s)
   (tolerance, weak): (Int, List<Int>) = each((0, [1_000]), (5, [0]), (0, [1_000, 500]))
   abilities = [dipping_to(3_000)] + weak.map(managing)
-  plan = with_setting(plateau(7_000, 120, interval_seconds: 1), "tolerance_percent", "{tolerance}")
+  plan = PlanDraft { ..plateau(7_000, 120, interval_seconds: 1), tolerance_percent: tolerance }
   with_server(() => {
     expect play(plan, 10_000, abilities).marked.all(interval => interval < 30)
   })

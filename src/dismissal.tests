@@ -2,8 +2,9 @@
 // have capacities of 100, 100 and 200, and intervals last a second.
 import tasks
 import server/scenarios { TestClient, kill, start }
+import ./sample_plans { PlanDraft, StageDraft, plateau }
 import ./sample_results { send_result }
-import ./scenes { Handle, add_generator, new_test, plateau, sign_up, wait_until, with_server }
+import ./scenes { Handle, add_generator, new_test, sign_up, wait_until, with_server }
 
 with scenarios
 
@@ -40,7 +41,7 @@ pub fn standing_by(sale: Handle, clients: [TestClient]) -> Crew {
   crew
 }
 
-fn usual_crew(plan: Str = plateau(120, 20, interval_seconds: 1)) -> Crew {
+fn usual_crew(plan: PlanDraft = plateau(120, 20, interval_seconds: 1)) -> Crew {
   sale = new_test(sign_up("ann"), plan)
   standing_by(sale, [100, 100, 200].map(capacity => add_generator(sale, capacity)))
 }
@@ -93,17 +94,14 @@ test "a generator that's dismissed before the start is given nothing, and the re
   with_server(() => run_without_west(usual_crew()))
 }
 
-const with_a_lull: Str = `
-  {
-    "actions": [{"name": "browse", "path": "/"}],
-    "stages": [
-      {"type": "plateau", "rate": 120, "seconds": 5, "mix": {"browse": 1}},
-      {"type": "plateau", "rate": 0, "seconds": 10, "mix": {"browse": 1}},
-      {"type": "plateau", "rate": 120, "seconds": 5, "mix": {"browse": 1}}
-    ],
-    "interval_seconds": 1
-  }
-  `
+const with_a_lull = PlanDraft {
+  stages: [
+    StageDraft { rate: 120, seconds: 5 },
+    StageDraft { rate: 0, seconds: 10 },
+    StageDraft { rate: 120, seconds: 5 },
+  ],
+  interval_seconds: 1,
+}
 
 test "a dismissed generator's results are missed until they come, and are then counted" {
   with_server(() => {

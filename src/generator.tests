@@ -1,9 +1,8 @@
-import json
-import ./scenes { plateau }
+import ./sample_plans { plateau }
 
 // Each result is an interval, a rate, and how many actions were sent in its 5 seconds.
 fn sustained_after(history: [(Size, Rate, Size)]) -> Int {
-  plan = Plan { ..json.decode<Plan>(plateau(100, 60)), tolerance_percent: 2 }
+  plan = Plan { ..plateau(100, 60).decoded(), tolerance_percent: 2 }
   var west = Generator { name: "west", capacity: 400, key_hash: "" }
   for (interval, rate, sent) in history {
     west = west.judged(plan, interval, Effort { rate, sent })

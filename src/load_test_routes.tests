@@ -1,11 +1,12 @@
 import tasks
 import server/scenarios { wait }
+import ./sample_plans { ObjectiveDraft, PlanDraft, StageDraft, at_most, only_browsing, plateau }
 import ./sample_results { send_result }
 import ./scenes {
-  add_generator, approved_target, define_test, log_in, new_test, new_test_on, plateau,
-  register_target, sign_up, start_test, with_key, with_server,
+  add_generator, approved_target, define_test, log_in, new_test, new_test_on, register_target,
+  sign_up, start_test, with_key, with_server,
 }
-import ./usual_run { at_most, usual_plan, with_setting }
+import ./usual_run { usual_plan }
 
 with scenarios
 
@@ -31,6 +32,7 @@ test "a plan's objectives and abort rule have to be within their limits" {
     ann = sign_up("ann")
     target = approved_target(ann)
     quick_purchases = usual_plan([at_most("p95", 300, "buy")])
+    without_purchases = StageDraft { ..quick_purchases.stages[0], mix: only_browsing }
     for plan in [
       usual_plan([at_most("p95", 255)]),
       usual_plan(second: [at_most("p95", 300), at_most("max", 101)]),
@@ -39,15 +41,15 @@ test "a plan's objectives and abort rule have to be within their limits" {
       usual_plan([at_most("p75", 300)]),
       usual_plan([at_most("errors_per_million", 1_000_001)]),
       usual_plan(List.filled(51, at_most("p95", 300))),
-      quick_purchases.replace(`, "buy": 1`, ""),
-      quick_purchases.replace("300", "2.5"),
-      with_setting(usual_plan(), "min_trusted_percent", "0"),
-      with_setting(usual_plan(), "min_trusted_percent", "101"),
-      with_setting(usual_plan(), "abort", `{"error_percent": 100, "intervals": 3}`),
-      with_setting(usual_plan(), "abort", `{"error_percent": 50, "intervals": 0}`),
-      with_setting(usual_plan(), "abort", `{"error_percent": 50, "intervals": 61}`),
-      with_setting(usual_plan(), "abort", `{"error_percent": 50}`),
-      with_setting(usual_plan(), "abort", `{"intervals": 3}`),
+      PlanDraft { ..quick_purchases, stages: [without_purchases] },
+      usual_plan([ObjectiveDraft { metric: "p95", at_most: 2.5, action: "buy" }]),
+      PlanDraft { ..usual_plan(), min_trusted_percent: 0 },
+      PlanDraft { ..usual_plan(), min_trusted_percent: 101 },
+      usual_plan().with_abort(error_percent: 100, intervals: 3),
+      usual_plan().with_abort(error_percent: 50, intervals: 0),
+      usual_plan().with_abort(error_percent: 50, intervals: 61),
+      usual_plan().with_abort(error_percent: 50, intervals: none),
+      usual_plan().with_abort(error_percent: none, intervals: 3),
     ] {
       expect define_test(ann, target, plan).status() == 400
     }
@@ -57,9 +59,9 @@ test "a plan's objectives and abort rule have to be within their limits" {
       usual_plan([0, 1_111, 1_000_000].map(errors => at_most("errors_per_million", errors))),
       usual_plan(List.filled(50, at_most("p95", 300))),
       quick_purchases,
-      with_setting(usual_plan(), "min_trusted_percent", "1"),
-      with_setting(usual_plan(), "abort", `{"error_percent": 0, "intervals": 1}`),
-      with_setting(usual_plan(), "abort", `{"error_percent": 99, "intervals": 60}`),
+      PlanDraft { ..usual_plan(), min_trusted_percent: 1 },
+      usual_plan().with_abort(error_percent: 0, intervals: 1),
+      usual_plan().with_abort(error_percent: 99, intervals: 60),
     ] {
       expect define_test(ann, target, plan).status() == 201
     }

@@ -2,29 +2,38 @@
 import server/access_test { Customer }
 import server/request_search
 import server/scenarios { wait }
+import ./sample_plans { AbortDraft, ActionDraft, PlanDraft, StageDraft, at_most, mix_of }
 import ./scenes { add_generator, log_in, new_test, sign_up, with_server }
 
 with scenarios
 
-const full_plan: Str = `
-  {
-    "actions": [
-      {"name": "browse", "path": "/"},
-      {"name": "buy", "method": "POST", "path": "/buy", "body": "item=1"}
-    ],
-    "stages": [
-      {"type": "plateau", "rate": 2, "seconds": 2, "mix": {"browse": 1, "buy": 1},
-       "objectives": [{"metric": "p95", "at_most": 300, "action": "buy"}]},
-      {"type": "ramp", "from": 2, "to": 20, "seconds": 3000, "mix": {"browse": 3, "buy": 1},
-       "objectives": [{"metric": "errors_per_million", "at_most": 1000}]}
-    ],
-    "interval_seconds": 1,
-    "lease_intervals": 3,
-    "tolerance_percent": 5,
-    "min_trusted_percent": 50,
-    "abort": {"error_percent": 10, "intervals": 2}
-  }
-  `
+const full_plan = PlanDraft {
+  actions: [
+    ActionDraft { name: "browse", path: "/" },
+    ActionDraft { name: "buy", method: "POST", path: "/buy", body: "item=1" },
+  ],
+  stages: [
+    StageDraft {
+      rate: 2,
+      seconds: 2,
+      mix: mix_of(browse: 1, buy: 1),
+      objectives: [at_most("p95", 300, "buy")],
+    },
+    StageDraft {
+      kind: "ramp",
+      from: 2,
+      to: 20,
+      seconds: 3_000,
+      mix: mix_of(browse: 3, buy: 1),
+      objectives: [at_most("errors_per_million", 1_000)],
+    },
+  ],
+  interval_seconds: 1,
+  lease_intervals: 3,
+  tolerance_percent: 5,
+  min_trusted_percent: 50,
+  abort: AbortDraft { error_percent: 10, intervals: 2 },
+}
 
 const full_result: Str = `
   {

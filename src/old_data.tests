@@ -6,8 +6,9 @@ import time
 import server/scenarios { move_clock, start, wait }
 import ./dismissal { run_without_west, standing_by }
 import ./main
+import ./sample_plans { plateau }
 import ./sample_results { send_result }
-import ./scenes { Handle, add_generator, new_test_on, plateau, server_time, with_key }
+import ./scenes { Handle, add_generator, new_test_on, server_time, with_key }
 
 with scenarios
 

@@ -2,10 +2,10 @@ import json { Json }
 import server/scenarios { Reply, TestClient, anonymous, wait }
 import server/two_worlds
 import ./paging { Page }
+import ./sample_plans { PlanDraft, plateau }
 import ./sample_results { send_result }
 import ./scenes {
-  add_generator, define_test, log_in, new_test, plateau, register_target, sign_up, usual_origin,
-  with_server,
+  add_generator, define_test, log_in, new_test, register_target, sign_up, usual_origin, with_server,
 }
 
 with scenarios
@@ -97,7 +97,7 @@ test "Bo can't tell whether the test that keeps his origin busy has been stopped
   })
 }
 
-fn start_new_test(engineer: TestClient, plan: Str, origin: Str = usual_origin) -> Reply {
+fn start_new_test(engineer: TestClient, plan: PlanDraft, origin: Str = usual_origin) -> Reply {
   started = new_test(engineer, plan, origin).try_to_start()
   expect started.status() == 200
   started

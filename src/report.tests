@@ -1,8 +1,9 @@
 import tasks
 import server/scenarios { Reply, TestClient, move_clock, wait }
+import ./sample_plans { PlanDraft, StageDraft, browse_and_buy, mix_of, plateau }
 import ./sample_results { ActionResult, Actions, Result, post_result, responses, send_result }
 import ./scenes {
-  add_generator, new_test, plateau, server_time, sign_up, start_test, wait_until, with_server,
+  add_generator, new_test, server_time, sign_up, start_test, wait_until, with_server,
 }
 
 with scenarios
@@ -112,12 +113,15 @@ test "intervals that are still to come, or that a stop cut off, aren't trusted" 
   })
 }
 
+// It has two intervals, and lists its actions in the opposite order to the mix.
+fn mixed_plan(rate: Int, mix: Map<Text, Int>) -> PlanDraft {
+  stages = [StageDraft { rate, seconds: 10, mix }]
+  PlanDraft { actions: browse_and_buy.reversed(), stages, interval_seconds: 5 }
+}
+
 test "each action has its own figures, and has to be sent in its own proportion" {
   with_server(() => {
-    mixed = plateau(4, 10)
-      .replace(`"actions": [`, `"actions": [{"name": "buy", "path": "/buy"}, `)
-      .replace(`"browse": 1`, `"browse": 3, "buy": 1`)
-    (sale, crew) = start_test(mixed, [100])
+    (sale, crew) = start_test(mixed_plan(4, mix_of(browse: 3, buy: 1)), [100])
     keep_polling(crew, 22)
 
     (many, few) = (responses(15, ms: 8), responses(5, ms: 1_234, errors: 2))
@@ -181,12 +185,7 @@ test "a generator that obeys a stop isn't blamed for what it didn't send" {
 
 test "an action has to be within the tolerance of the plan, and not just of what was handed out" {
   with_server(() => {
-    mixed = plateau(200, 10)
-      .replace(
-        `"actions": [`,
-        `"tolerance_percent": 20, "actions": [{"name": "buy", "path": "/buy"}, `,
-      )
-      .replace(`"browse": 1`, `"browse": 9, "buy": 1`)
+    mixed = PlanDraft { ..mixed_plan(200, mix_of(browse: 9, buy: 1)), tolerance_percent: 20 }
     (sale, crew) = start_test(mixed, [160])
     keep_polling(crew, 22)
 

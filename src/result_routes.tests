@@ -1,7 +1,8 @@
 import tasks
 import server/scenarios { wait }
+import ./sample_plans { plateau }
 import ./sample_results { send_result }
-import ./scenes { plateau, start_test, with_server }
+import ./scenes { start_test, with_server }
 
 with scenarios
 

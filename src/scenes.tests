@@ -4,6 +4,7 @@ import json
 import server/scenarios { Reply, TestClient, anonymous, as_user, checkpoint, wait }
 import ./main
 import ./report { Report }
+import ./sample_plans { PlanDraft }
 import ./verdict { Mark }
 
 pub fn with_server(scene: fn()) {
@@ -37,19 +38,9 @@ pub fn approved_target(engineer: TestClient, origin: Str = usual_origin) -> Text
   id
 }
 
-// A plan with one action, "browse". A poll's instructions last for four of its intervals.
-pub fn plateau(rate: Int, seconds: Int, interval_seconds: Int = 5) -> Text {
-  """
-    \{"actions": [\{"name": "browse", "path": "/"}], "interval_seconds": {interval_seconds},
-     "stages": [\{"type": "plateau", "rate": {rate}, "seconds": {seconds}, "mix": \{"browse": 1}}]}
-    """
-}
-
-pub fn define_test(engineer: TestClient, target: Str, plan: Str) -> Reply {
-  engineer.post(
-    "/tests",
-    "\{\"name\": \"{engineer.name}\", \"target\": \"{target}\", \"plan\": {plan}}",
-  )
+pub fn define_test(engineer: TestClient, target: Str, plan: PlanDraft) -> Reply {
+  body = json.object().put("name", engineer.name).put("target", target).put("plan", plan)
+  engineer.post("/tests", body.finish())
 }
 
 // A test as its engineer knows it. `enroller` holds its enrollment key.
@@ -59,11 +50,11 @@ pub fn with_key(name: Str, key: Str) -> TestClient {
   as_user(name).with_header("authorization", "Bearer {key}")
 }
 
-pub fn new_test(engineer: TestClient, plan: Str, origin: Str = usual_origin) -> Handle {
+pub fn new_test(engineer: TestClient, plan: PlanDraft, origin: Str = usual_origin) -> Handle {
   new_test_on(engineer, approved_target(engineer, origin), plan)
 }
 
-pub fn new_test_on(engineer: TestClient, target: Str, plan: Str) -> Handle {
+pub fn new_test_on(engineer: TestClient, target: Str, plan: PlanDraft) -> Handle {
   defined = define_test(engineer, target, plan)
   enroller = with_key("{engineer.name}-enroller", defined.text_at("enrollment_key"))
   Handle { engineer, path: "/tests/{defined.text_at("id")}", target, enroller }
@@ -114,7 +105,7 @@ pub fn Handle.conditions(self) -> List<Text> {
 }
 
 // Starts a test of Ann's, with a generator of each capacity standing by.
-pub fn start_test(plan: Str, capacities: [Int]) -> (Handle, List<TestClient>) {
+pub fn start_test(plan: PlanDraft, capacities: [Int]) -> (Handle, List<TestClient>) {
   handle = new_test(sign_up("ann"), plan)
   crew = capacities.map(capacity => add_generator(handle, capacity))
   for generator in crew {

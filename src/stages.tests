@@ -2,9 +2,10 @@
 import server/scenarios
 import ./objective { Outcome }
 import ./report { Report }
+import ./sample_plans { at_most }
 import ./sample_results { Result }
 import ./scenes { with_server }
-import ./usual_run { Run, at_most, start_run, usual_mix, usual_plan, usual_result, with_setting }
+import ./usual_run { Run, start_run, usual_mix, usual_plan, usual_result }
 
 with scenarios
 
@@ -100,9 +101,9 @@ test "an objective is inconclusive until late results have made enough of its st
   (ms, verdict) = each((40, Outcome.passed), (900, Outcome.failed))
   needs_all = each(false, true)
   with_server(() => {
-    plan = usual_plan([at_most("p95", 300)])
-    var run =
-      start_run(if needs_all { with_setting(plan, "min_trusted_percent", "100") } else { plan })
+    var plan = usual_plan([at_most("p95", 300)])
+    if needs_all { plan.min_trusted_percent = 100 }
+    var run = start_run(plan)
     run.play(until: 3, interval => usual_result(interval, ms))
     run.wait_for(5)
     run.play(until: 20, interval => usual_result(interval, ms))
@@ -143,8 +144,9 @@ test "after a stop, a stage is judged by how much of its planned length was trus
 
 test "an objective is inconclusive if nothing was sent" {
   with_server(() => {
-    var run =
-      start_run(usual_plan([at_most("errors_per_million", 0)]).replace(`"rate": 100`, `"rate": 0`))
+    var plan = usual_plan([at_most("errors_per_million", 0)])
+    plan.stages[0].rate = 0
+    var run = start_run(plan)
     run.wait_for(10)
     run.play(until: 20, interval => usual_result(interval))
     reply = run.sale.report_reply()

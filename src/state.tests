@@ -1,9 +1,7 @@
 // These tests break each rule on purpose. The routes never do, so nothing else would notice if a
 // rule were weakened.
-import json
-import ./plan { Plan }
 import ./results { Effort, Tally }
-import ./scenes { plateau }
+import ./sample_plans { plateau }
 import ./target { Approval, Origin }
 
 // Returns the name or message of the rule that this edit breaks, if it breaks one.
@@ -75,7 +73,7 @@ test "an engineer has at most 1,000 targets" {
 }
 
 fn started_test() -> LoadTest {
-  plan = json.decode<Plan>(plateau(100, 60))
+  plan = plateau(100, 60).decoded()
   LoadTest {
     owner: "ann",
     name: "sale",
@@ -110,7 +108,7 @@ test "what has been set in a test never changes" {
   for changed in [
     LoadTest { ..started, owner: "bo" },
     LoadTest { ..started, target: "bank" },
-    LoadTest { ..started, plan: json.decode<Plan>(plateau(99, 60)) },
+    LoadTest { ..started, plan: plateau(99, 60).decoded() },
     LoadTest { ..started, starts_at: Moment.epoch() + 11s },
     waiting,
   ] {

@@ -1,9 +1,10 @@
 // What people with no approved target may store.
 import tasks
 import server/scenarios { Reply, TestClient, anonymous, wait }
+import ./sample_plans { plateau }
 import ./scenes {
-  add_generator, approved_target, define_test, log_in, new_test_on, plateau, register_target,
-  sign_up, with_server,
+  add_generator, approved_target, define_test, log_in, new_test_on, register_target, sign_up,
+  with_server,
 }
 
 with scenarios

@@ -1,30 +1,18 @@
 // The usual run has two plateaus, of 100 and then 200 actions a second. Each has ten intervals of a
 // second, and a mix of 9 `browse` to 1 `buy`. Every response takes 40 ms, and none is an error.
-import json
 import server/scenarios { Reply, TestClient }
+import ./sample_plans { ObjectiveDraft, PlanDraft, StageDraft, browse_and_buy, mix_of }
 import ./sample_results { Actions, Result, post_result, responses }
 import ./scenes { Handle, start_test, wait_until }
 
-// An objective, as JSON.
-pub fn at_most(metric: Str, bound: Int, action: Str? = none) -> Text {
-  wanted = json.object().put("metric", metric).put("at_most", bound)
-  if action is some(name) { wanted.put("action", name).finish() } else { wanted.finish() }
+pub fn usual_stage(rate: Int, objectives: [ObjectiveDraft] = []) -> StageDraft {
+  StageDraft { rate, seconds: 10, mix: mix_of(browse: 9, buy: 1), objectives: copy objectives }
 }
 
 // `first` and `second` are the stages' objectives.
-pub fn usual_plan(first: [Text] = [], second: [Text] = []) -> Text {
-  rest = `"type": "plateau", "seconds": 10, "mix": {"browse": 9, "buy": 1}`
-  """
-    \{"interval_seconds": 1,
-     "actions": [\{"name": "browse", "path": "/"}, \{"name": "buy", "path": "/buy"}],
-     "stages": [
-       \{"rate": 100, "objectives": [{first.join(", ")}], {rest}},
-       \{"rate": 200, "objectives": [{second.join(", ")}], {rest}}]}
-    """
-}
-
-pub fn with_setting(plan: Str, name: Str, value: Str) -> Text {
-  "\{\"{name}\": {value}, {plan.trim_prefix(`{`)}"
+pub fn usual_plan(first: [ObjectiveDraft] = [], second: [ObjectiveDraft] = []) -> PlanDraft {
+  stages = [usual_stage(100, first), usual_stage(200, second)]
+  PlanDraft { actions: browse_and_buy, stages, interval_seconds: 1 }
 }
 
 // That many actions, in the usual mix.
@@ -40,7 +28,7 @@ pub fn usual_result(interval: Int, ms: Int = 40) -> Result {
 // A started test. `interval` is the one that the clock is in.
 pub data Run { sale: Handle, crew: List<TestClient>, starts_at: Moment, interval: Int = -2 }
 
-pub fn start_run(plan: Str, crew_size: Size = 1) -> Run {
+pub fn start_run(plan: PlanDraft, crew_size: Size = 1) -> Run {
   (sale, crew) = start_test(plan, List.filled(crew_size, 1_000))
   starts_at = sale.starts_at()
   Run { sale, crew, starts_at }
