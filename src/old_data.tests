@@ -4,8 +4,9 @@
 import json
 import time
 import server/scenarios { move_clock, start, wait }
-import ./dismissal { run_without_west, standing_by }
+import ./dismissal { run_without_west }
 import ./main
+import ./playing { standing_by }
 import ./sample_plans { plateau }
 import ./sample_results { send_result }
 import ./scenes { Handle, add_generator, new_test_on, server_time, with_key }

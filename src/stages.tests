@@ -1,16 +1,17 @@
 // The report gives each stage its own figures, and judges its objectives by them.
 import server/scenarios
 import ./objective { Outcome }
+import ./playing { Run, Work, start_run }
 import ./report { Report }
 import ./sample_plans { at_most }
-import ./sample_results { Result }
+import ./sample_results { Result, post_result }
 import ./scenes { with_server }
-import ./usual_run { Run, start_run, usual_mix, usual_plan, usual_result }
+import ./usual_run { usual_mix, usual_plan, usual_result }
 
 with scenarios
 
-fn with_slow_peak(interval: Int) -> Result {
-  usual_result(interval, ms: if interval < 10 { 40 } else { 900 })
+fn with_slow_peak(work: Work) -> Result? {
+  usual_result(work.interval, ms: if work.interval < 10 { 40 } else { 900 })
 }
 
 fn check_slow_peak(shown: Report) {
@@ -66,7 +67,8 @@ test "an objective is pending until its stage ends, and is judged by that stage 
   })
 }
 
-fn with_one_slow_and_one_error(interval: Int) -> Result {
+fn with_one_slow_and_one_error(work: Work) -> Result? {
+  interval = work.interval
   var sent = usual_result(interval)
   edit buy = sent.actions.buy else panic("the usual mix has purchases")
   if interval < 10 { buy.response_times = [(250, 10)] }
@@ -104,14 +106,14 @@ test "an objective is inconclusive until late results have made enough of its st
     var plan = usual_plan([at_most("p95", 300)])
     if needs_all { plan.min_trusted_percent = 100 }
     var run = start_run(plan)
-    run.play(until: 3, interval => usual_result(interval, ms))
-    run.wait_for(5)
-    run.play(until: 20, interval => usual_result(interval, ms))
+    run.play(until: 3, work => usual_result(work.interval, ms))
+    run.play_without_results(until: 5)
+    run.play(until: 20, work => usual_result(work.interval, ms))
     expect run.sale.report().stages[0].trusted_intervals == 8
 
     for late in 3..if needs_all { 5 } else { 4 } {
       expect judged(run, 0) == [(ms, :inconclusive)] and run.sale.report().outcome == :inconclusive
-      expect run.send(usual_result(late, ms)).status() == 204
+      expect post_result(run.crew[0].client, usual_result(late, ms)).status() == 204
     }
 
     expect judged(run, 0) == [(ms, verdict)] and run.sale.report().outcome == verdict
@@ -121,8 +123,8 @@ test "an objective is inconclusive until late results have made enough of its st
 test "an objective that's met only by leaving out the marked intervals is inconclusive" {
   with_server(() => {
     var run = start_run(usual_plan(second: [at_most("p90", 300), at_most("p95", 300)]))
-    run.play(until: 19, interval => usual_result(interval))
-    run.play(until: 20, interval => Result { interval, rate: 200, actions: usual_mix(100, 5_000) })
+    run.play(until: 19, work => usual_result(work.interval))
+    run.play(until: 20, _ => Result { interval: 19, rate: 200, actions: usual_mix(100, 5_000) })
 
     peak = run.sale.report().stages[1]
     expect peak.trusted_intervals == 9
@@ -147,8 +149,8 @@ test "an objective is inconclusive if nothing was sent" {
     var plan = usual_plan([at_most("errors_per_million", 0)])
     plan.stages[0].rate = 0
     var run = start_run(plan)
-    run.wait_for(10)
-    run.play(until: 20, interval => usual_result(interval))
+    run.play_without_results(until: 10)
+    run.play(until: 20, work => usual_result(work.interval))
     reply = run.sale.report_reply()
     expect reply.int_at("stages.0.trusted_intervals") == 10
     expect reply.json_at("stages.0.objectives")
@@ -161,7 +163,7 @@ test "a test that met its objectives passes only if it ran to its end" {
   (stopped_in, verdict) = each((12, Outcome.inconclusive), (20, Outcome.passed))
   with_server(() => {
     var run = start_run(usual_plan([at_most("p95", 300)]))
-    run.play(until: stopped_in, interval => usual_result(interval))
+    run.play(until: stopped_in, work => usual_result(work.interval))
     run.sale.stop()
     expect judged(run, 0) == [(40, :passed)] and run.sale.report().outcome == verdict
     expect not run.sale.report().aborted
