@@ -4,40 +4,25 @@ import exec
 import json
 import tasks
 import web
-import /test/built { Defined, Enrolled, Session, Target, client, log_in_as_root, start }
+import /test/api { Login, Plan, Stage }
+import /test/built { client, start }
 
 const batch_size = 500
-const anns_login: Str = `{"name":"ann","password":"another password"}`
+const anns_login = Login { name: "ann" }
 
-const plan: Str = `
-  {"actions": [{"name": "browse", "path": "/"}],
-   "stages": [{"type": "plateau", "rate": 1, "seconds": 5, "mix": {"browse": 1}}]}
-  `
-
-fn login_of(number: Int) -> Text {
-  json.object()
-    .put("name", "{number}".pad_end(64, 'x'))
-    .put("password", "another password")
-    .finish()
-}
+fn login_of(number: Int) -> Login { Login { name: "{number}".pad_end(64, 'x') } }
 
 fn join_and_fill(number: Int) {
-  stranger = client(client(none).post_json<Session>("/join", login_of(number)).token)
+  stranger = api.sign_up(login_of(number))
   for i in 0..10 {
     origin = "https://{number}-{i}".pad_end(300, 'x')
-    body = json.object().put("name", "x".repeat(80)).put("origin", origin).finish()
-    _ = stranger.post_json<Target>("/targets", body)
+    _ = api.register_target(stranger, origin, name: "x".repeat(80))
   }
 }
 
 fn main() {
   var server = start(memory: "512M")
-  shop = `{"name":"shop","origin":"https://staging.example"}`
-  target = client(client(none).post_json<Session>("/join", anns_login).token).post_json<Target>(
-    "/targets",
-    shop,
-  )
-  _ = log_in_as_root().post("/targets/{target.id}/approve", :json(`{}`))
+  target = api.approved_target(api.sign_up(anns_login), api.log_in_as_root())
 
   for first in 2..10_000 by batch_size {
     // One address may sign up 600 times an hour, and a restart forgets how often it has.
@@ -50,20 +35,13 @@ fn main() {
     )
   }
 
-  refusal =
-    client(none).send("/join", web.Request { method: "POST", body: :json(login_of(10_000)) })
+  one_too_many = json.encode(login_of(10_000))
+  refusal = client(none).send("/join", web.Request { method: "POST", body: :json(one_too_many) })
   if refusal.status() != 507 { panic("the sign-up wasn't refused") }
 
-  ann = client(client(none).post_json<Session>("/login", anns_login).token)
-  _ = ann.post_json<Target>("/targets", shop)
-  sale = json.object()
-    .put("name", "sale")
-    .put("target", target.id)
-    .put("plan", json.decode<json.Tree>(plan))
-  defined = ann.post_json<Defined>("/tests", sale.finish())
-  _ = client(defined.enrollment_key).post_json<Enrolled>(
-    "/generators",
-    `{"name":"west","capacity":1}`,
-  )
+  ann = api.log_in(anns_login)
+  _ = api.register_target(ann, api.usual_origin)
+  defined = api.define_test(ann, target, Plan { stages: [Stage { rate: 1, seconds: 5 }] })
+  _ = api.enroll(defined.enrollment_key, capacity: 1)
   _ = exec.stop(server, :kill, 0s)
 }

@@ -2,7 +2,6 @@
 // even if the server is killed straight afterwards.
 import exec
 import io
-import json { Json }
 import random
 import settings
 import tasks
@@ -15,32 +14,12 @@ import /src/histogram { Milliseconds, is_round }
 import /src/plan { max_intervals }
 import /src/results { Results, Tally }
 import /src/state { database }
-import ./built { Defined, Enrolled, Target, client, log_in_as_root, start }
+import ./api { Defined, Plan, Stage, action_names, command }
+import ./built { client, start }
 
 const crew_size = 250
 const share = 40_000
-const action_names: List<Text> = List.filled_by(20, i => "action-{i}")
-
-data Action is Json { name: Text, path: Text }
-data Stage { kind: Text, rate: Int, seconds: Int, mix: Map<Text, Int> }
-Stage is Json { kind as "type" }
-data Statistics { sent: Int }
-data Summary { total: Statistics }
-data Report is Json { overall: Summary }
-
-fn define_largest_test(root: web.Client) -> Defined {
-  target = root.post_json<Target>("/targets", `{"name":"shop","origin":"https://staging.example"}`)
-  _ = root.post("/targets/{target.id}/approve", :json(`{}`))
-  mix = Map.of(action_names, name => (name, 1))
-  plan = json.object()
-    .put("actions", action_names.map(name => Action { name, path: "/" }))
-    .put("stages", [
-      Stage { kind: "plateau", rate: share * crew_size, seconds: max_intervals, mix },
-    ])
-    .put("interval_seconds", 1)
-  body = json.object().put("name", "largest").put("target", target.id).object("plan", plan)
-  root.post_json<Defined>("/tests", body.finish())
-}
+const longest_plan = Plan { stages: [Stage { rate: share * crew_size, seconds: max_intervals }] }
 
 // One generator's counts. It has a count for each of these times, and the rest take 0 ms.
 fn tallies(edit rng: random.Rng, times: [Milliseconds]) -> List<Tally> {
@@ -55,11 +34,16 @@ fn tallies(edit rng: random.Rng, times: [Milliseconds]) -> List<Tally> {
   found
 }
 
-// Stores a row of shares, unless the interval has begun, and a result from every generator.
+// Stores a row of shares, unless the interval has begun, and a result from every generator. The
+// shares are all 0, since nobody has polled. They're only there for the deletion to remove.
 fn store_interval(id: Str, interval: Size, first: [Tally], others: [Tally]) {
   database.change(rules.no_caller(), (state, tx) => {
     run = state.tests.get(id) else panic("the test has been defined")
-    if run.plan.abort is not none { panic("these results are never judged") }
+
+    // This change is proved to keep `State.rules`, like any other. It never aborts the test, so the
+    // proof has to know that there's no abort rule for its results to meet.
+    if run.plan.abort is not none { panic("the plan has no abort rule") }
+
     if run.is_armed() and run.timetable() is some(times) and tx.now < times.start_of(interval) {
       division.divide_again(edit state, id, run.plan, [interval], tx.now)
     }
@@ -101,18 +85,16 @@ fn disk_used() -> Int {
 
 fn main() {
   var server = start(memory: "512M")
-  root = log_in_as_root()
-  Defined { id, enrollment_key } = define_largest_test(root)
-  crew = tasks.map_index(crew_size, _ => {
-    client(enrollment_key).post_json<Enrolled>("/generators", `{"name":"west","capacity":40000}`)
-  })
-
-  _ = root.post("/tests/{id}/start", :json(`{}`))
+  root = api.log_in_as_root()
+  Defined { id, enrollment_key } =
+    api.define_test(root, api.approved_target(root, admin: root), longest_plan)
+  crew = tasks.map_index(crew_size, _ => api.enroll(enrollment_key, capacity: share))
+  command(root, "/tests/{id}/start")
   _ = exec.stop(server, :term, 10s)
   store_whole_run(id)
   server = start(memory: "512M")
-  _ = root.post("/tests/{id}/stop", :json(`{}`))
-  report = root.get_json<Report>("/tests/{id}/report")
+  command(root, "/tests/{id}/stop")
+  report = api.read_report(root, id)
   if report.overall.total.sent != share * crew_size * max_intervals {
     panic("the run wasn't stored")
   }

@@ -1,47 +1,28 @@
 // One engineer stores more results than would fit in the server's memory. Another's generator is
 // still served, and the server can still start, report on every test and delete it.
 import exec
-import json { Json }
 import tasks
 import web
-import ./built { Defined, Enrolled, Session, Target, client, log_in_as_root, start }
+import ./api { ActionResult, Login, Plan, Result, Stage, action_names, command }
+import ./built { client, start }
 
 const test_count = 200
 const interval_count = 10
-const action_names: List<Text> = List.filled_by(20, i => "action-{i}")
-
-data Action is Json { name: Text, path: Text }
-data Stage { kind: Text, rate: Int, seconds: Int, mix: Map<Text, Int> }
-Stage is Json { kind as "type" }
-data ActionResult is Json { sent: Int, response_times: List<(Int, Int)> }
-data Statistics { sent: Int }
-data Summary { total: Statistics }
-data Report is Json { overall: Summary }
+const plan = Plan { stages: [Stage { rate: 20, seconds: 3_600 }] }
 
 data Running { engineer: web.Client, id: Text, generator: web.Client }
 
 // Signs up an engineer, and starts that many tests of theirs, each against its own origin.
 fn start_tests(name: Str, count: Size) -> List<Running> {
-  login = json.object().put("name", name).put("password", "another password").finish()
-  engineer = client(client(none).post_json<Session>("/join", login).token)
-  root = log_in_as_root()
-
-  mix = Map.of(action_names, action => (action, 1))
-  plan = json.object()
-    .put("actions", action_names.map(action => Action { name: action, path: "/" }))
-    .put("stages", [Stage { kind: "plateau", rate: 20, seconds: 3_600, mix }])
-    .put("interval_seconds", 1)
+  engineer = api.sign_up(Login { name })
+  root = api.log_in_as_root()
 
   // An engineer with no approved target can't have more than 10 waiting.
   tasks.map_index(count, max_tasks: 10, i => {
-    wanted = json.object().put("name", "shop").put("origin", "https://{name}-{i}.example").finish()
-    target = engineer.post_json<Target>("/targets", wanted)
-    _ = root.post("/targets/{target.id}/approve", :json(`{}`))
-    body = json.object().put("name", name).put("target", target.id).object("plan", plan).finish()
-    defined = engineer.post_json<Defined>("/tests", body)
-    _ = engineer.post("/tests/{defined.id}/start", :json(`{}`))
-    enroller = client(defined.enrollment_key)
-    enrolled = enroller.post_json<Enrolled>("/generators", `{"name":"west","capacity":20}`)
+    target = api.approved_target(engineer, root, "https://{name}-{i}.example")
+    defined = api.define_test(engineer, target, plan)
+    command(engineer, "/tests/{defined.id}/start")
+    enrolled = api.enroll(defined.enrollment_key, capacity: 20)
     Running { engineer, id: defined.id, generator: client(enrolled.key) }
   })
 }
@@ -56,21 +37,21 @@ fn main() {
   actions =
     Map.of(action_names, name => (name, ActionResult { sent: 1, response_times: [(3_600_000, 1)] }))
   for interval in 0..interval_count {
-    body = json.object().put("interval", interval).put("rate", 0).put("actions", actions).finish()
+    body = Result { interval, rate: 0, actions: copy actions }
     for run in runs {
-      _ = run.generator.post("/poll", :json(`{}`))
-      _ = run.generator.post("/results", :json(body))
+      command(run.generator, "/poll")
+      api.post_result(run.generator, body)
     }
 
-    _ = bystanders[0].generator.post("/poll", :json(`{}`))
+    command(bystanders[0].generator, "/poll")
   }
 
   _ = exec.stop(server, :kill, 0s)
   server = start(memory: "128M")
   for Running { engineer, id, .. } in runs {
-    sent = engineer.get_json<Report>("/tests/{id}/report").overall.total.sent
+    sent = api.read_report(engineer, id).overall.total.sent
     if sent != interval_count * action_names.size { panic("results were lost") }
-    _ = engineer.post("/tests/{id}/stop", :json(`{}`))
+    command(engineer, "/tests/{id}/stop")
   }
 
   _ = tasks.sleep(4s)  // The generators' instructions expire.

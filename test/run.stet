@@ -4,57 +4,29 @@ import json { Json }
 import tasks
 import unix
 import web
-import ./built { Defined, Enrolled, Target, client, log_in_as_root, start }
+import ./api { AbortRule, ActionResult, Objective, Plan, Report, Result, Stage, command }
+import ./built { client, start }
 
 const crew_size = 250
 const planned_rate = 10_000_000
 const interval_seconds = 4
-const action_names: List<Text> = List.filled_by(20, i => "action-{i}")
 
 data Share { interval: Int, ends_at: Moment, rate: Int, counts: Map<Text, Int> }
 data Polled is Json { phase: Text, shares: List<Share> }
-data Statistics { sent: Int }
-data Summary { total: Statistics }
-data Judged { measured: Int? }
-data StageReport { trusted: Summary, objectives: List<Judged> }
-data Report is Json { trusted: Summary, stages: List<StageReport>, aborted: Bool, outcome: Text }
 
-data Action is Json { name: Text, path: Text }
-data Objective { metric: Text, at_most: Int }
-
-data Stage {
-  kind: Text,
-  rate: Int,
-  seconds: Int,
-  mix: Map<Text, Int>,
-  objectives: List<Objective> = [],
-}
-
-Stage is Json { kind as "type" }
-data ActionResult is Json { sent: Int, errors: Int, response_times: List<(Int, Int)> }
-
-fn define_largest_test(root: web.Client) -> Defined {
-  target = root.post_json<Target>("/targets", `{"name":"shop","origin":"https://staging.example"}`)
-  _ = root.post_json<Target>("/targets/{target.id}/approve", `{}`)
-
-  mix = Map.of(action_names, name => (name, 1))
-  stage = Stage { kind: "plateau", rate: planned_rate, seconds: 36 * interval_seconds, mix }
-  var stages = List.filled(100, stage)
+fn largest_plan() -> Plan {
+  var stages = List.filled(100, Stage { rate: planned_rate, seconds: 36 * interval_seconds })
 
   // Fifty objectives in every stage wouldn't fit in 64 KiB.
   for edit judged in stages[..20] {
     judged.objectives = List.filled(50, Objective { metric: "max", at_most: 9 })
   }
 
-  plan = json.object()
-    .put("actions", action_names.map(name => Action { name, path: "/{name}" }))
-    .put("stages", stages)
-    .object("abort", json.object().put("error_percent", 99).put("intervals", 1))
-    .put("interval_seconds", interval_seconds)
-    .put("lease_intervals", 30)
-  body = json.object().put("name", "largest").put("target", target.id).object("plan", plan)
-  root.post_json<Defined>("/tests", body.finish())
+  abort = AbortRule { error_percent: 99, intervals: 1 }
+  Plan { stages, interval_seconds, lease_intervals: 30, abort }
 }
+
+fn poll(generator: web.Client) -> Polled { generator.post_json<Polled>("/poll", `{}`) }
 
 // Sends a result of nothing but errors, whose response times run from 0 to an hour.
 fn report(generator: web.Client, share: Share) {
@@ -65,9 +37,7 @@ fn report(generator: web.Client, share: Share) {
     actions[name] = ActionResult { sent, errors: sent, response_times }
   }
 
-  body =
-    json.object().put("interval", share.interval).put("rate", share.rate).put("actions", actions)
-  _ = generator.post("/results", :json(body.finish()))
+  api.post_result(generator, Result { interval: share.interval, rate: share.rate, actions })
 }
 
 // On a slow machine, an interval may begin before the whole crew has polled.
@@ -78,31 +48,28 @@ fn first_common_shares(polls: [Polled]) -> List<Share> {
 
 fn main() {
   var server = start()
-  root = log_in_as_root()
-  defined = define_largest_test(root)
+  root = api.log_in_as_root()
+  defined = api.define_test(root, api.approved_target(root, admin: root), largest_plan())
   enrollments = tasks.map_index(crew_size, _ => {
-    enrolled = client(defined.enrollment_key).post_json<Enrolled>(
-      "/generators",
-      `{"name":"west","capacity":10000000}`,
-    )
-    _ = client(enrolled.key).post_json<Polled>("/poll", `{}`)
+    enrolled = api.enroll(defined.enrollment_key, capacity: planned_rate)
+    _ = poll(client(enrolled.key))
     enrolled
   })
 
   crew = enrollments.sorted_by(enrolled => enrolled.number).map(enrolled => client(enrolled.key))
 
-  _ = root.post("/tests/{defined.id}/start", :json(`{}`))
-  polls = tasks.map_index(crew_size, i => crew[i].post_json<Polled>("/poll", `{}`))
+  command(root, "/tests/{defined.id}/start")
+  polls = tasks.map_index(crew_size, i => poll(crew[i]))
   shares = first_common_shares(polls)
   if shares.sum(share => share.rate) != planned_rate { panic("the shares don't add up") }
 
   // Every other generator is dismissed, and its result still counts.
   _ = tasks.map_index(crew_size / 2, i => {
-    root.post("/tests/{defined.id}/generators/{i * 2}/dismiss", :json(`{}`))
+    command(root, "/tests/{defined.id}/generators/{i * 2}/dismiss")
   })
 
   for number, generator in crew {
-    phase = generator.post_json<Polled>("/poll", `{}`).phase
+    phase = poll(generator).phase
     if (phase == "stopped") != (number % 2 == 0) { panic("the wrong generators were dismissed") }
   }
 
@@ -112,7 +79,7 @@ fn main() {
   // The results are really on the disk.
   _ = exec.stop(server, :kill, 0s)
   server = start()
-  Report { trusted, stages, aborted, outcome } = root.get_json<Report>("/tests/{defined.id}/report")
+  Report { trusted, stages, aborted, outcome, .. } = api.read_report(root, defined.id)
   if trusted.total.sent != planned_rate * interval_seconds { panic("the interval isn't trusted") }
   if stages.sum(stage => stage.trusted.total.sent) != trusted.total.sent {
     panic("the stages don't add up")
