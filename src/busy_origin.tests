@@ -1,12 +1,11 @@
 // An origin takes one test at a time.
-import json
 import tasks
 import server/scenarios { kill, start }
 import ./sample_plans { PlanDraft, plateau }
 import ./sample_results { send_result }
 import ./scenes {
-  Handle, add_generator, approved_target, log_in, new_test, new_test_on, sign_up, start_test,
-  wait_until, with_server,
+  Handle, add_generator, approved_target, log_in, moment_in, new_test, new_test_on, sign_up,
+  start_test, wait_until, with_server,
 }
 
 with scenarios
@@ -51,7 +50,7 @@ test "an engineer's own test keeps the origin busy until it ends, and the reply 
     target = approved_target(ann)
     (first, second) = (new_test_on(ann, target, one_minute), new_test_on(ann, target, one_minute))
     bos = new_test(sign_up("bo"), one_minute)
-    ends_at = json.decode<Moment>(first.try_to_start().json_at("ends_at"))
+    ends_at = moment_in(first.try_to_start(), "ends_at")
     expect refusal_of(first) == "not_waiting"
     expect refusal_of(second) == "origin_busy"
     expect second.try_to_start().body == bos.try_to_start().body

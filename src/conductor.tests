@@ -2,7 +2,7 @@ import tasks
 import server/scenarios { TestClient, kill, set_disk_fault, move_clock, start, wait }
 import ./sample_plans { plateau }
 import ./sample_results { send_result }
-import ./scenes { add_generator, log_in, new_test, sign_up, start_test, with_server }
+import ./scenes { add_generator, log_in, moment_in, new_test, sign_up, start_test, with_server }
 
 with scenarios
 
@@ -150,4 +150,23 @@ test "whatever fails as generators first poll at once, their shares add up to th
       if reply.end is :status(200) { expect reply.int_at("shares.0.rate") == rates[i] }
     }
   })
+}
+
+test "a generator is told to poll twice an interval, and its lease is four intervals until a stop" {
+  (interval_seconds, poll_after_ms, lease) = each((1, 500, 4s), (5, 2_500, 20s), (60, 30_000, 240s))
+  with_server(() => {
+    sale = new_test(sign_up("ann"), plateau(100, 600, interval_seconds))
+    west = add_generator(sale, 100)
+    check_timing(west, "waiting", poll_after_ms, lease)
+    sale.start()
+    check_timing(west, "running", poll_after_ms, lease)
+    sale.stop()
+    check_timing(west, "stopped", poll_after_ms, lease: 0s)
+  })
+}
+
+fn check_timing(client: TestClient, phase: Str, poll_after_ms: Int, lease: Duration) {
+  reply = client.post("/poll", "")
+  expect reply.text_at("phase") == phase and reply.int_at("poll_after_ms") == poll_after_ms
+  expect moment_in(reply, "expires_at") == moment_in(reply, "now") + lease
 }

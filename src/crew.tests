@@ -4,7 +4,9 @@ import json { Json }
 import server/scenarios { TestClient, kill, start, wait }
 import ./report { Interval, ObjectiveReport, Report, StageReport, Statistics, Summary }
 import ./sample_plans { PlanDraft, StageDraft, at_most, browse_and_buy, only_browsing }
-import ./scenes { Handle, add_generator, new_test, server_time, sign_up, wait_until, with_server }
+import ./scenes {
+  Handle, add_generator, moment_in, new_test, server_time, sign_up, wait_until, with_server,
+}
 
 with scenarios
 
@@ -395,7 +397,7 @@ test "the promises hold whichever generators falter, and whenever" (history: His
     sale = new_test(sign_up("ann"), PlanDraft { ..ramp_and_plateau, tolerance_percent: tolerance })
     var crew = List<Machine>()
     for _ in history.latecomers..capacities.size { enroll_next(sale, edit crew) }
-    starts_at = json.decode<Moment>(sale.try_to_start().json_at("starts_at"))
+    starts_at = moment_in(sale.try_to_start(), "starts_at")
     var ended_at_stop: Int? = none
     for at, Second { number, change, event } in history.seconds {
       if change is some(made) { crew[number % crew.size].apply(made) }

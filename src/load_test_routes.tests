@@ -1,10 +1,11 @@
 import tasks
 import server/scenarios { wait }
+import ./playing { keeping_up, standing_by, start_run }
 import ./sample_plans { ObjectiveDraft, PlanDraft, StageDraft, at_most, only_browsing, plateau }
 import ./sample_results { send_result }
 import ./scenes {
-  add_generator, approved_target, define_test, log_in, new_test, new_test_on, register_target,
-  sign_up, start_test, with_key, with_server,
+  add_generator, approved_target, define_test, definition, log_in, new_test, new_test_on,
+  register_target, sign_up, start_test, with_key, with_server,
 }
 import ./usual_run { usual_plan }
 
@@ -68,6 +69,16 @@ test "a plan's objectives and abort rule have to be within their limits" {
   })
 }
 
+test "a test's definition may take 64 KiB, and no more" {
+  with_server(() => {
+    ann = sign_up("ann")
+    body = definition("sale", approved_target(ann), plateau(100, 3, interval_seconds: 1))
+    expect ann.post("/tests", body.pad_end(65_536)).status() == 201
+    refusal = ann.post("/tests", body.pad_end(65_537))
+    expect refusal.status() == 413 and refusal.text_at("error") == "too_large"
+  })
+}
+
 test "a test runs once, and finishes by itself" {
   with_server(() => {
     ann = sign_up("ann")
@@ -107,6 +118,36 @@ test "revoking a target stops its running tests for good, and holds back those t
     expect root.post("/targets/{target}/approve", "").status() == 200
     expect running.phase() == "stopped"
     waiting.start()
+  })
+}
+
+test "a revocation leaves its target's tests open, and another target at that origin running" {
+  with_server(() => {
+    var earlier = start_run(plateau(100, 1, interval_seconds: 1), [100])
+    earlier.play_without_results(until: 1)
+    (finished, ann) = (earlier.sale, earlier.sale.engineer)
+    expect finished.phase() == "finished" and not finished.report().intervals[0].trusted
+
+    one_minute = plateau(100, 60, interval_seconds: 1)
+    waiting = new_test_on(ann, finished.target, one_minute)
+    expect add_generator(waiting, 100).post("/poll", "").text_at("phase") == "waiting"
+    running = new_test(ann, one_minute)
+    var run = standing_by(running, [add_generator(running, 100)])
+    running.start()
+    run.play(until: 1, keeping_up)
+
+    expect log_in("root").post("/targets/{finished.target}/revoke", "").status() == 200
+    run.play(until: 10, keeping_up)
+    expect running.phase() == "running"
+    expect every interval in 0..=13 { run.crew[0].rate_in(interval) == 100 }
+
+    expect waiting.try_to_enroll(capacity: 100).status() == 201
+    refusal = waiting.try_to_start()
+    expect refusal.status() == 409 and refusal.text_at("error") == "target_not_approved"
+
+    expect send_result(earlier.crew[0].client, 0, rate: 100, sent: 100).status() == 204
+    expect finished.report().intervals[0].trusted
+    expect ann.delete(finished.path).status() == 204
   })
 }
 

@@ -1,10 +1,14 @@
 import tasks
 import server/scenarios { Reply, TestClient, move_clock, wait }
+import ./playing { start_run }
 import ./sample_plans { PlanDraft, StageDraft, browse_and_buy, mix_of, plateau }
-import ./sample_results { ActionResult, Actions, Result, post_result, responses, send_result }
+import ./sample_results {
+  ActionResult, Actions, Result, browsing, post_result, responses, send_result,
+}
 import ./scenes {
   add_generator, new_test, server_time, sign_up, start_test, wait_until, with_server,
 }
+import ./usual_run { usual_plan, usual_result }
 
 with scenarios
 
@@ -135,6 +139,21 @@ test "each action has its own figures, and has to be sent in its own proportion"
     expect reply.int_at("trusted.actions.browse.response_ms.max") == 8
     expect reply.int_at("trusted.actions.buy.response_ms.p50") == 1_300
     expect reply.int_at("trusted.actions.buy.errors") == 2
+  })
+}
+
+test "an action that's left out of a result counts as not sent" {
+  with_server(() => {
+    stages = [StageDraft { rate: 100, seconds: 3, mix: mix_of(browse: 9, buy: 1) }]
+    sent = [usual_result(0), browsing(1, rate: 100, sent: 90), browsing(2, rate: 100, sent: 100)]
+    var run = start_run(PlanDraft { ..usual_plan(), stages }, [100])
+    run.play(until: 3, work => sent[work.interval])
+
+    expect run.sale.periods()
+      == [(0, 0, []), (1, 1, [:overloaded_generator, :too_little_load]), (2, 2, [:wrong_mix])]
+    Report { overall, trusted, .. } = run.sale.report()
+    expect overall.actions["browse"].sent == 280 and overall.actions["buy"].sent == 10
+    expect trusted.actions["browse"].sent == 90 and trusted.actions["buy"].sent == 10
   })
 }
 

@@ -1,7 +1,8 @@
 import tasks
 import server/scenarios { wait }
+import ./playing { start_run }
 import ./sample_plans { plateau }
-import ./sample_results { send_result }
+import ./sample_results { browsing, send_result }
 import ./scenes { start_test, with_server }
 
 with scenarios
@@ -52,5 +53,16 @@ test "when a result and its retries arrive together, only one is taken" {
     })
 
     expect statuses.sorted() == [204, 409, 409]
+  })
+}
+
+test "a result may take 1 MiB, and one that's refused as larger can be sent again" {
+  with_server(() => {
+    var run = start_run(plateau(100, 3, interval_seconds: 1), [100])
+    run.play_without_results(until: 1)
+    (west, body) = (run.crew[0].client, json.encode(browsing(0, rate: 100, sent: 100)))
+    refusal = west.post("/results", body.pad_end(1_048_577))
+    expect refusal.status() == 413 and refusal.text_at("error") == "too_large"
+    expect west.post("/results", body.pad_end(1_048_576)).status() == 204
   })
 }

@@ -15,6 +15,8 @@ pub fn server_time() -> Moment { Moment.from_ms(checkpoint().at) }
 
 pub fn wait_until(moment: Moment) { wait(moment - server_time()) }
 
+pub fn moment_in(reply: Reply, field: Str) -> Moment { json.decode<Moment>(reply.json_at(field)) }
+
 pub fn sign_up(name: Str) -> TestClient {
   as_user(name).with_login(anonymous().post("/join", "name={name}&password={name}+password", :form))
 }
@@ -38,9 +40,12 @@ pub fn approved_target(engineer: TestClient, origin: Str = usual_origin) -> Text
   id
 }
 
+pub fn definition(name: Str, target: Str, plan: PlanDraft) -> Text {
+  json.object().put("name", name).put("target", target).put("plan", plan).finish()
+}
+
 pub fn define_test(engineer: TestClient, target: Str, plan: PlanDraft) -> Reply {
-  body = json.object().put("name", engineer.name).put("target", target).put("plan", plan)
-  engineer.post("/tests", body.finish())
+  engineer.post("/tests", definition(engineer.name, target, plan))
 }
 
 // A test as its engineer knows it. `enroller` holds its enrollment key.
@@ -68,12 +73,8 @@ pub fn Handle.stop(self) { expect @try_to_stop().status() == 200 }
 
 pub fn Handle.phase(self) -> Text { @engineer.get(@path).text_at("phase") }
 
-pub fn Handle.starts_at(self) -> Moment { @moment_at("starts_at") }
-pub fn Handle.ends_at(self) -> Moment { @moment_at("ends_at") }
-
-fn Handle.moment_at(self, field: Str) -> Moment {
-  json.decode<Moment>(@engineer.get(@path).json_at(field))
-}
+pub fn Handle.starts_at(self) -> Moment { moment_in(@engineer.get(@path), "starts_at") }
+pub fn Handle.ends_at(self) -> Moment { moment_in(@engineer.get(@path), "ends_at") }
 
 pub fn Handle.report_reply(self) -> Reply { @engineer.get("{@path}/report") }
 pub fn Handle.report(self) -> Report { json.decode<Report>(@report_reply().body) }

@@ -3,8 +3,8 @@ import server/scenarios
 import ./objective { Outcome }
 import ./playing { Run, Work, start_run }
 import ./report { Report }
-import ./sample_plans { at_most }
-import ./sample_results { Result, post_result }
+import ./sample_plans { PlanDraft, StageDraft, at_most }
+import ./sample_results { Result, browsing, post_result }
 import ./scenes { with_server }
 import ./usual_run { usual_mix, usual_plan, usual_result }
 
@@ -167,5 +167,21 @@ test "a test that met its objectives passes only if it ran to its end" {
     run.sale.stop()
     expect judged(run, 0) == [(40, :passed)] and run.sale.report().outcome == verdict
     expect not run.sale.report().aborted
+  })
+}
+
+test "a stage without objectives doesn't hold back a pass, even if it's never reported" {
+  with_server(() => {
+    stages = [
+      StageDraft { rate: 10, seconds: 2, objectives: [at_most("p95", 300)] },
+      StageDraft { rate: 90, seconds: 2 },
+    ]
+    var run = start_run(PlanDraft { stages, interval_seconds: 1 }, [100])
+    run.play(until: 2, work => browsing(work.interval, rate: 10, sent: 10, ms: 40))
+    run.play_without_results(until: 4)
+
+    shown = run.sale.report()
+    expect shown.stages.map(stage => stage.trusted_intervals) == [2, 0]
+    expect shown.phase is :finished and shown.outcome == :passed
   })
 }

@@ -29,6 +29,15 @@ test "an engineer with 10 targets gets another only while one is approved" {
   })
 }
 
+test "the limit on unapproved targets applies to an administrator too" {
+  with_server(() => {
+    root = log_in("root")
+    for _ in 0..10 { expect try_to_register(root).status() == 201 }
+    refusal = try_to_register(root)
+    expect refusal.status() == 409 and refusal.text_at("error") == "too_many_unapproved"
+  })
+}
+
 test "a stranger can't pile up sessions or idempotency keys" {
   with_server(() => {
     first = sign_up("eve")

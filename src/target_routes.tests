@@ -1,5 +1,5 @@
 import server/scenarios { anonymous }
-import ./scenes { log_in, register_target, sign_up, with_server }
+import ./scenes { approved_target, log_in, register_target, sign_up, with_server }
 
 with scenarios
 
@@ -64,5 +64,21 @@ test "an engineer sees their own targets, and an administrator sees everyone's" 
 
     next = root.get("/targets?limit=1").text_at("next")
     expect root.get("/targets?from={next}").int_at("items.size") == 1
+  })
+}
+
+test "a page has 50 rows, unless it's asked for 1 to 200" {
+  with_server(() => {
+    ann = sign_up("ann")
+    _ = approved_target(ann)
+    for _ in 0..200 { _ = register_target(ann) }
+    for (path, size) in [("/targets", 50), ("/targets?limit=200", 200)] {
+      page = ann.get(path)
+      expect page.int_at("items.size") == size and not page.text_at("next").is_empty()
+    }
+
+    for path in ["/targets", "/tests"] {
+      for limit in [0, 201] { expect ann.get("{path}?limit={limit}").status() == 400 }
+    }
   })
 }
