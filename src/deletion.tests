@@ -2,7 +2,7 @@
 import server/scenarios { TestClient, count_files_containing, wait }
 import ./sample_plans { PlanDraft, plateau }
 import ./sample_results { send_result }
-import ./scenes { Handle, add_generator, new_test, sign_up, with_server }
+import ./scenes { Handle, add_generator, log_in, new_test, sign_up, start_test, with_server }
 
 with scenarios
 
@@ -21,6 +21,7 @@ fn finished_test(engineer: TestClient, intervals: Int) -> (Handle, TestClient) {
 }
 
 // Whether the store's files have any of its rows, after the day in which removed ones are erased.
+// Those include its shares and results, whose keys have its id.
 fn has_lasting_rows(sale: Handle) -> Bool {
   wait(25h)
   count_files_containing(sale.path.trim_prefix("/tests/")) > 0
@@ -33,6 +34,30 @@ fn check_gone(sale: Handle, west: TestClient) {
 
   expect send_result(west, 0, rate: 0, sent: 0).status() == 401
   expect sale.try_to_enroll(capacity: 1).status() == 401
+}
+
+test "deleting a test removes all of its rows and ends its keys, and nothing else" {
+  with_server(() => {
+    (sale, crew) = start_test(plateau(100, 60), [100])
+    ann = sale.engineer
+    other = new_test(ann, plateau(100, 60))
+    bystander = add_generator(other, 100)
+    _ = crew[0].post("/poll", "")
+    wait(16s)
+    expect send_result(crew[0], 0, rate: 100, sent: 500).status() == 204
+
+    expect ann.delete(sale.path).text_at("error") == "still_running"
+    sale.stop()
+    wait(4s)  // The generator's instructions expire.
+    expect log_in("root").delete(sale.path).status() == 403
+    expect ann.delete(sale.path).status() == 204
+
+    expect ann.get("/tests").int_at("items.size") == 1
+    expect crew[0].post("/poll", "").status() == 401
+    expect sale.try_to_enroll(capacity: 1).status() == 401
+    expect bystander.post("/poll", "").status() == 200
+    expect not has_lasting_rows(sale) and has_lasting_rows(other)
+  })
 }
 
 test "a test of any length is gone at once, and then so are its rows, but no other's" {

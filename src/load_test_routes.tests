@@ -5,7 +5,7 @@ import ./sample_plans { ObjectiveDraft, PlanDraft, StageDraft, at_most, only_bro
 import ./sample_results { send_result }
 import ./scenes {
   add_generator, approved_target, define_test, definition, log_in, new_test, new_test_on,
-  register_target, sign_up, start_test, with_key, with_server,
+  register_target, sign_up, with_key, with_server,
 }
 import ./usual_run { usual_plan }
 
@@ -148,28 +148,6 @@ test "a revocation leaves its target's tests open, and another target at that or
     expect send_result(earlier.crew[0].client, 0, rate: 100, sent: 100).status() == 204
     expect finished.report().intervals[0].trusted
     expect ann.delete(finished.path).status() == 204
-  })
-}
-
-test "deleting a test removes all of its rows and ends its keys, and nothing else" {
-  with_server(() => {
-    (sale, crew) = start_test(plateau(100, 60), [100])
-    ann = sale.engineer
-    bystander = add_generator(new_test(ann, plateau(100, 60)), 100)
-    _ = crew[0].post("/poll", "")
-    wait(16s)
-    expect send_result(crew[0], 0, rate: 100, sent: 500).status() == 204
-
-    expect ann.delete(sale.path).text_at("error") == "still_running"
-    sale.stop()
-    wait(4s)  // The generator's instructions expire.
-    expect log_in("root").delete(sale.path).status() == 403
-    expect ann.delete(sale.path).status() == 204
-
-    expect ann.get("/tests").int_at("items.size") == 1
-    expect crew[0].post("/poll", "").status() == 401
-    expect sale.try_to_enroll(capacity: 1).status() == 401
-    expect bystander.post("/poll", "").status() == 200
   })
 }
 
