@@ -78,4 +78,6 @@ pub fn LoadTest.aborted(self, now: Moment) -> LoadTest {
 
 // Whether it was started and never stopped. That includes a finished test, which would be running
 // again if the clock were set back.
-pub fn LoadTest.is_armed(self) -> Bool { @starts_at is not none and @stopped_at is none }
+pub fn LoadTest.is_started_and_not_stopped(self) -> Bool {
+  @starts_at is not none and @stopped_at is none
+}

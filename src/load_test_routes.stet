@@ -108,7 +108,7 @@ pub fn test_to_start(state: State, person: Person, id: Str, now: Moment) -> Load
       and row.starts_at is none
       and row.stopped_at is none
       and state.targets.row(row.target)?.approval == :approved
-      and every other: Text { not state.is_loading(other, row.target, now) })
+      and every other: Text { not state.keeps_origin_busy(other, row.target, now) })
   claim if succeeds { identical(state.tests.row(id), some(result)) }
 
   run = access.visible_test(state, person, id)
@@ -120,7 +120,7 @@ pub fn test_to_start(state: State, person: Person, id: Str, now: Moment) -> Load
   check_approved(state, run.target)
 
   // This comes last, so that only someone with an approved target there learns that it's busy.
-  if state.is_busy(run.target, but_for: id, now: now) {
+  if state.is_origin_busy(run.target, but_for: id, now: now) {
     fail error.conflict("another test is running against this origin", code: "origin_busy")
   }
 
@@ -143,7 +143,7 @@ fn delete(caller: SignedIn<Text>, request: Request, id: Str) -> Response {
     person = access.writer(tx)
     run = access.visible_test(state, person, id)
     access.check_owner(person, run.owner)
-    if state.is_under_way(id, run, tx.now) {
+    if state.may_be_sending(id, run, tx.now) {
       fail error.conflict(
         "stop the test first, and let its generators' instructions expire",
         code: "still_running",

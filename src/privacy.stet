@@ -67,5 +67,5 @@ fn has_busy_origin(state: State, person: Person, id: Str, now: Moment) -> Bool {
   state.tests.get(id) is some(run)
     and run.owner == person.id
     and state.is_approved(run.target)
-    and state.is_busy(run.target, but_for: id, now: now)
+    and state.is_origin_busy(run.target, but_for: id, now: now)
 }

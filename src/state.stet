@@ -89,20 +89,20 @@ pub fn State.has_too_many_unapproved(self, owner: Str) -> Bool {
 }
 
 // Whether any test but that one may be loading the target's origin.
-pub fn State.is_busy(self, target: Str, but_for: Str, now: Moment) -> Bool {
-  claim result == any id: Text { id != but_for and @is_loading(id, target, now) }
+pub fn State.is_origin_busy(self, target: Str, but_for: Str, now: Moment) -> Bool {
+  claim result == any id: Text { id != but_for and @keeps_origin_busy(id, target, now) }
 
   wanted = @endpoint(target)
   unended = @tests.all_by(it => it.planned_end).after(now).keys()
   unended.any(id => {
     is_in_the_way =
-      @tests.read(id, run => @endpoint(run.target) == wanted and @is_under_way(id, run, now))
+      @tests.read(id, run => @endpoint(run.target) == wanted and @may_be_sending(id, run, now))
     id != but_for and is_in_the_way == true
   })
 }
 
 // Whether the test may be loading the target's origin, through that target or another.
-pub spec fn State.is_loading(self, id: Str, target: Str, now: Moment) -> Bool {
+pub spec fn State.keeps_origin_busy(self, id: Str, target: Str, now: Moment) -> Bool {
   @tests.row(id) is some(run)
     and (run.phase(now) is :running or @has_live_instructions(id, run, now))
     and @endpoint(run.target) == @endpoint(target)
@@ -110,12 +110,13 @@ pub spec fn State.is_loading(self, id: Str, target: Str, now: Moment) -> Bool {
 
 // Whether the test is running, or was stopped and may still be sending load. Any reply can be lost,
 // so a generator counts until its instructions expire, whatever it's been told since.
-pub fn State.is_under_way(self, id: Str, run: LoadTest, now: Moment) -> Bool {
+pub fn State.may_be_sending(self, id: Str, run: LoadTest, now: Moment) -> Bool {
   claim result == (run.phase(now) is :running or @has_live_instructions(id, run, now))
 
   times = run.timetable() else return false
   if now >= times.ends_at() { return false }
-  run.is_armed() or @generators.all().under(id).values().any(member => member.is_live(now))
+  run.is_started_and_not_stopped()
+    or @generators.all().under(id).values().any(member => member.is_live(now))
 }
 
 // Whether some generator's instructions, and the plan that they're for, have yet to run out.
@@ -208,7 +209,7 @@ pub State is saved_state.Stored {
 
     kept_tidy = tx.keeps_rule(
       "a removed test leaves only rows that are due to be removed",
-      leaves_no_rows(before, after),
+      leaves_only_due_rows(before, after),
     )
     proved require kept_tidy
 
@@ -406,17 +407,17 @@ fn crews_make_aborts(before: State, after: State, user: Str, now: Moment) -> Boo
 fn starts_alone(before: State, after: State, now: Moment) -> Bool {
   after.tests.all_changes(before.tests, (id, was, new) => {
     run = new else return true
-    run.starts_at == was?.starts_at or not after.is_busy(run.target, but_for: id, now: now)
+    run.starts_at == was?.starts_at or not after.is_origin_busy(run.target, but_for: id, now: now)
   })
 }
 
 fn keeps_running_tests(before: State, after: State, now: Moment) -> Bool {
   after.tests.all_changes(before.tests, (id, was, new) => {
-    if was is some(run) and new is none { not before.is_under_way(id, run, now) } else { true }
+    if was is some(run) and new is none { not before.may_be_sending(id, run, now) } else { true }
   })
 }
 
-fn leaves_no_rows(before: State, after: State) -> Bool {
+fn leaves_only_due_rows(before: State, after: State) -> Bool {
   after.tests.all_changes(before.tests, (id, _, new) => {
     new is not none or (after.generators.count_under(id) == 0 and accounts_for_rows(after, id))
   }) and after.leftovers.all_changes(before.leftovers, (id, _, _) => accounts_for_rows(after, id))
@@ -436,11 +437,18 @@ fn removes_few_rows(before: State, after: State) -> Bool {
 // This can be broken by starting a test, or by revoking its target.
 fn runs_are_approved(before: State, after: State) -> Bool {
   after.tests.all_changes(before.tests, (_, _, new) => {
-    if new is some(run) and run.is_armed() { after.is_approved(run.target) } else { true }
+    if new is some(run) and run.is_started_and_not_stopped() {
+      after.is_approved(run.target)
+    } else {
+      true
+    }
   })
     and after.targets.all_changes(before.targets, (id, _, _) => {
       after.is_approved(id)
-        or not after.tests.all_with_key(it => it.target, id).values().any(run => run.is_armed())
+        or not after.tests
+          .all_with_key(it => it.target, id)
+          .values()
+          .any(run => run.is_started_and_not_stopped())
     })
 }
 
@@ -512,7 +520,9 @@ fn shares_fit_capacities(before: State, after: State) -> Bool {
 fn shares_change_ahead(before: State, after: State, now: Moment) -> Bool {
   after.shares.all_changes(before.shares, ((id, interval), _, new) => {
     run = after.tests.get(id) else return new is none
-    run.is_armed() and run.timetable() is some(times) and now < times.start_of(interval)
+    run.is_started_and_not_stopped()
+      and run.timetable() is some(times)
+      and now < times.start_of(interval)
   })
 }
 

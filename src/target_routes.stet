@@ -81,16 +81,20 @@ fn decide(admin: Staff<Text>, request: Request, id: Str, approval: Approval) -> 
 fn stop_tests(edit state: State, target: Str, now: Moment) {
   claim only_stops_tests(old state, state, now)
   claim every id: Text {
-    if state.tests.row(id) is some(run) and run.target == target { not run.is_armed() }
+    if state.tests.row(id) is some(run) and run.target == target {
+      not run.is_started_and_not_stopped()
+    }
   }
 
   ids = state.tests.all_with_key(it => it.target, target).keys()
 
   for done, id in ids {
     invariant only_stops_tests(old state, state, now)
-    invariant every i in 0..done { state.tests.row(ids[i]) is some(run) and not run.is_armed() }
+    invariant every i in 0..done {
+      state.tests.row(ids[i]) is some(run) and not run.is_started_and_not_stopped()
+    }
 
-    _ = state.tests.update(id, run => if run.is_armed() { run.stop(now) })
+    _ = state.tests.update(id, run => if run.is_started_and_not_stopped() { run.stop(now) })
   }
 }
 
@@ -98,7 +102,7 @@ spec fn only_stops_tests(before: State, after: State, now: Moment) -> Bool {
   every id: Text {
     identical(after.tests.row(id), before.tests.row(id))
       or (before.tests.row(id) is some(run)
-        and run.is_armed()
+        and run.is_started_and_not_stopped()
         and identical(after.tests.row(id), some(LoadTest { ..run, stopped_at: now })))
   }
 }

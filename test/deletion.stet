@@ -44,7 +44,9 @@ fn store_interval(id: Str, interval: Size, first: [Tally], others: [Tally]) {
     // proof has to know that there's no abort rule for its results to meet.
     if run.plan.abort is not none { panic("the plan has no abort rule") }
 
-    if run.is_armed() and run.timetable() is some(times) and tx.now < times.start_of(interval) {
+    if run.is_started_and_not_stopped()
+        and run.timetable() is some(times)
+        and tx.now < times.start_of(interval) {
       division.divide_again(edit state, id, run.plan, [interval], tx.now)
     }
 
