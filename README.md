@@ -195,7 +195,7 @@ A plan may have an `abort`, such as `{"error_percent": 50, "intervals": 3}`. An 
 
 ## What's proved, and what isn't
 
-**Proved for every route,** including any that's added later. These rules are in src/state.stet, and most are also checked at each write.
+**Proved for every route,** including any that's added later. These rules are in src/state/, and most are also checked at each write.
 - An interval's stored shares never add up to more than the planned rate, and none is over its generator's capacity.
 - Shares change only while their test runs, before their interval begins. One is lowered only after its generator's instructions have expired, and that time never moves earlier.
 - A rate that a poll has given out stays in that generator's stored share until the test is deleted, whatever the clock does.
