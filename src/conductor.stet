@@ -114,8 +114,10 @@ pub fn poll(edit state: State, seat: Seat, now: Moment) -> Instructions {
 
 pub type Refusal = too_early | not_assigned | already_reported
 
+// A result that aborts its test is counted too.
+pub type Recorded = counted | aborted_test
+
 // A result is taken however late it comes, since the load that it describes did reach the target.
-// Returns whether it has aborted the test.
 pub fn record(
   edit state: State,
   seat: Seat,
@@ -123,7 +125,7 @@ pub fn record(
   rate: Rate,
   tallies: [Tally],
   now: Moment,
-) -> Bool {
+) -> Recorded {
   proved require seat.is_stored_in(state)
   spec key = (seat.test_id, Int(interval))
   spec earlier = (old state).results.row(key) else Results(seat.run.plan.actions.size)
@@ -168,10 +170,10 @@ pub fn record(
   // change is made to any test.
   spec is_running = seat.run.phase(now) is :running
   claim if succeeds and is_running and abort.is_met(state, seat.test_id, seat.run.plan) {
-    result or abort.is_met(old state, seat.test_id, seat.run.plan)
+    result is :aborted_test or abort.is_met(old state, seat.test_id, seat.run.plan)
   }
 
-  claim if succeeds and result {
+  claim if succeeds and result is :aborted_test {
     is_running
       and abort.is_met(state, seat.test_id, seat.run.plan)
       and state.tests.differs_only_at((old state).tests, seat.test_id)
@@ -195,12 +197,14 @@ pub fn record(
   if not combined.add(number, rate, tallies) { fail Refusal.already_reported }
   state.results.put((test_id, interval), combined)
 
-  if run.stopped_at is some(stop) and stop < times.end_of(interval) { return false }
+  // A stop cut this interval off, so the generator was right to send less, and isn't judged by it.
+  if run.stopped_at is some(stop) and stop < times.end_of(interval) { return :counted }
+
   effort = combined.efforts.get(number) else panic("it has just been added")
   state.generators.put((test_id, number), seat.generator.judged(run.plan, interval, effort))
 
-  if run.phase(now) is not :running { return false }
-  if not abort.is_set_off(state, test_id, run.plan, interval, earlier_errors) { return false }
+  if run.phase(now) is not :running { return :counted }
+  if not abort.is_set_off(state, test_id, run.plan, interval, earlier_errors) { return :counted }
   state.tests.put(test_id, run.aborted(now))
-  true
+  :aborted_test
 }

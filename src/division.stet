@@ -1,7 +1,7 @@
 // Divides intervals among a test's stored generators, and stores the shares.
 import ./generator { Generator }
 import ./plan { Plan, Rate }
-import ./shares { Member, Standing }
+import ./shares { Member, Standing, front_of_line }
 import ./state { InTest, State, keeps_live_shares, spares_the_dismissed }
 
 pub fn divide_again(edit state: State, test_id: Str, plan: Plan, intervals: [Size], now: Moment) {
@@ -90,9 +90,18 @@ fn members(crew: [Generator], rates: [Rate], now: Moment) -> List<Member> {
     share: rates.get(number) else 0,
     capacity: crew[number].capacity,
     sustained: crew[number].sustained_rate(),
-    fell_short_in: crew[number].overload?.fell_short_in else -1,
+    place_in_line: place_in_line(crew[number]),
     standing: standing_of(crew[number], now),
   })
+}
+
+// Generators are lined up by the interval of their latest shortfall.
+fn place_in_line(generator: Generator) -> Int {
+  // One that isn't overloaded is filled to its capacity before any other is strained.
+  overload = generator.overload else return front_of_line
+
+  // An older version didn't record the interval, so its shortfalls count as the earliest.
+  overload.fell_short_in else front_of_line
 }
 
 fn standing_of(generator: Generator, now: Moment) -> Standing {

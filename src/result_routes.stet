@@ -72,7 +72,7 @@ fn record(caller: SignedIn<Text>, request: Request, new: NewResult) -> Response 
   tallies = tallies_of(access.own_seat(database.state(), caller.id), new)
   database.write(request, caller, (state, tx) => {
     seat = access.own_seat(state, tx.user_id)
-    has_aborted = conductor.record(
+    recorded = conductor.record(
       edit state,
       seat,
       new.interval,
@@ -83,7 +83,7 @@ fn record(caller: SignedIn<Text>, request: Request, new: NewResult) -> Response 
       fail error_for(refusal)
     }
 
-    if has_aborted { tx.allow_when_full() }  // like any other stop
+    if recorded is :aborted_test { tx.allow_when_full() }  // like any other stop
     http.empty(204)
   })
 }

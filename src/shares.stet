@@ -7,14 +7,17 @@ import ./plan { Rate }
 pub type Standing = active | leaving | expired
 
 // One generator, as it stands for one interval. `sustained` is less than its capacity if it's
-// overloaded, and `fell_short_in` then orders it by the time of its latest shortfall.
+// overloaded. Load beyond what the crew sustains goes first to the lowest `place_in_line`.
 pub data Member {
   share: Rate,
   capacity: Rate,
   sustained: Rate,
-  fell_short_in: Int,
+  place_in_line: Int,
   standing: Standing,
 } where share <= capacity and sustained <= capacity
+
+// A place in line is the number of an interval, and this comes before all of those.
+pub const front_of_line = -1
 
 // The most that it may have, if an active member may have `wanted`.
 fn Member.limit(self, wanted: Rate) -> Rate {
@@ -65,7 +68,7 @@ pub fn divide(planned: Rate, crew: [Member]) -> List<Rate> {
       if result[i] > max(member.share, member.sustained)
           and other.standing is :active
           and result[j] < other.capacity {
-        result[j] >= other.sustained and member.fell_short_in <= other.fell_short_in
+        result[j] >= other.sustained and member.place_in_line <= other.place_in_line
       }
     }
   }
@@ -94,8 +97,8 @@ fn strain(planned: Rate, shares: [Rate], limits: [Rate], crew: [Member]) -> List
     invariant is_in_turn(rates, shares, limits, crew)
 
     with_room = numbers.filter(i => rates[i] < limits[i])
-    earliest = with_room.map(i => crew[i].fell_short_in).min() else break
-    allowed = List.filled_by(crew.size, i => if crew[i].fell_short_in == earliest {
+    earliest = with_room.map(i => crew[i].place_in_line).min() else break
+    allowed = List.filled_by(crew.size, i => if crew[i].place_in_line == earliest {
       limits[i]
     } else {
       rates[i]
@@ -111,7 +114,7 @@ spec fn is_in_turn(rates: [Rate], shares: [Rate], limits: [Rate], crew: [Member]
   rates.size == shares.size == limits.size == crew.size and every i, raised in crew {
     every j, other in crew {
       if rates[i] > shares[i] and rates[j] < limits[j] {
-        raised.fell_short_in <= other.fell_short_in
+        raised.place_in_line <= other.place_in_line
       }
     }
   }

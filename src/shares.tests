@@ -1,5 +1,5 @@
 fn live(capacity: Rate, share: Rate = 0) -> Member {
-  Member { share, capacity, sustained: capacity, fell_short_in: -1, standing: :active }
+  Member { share, capacity, sustained: capacity, place_in_line: front_of_line, standing: :active }
 }
 
 fn expired(capacity: Rate, share: Rate) -> Member {
@@ -10,8 +10,8 @@ fn leaving(capacity: Rate, share: Rate) -> Member {
   Member { ..live(capacity, share), standing: :leaving }
 }
 
-fn overloaded(capacity: Rate, sustained: Rate, fell_short_in: Int = 0) -> Member {
-  Member { ..live(capacity), sustained, fell_short_in }
+fn overloaded(capacity: Rate, sustained: Rate, place_in_line: Int = 0) -> Member {
+  Member { ..live(capacity), sustained, place_in_line }
 }
 
 test divide {
