@@ -1,7 +1,7 @@
 // A machine that has enrolled in one test.
+import ./name { Name }
 import ./plan { Plan, Rate }
 import ./results { Effort }
-import ./target { Name }
 
 pub const max_generators = 250
 

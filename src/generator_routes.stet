@@ -10,9 +10,9 @@ import ./access { Person }
 import ./conductor { Seat, Share }
 import ./generator { Capacity, Generator, max_generators }
 import ./load_test { LoadTest, Phase }
+import ./name { Name }
 import ./plan { Action }
 import ./state { State, database }
-import ./target { Name }
 
 pub fn add_routes(edit router: http.Router<Text>) {
   router.read("GET /tests/:id/generators", list)

@@ -1,6 +1,6 @@
 // One run of a plan against a target, and where it stands in time.
+import ./name { Name }
 import ./plan { Plan }
-import ./target { Name }
 
 pub data LoadTest {
   owner: Text,

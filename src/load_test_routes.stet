@@ -10,10 +10,10 @@ import server/saved_state { Tx }
 import server/verbs { Verbs }
 import ./access { Person }
 import ./load_test { LoadTest, Phase }
+import ./name { Name }
 import ./paging { Page, Wanted }
 import ./plan { Plan }
 import ./state { database, State }
-import ./target { Name }
 
 pub fn add_routes(edit router: http.Router<Text>) {
   router.write("POST /tests", define)

@@ -1,8 +1,7 @@
 // A system that an engineer wants to put under load.
 import addr
 import url
-
-pub type Name = Text where 1 <= it.size <= 80
+import ./name { Name }
 
 // An approval covers one origin, so nothing that could hide the host from an administrator, or
 // seem to narrow the approval, is allowed in it.

@@ -6,9 +6,10 @@ import server/members { Members }
 import server/verbs { Verbs }
 import ./access
 import ./load_test { LoadTest }
+import ./name { Name }
 import ./paging { Page, Wanted }
 import ./state { database, State }
-import ./target { Approval, Name, PlainOrigin, Target }
+import ./target { Approval, PlainOrigin, Target }
 
 pub fn add_routes(edit router: http.Router<Text>) {
   router.write("POST /targets", register)
