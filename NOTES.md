@@ -26,8 +26,6 @@ Accounts and targets:
 - An engineer has at most 1,000 targets and 200 tests. The limits on targets apply to administrators too, and `ADMIN_NAME` adds one even past 10,000 accounts.
 
 Tests:
-- A test's first interval begins two intervals after it's started, rounded up to a whole second.
-- A stage lasts a whole number of intervals. A ramp is a staircase, and each step has the ramp's rate at its middle.
 - Only a start is refused at a busy origin. Tests that stored data already has running side by side go on, and so does a finished test that's running again because the clock was set back.
 - Any poll's instructions keep a stopped test's origin busy, even if they had no shares, as when it came just before the start.
 - For the abort rule, an interval's planned actions are its planned rate times its length, whatever was assigned or sent. So one error makes an interval with a rate of 0 failing.
@@ -43,6 +41,5 @@ Generators and their shares:
 - A dismissed generator's polls renew nothing, and get `stopped` even after its test has finished. Once a test is over, even a repeated dismissal gets `test_over`.
 
 Results:
-- An interval's load is delivered only if every planned action was sent, unless its plan allows a tolerance, of up to 20% either way.
 - An action that's left out of a result counts as not sent.
 - If the crew was asked for the whole planned rate and each sent just its counts, that's trusted however their roundings of the mix add up. If it was asked for less, the roundings can put an action outside the tolerance, and the interval gets `wrong_mix`.
