@@ -1,5 +1,5 @@
 // A service that divides a planned load test among generator machines, and combines their results.
-// NOTES.md lists what must always hold, and README.md says what checks each of those rules.
+// NOTES.md lists what must always hold, and README.md says what's proved and what's tested.
 
 import cores
 import settings
