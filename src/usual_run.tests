@@ -3,7 +3,7 @@
 import ./sample_plans { ObjectiveDraft, PlanDraft, StageDraft, browse_and_buy, mix_of }
 import ./sample_results { Actions, Result, responses }
 
-pub fn usual_stage(rate: Int, objectives: [ObjectiveDraft] = []) -> StageDraft {
+fn usual_stage(rate: Int, objectives: [ObjectiveDraft]) -> StageDraft {
   StageDraft { rate, seconds: 10, mix: mix_of(browse: 9, buy: 1), objectives: copy objectives }
 }
 
